@@ -1,0 +1,41 @@
+// A service that compares sugar boilings. NOTES.md lists the rules that must always hold, and
+// README.md says what checks each of them.
+
+import cores
+import settings
+import system
+import server/config
+import server/http
+import server/saved_state
+import ./batches
+import ./callers
+import ./state { database }
+
+fn add_routes(edit router: http.Router<Text>) {
+  batches.add_routes(edit router)
+  router.health("/healthz", () => true)
+}
+
+fn main() {
+  system.private_file_modes()
+  host = settings.host("HOST") else "127.0.0.1"
+  port = settings.port("PORT") else 8080
+  tokens = callers.tokens_from_env()
+  http_config = http.Config { max_body: 65_536, logged_params: ["id"] }
+
+  // The settings are checked first, since opening the data may upgrade it.
+  http_config.validate(host)
+  with saved_state.Store = database.open() {
+    cores.each(config.core_count(port), _ => {
+      http.serve(
+        host,
+        port,
+        http_config,
+        request => callers.sign_in(tokens, request),
+        http.coded_errors,
+        add_routes,
+        store: database.upkeep(),
+      )
+    })
+  }
+}

@@ -1,0 +1,32 @@
+// The server and its callers, for the scenario tests.
+import json
+import server/scenarios { Reply, TestClient, as_user }
+import ./main
+
+fn token(name: Str) -> Text { "{name}-token-0123456789abcdef" }
+
+fn listed(names: [Str]) -> Text { names.map(name => "{name}:{token(name)}").join(",") }
+
+pub fn with_server(scene: fn()) {
+  settings = [
+    "PAN_TOKENS={listed(["pan-1", "pan-2"])}",
+    "LAB_TOKENS={listed(["lab"])}",
+    "SUPERVISOR_TOKENS={listed(["sue"])}",
+  ]
+
+  scenarios.run(main.main, settings: settings, scene)
+}
+
+pub fn caller(name: Str) -> TestClient {
+  as_user(name).with_header("authorization", "Bearer {token(name)}")
+}
+
+pub fn start_batch(
+  pan: Str,
+  id: Str,
+  at: Str = "2027-02-01T06:00:00Z",
+  product: Str = "white",
+) -> Reply {
+  body = json.object().put("product", product).put("started_at", at).finish()
+  caller(pan).put("/batches/{id}", body)
+}
