@@ -4,9 +4,15 @@ import json { Json }
 import server/http { Request, Response }
 import server/verbs { Verbs }
 import ./callers { Pan }
-import ./state { database, Batch, Name }
+import ./state { database, Batch, Name, State }
 
 pub fn add_routes(edit router: http.Router<Text>) { router.write("PUT /batches/:id", start) }
+
+pub fn own_batch(state: State, id: Str, pan: Str) -> Batch {
+  batch = error.found(state.batches.get(id))
+  if batch.pan != pan { fail error.forbidden("That batch is another pan's.") }
+  batch
+}
 
 data BatchView { id: Text, pan: Text, product: Text, started_at: Moment }
 BatchView is Json { writes_null = true }

@@ -30,3 +30,12 @@ pub fn start_batch(
   body = json.object().put("product", product).put("started_at", at).finish()
   caller(pan).put("/batches/{id}", body)
 }
+
+// Posts readings that differ only in their second and level.
+pub fn post_levels(pan: Str, id: Str, levels: [(Int, F64)]) -> Reply {
+  readings = levels.map(((second, level)) => {
+    `{"second":` + "{second}" + `,"level":` + "{level}" + `,"vacuum":80,"concentration":70}`
+  })
+
+  caller(pan).post("/batches/{id}/readings", `{"readings":[` + readings.join(",") + "]}")
+}

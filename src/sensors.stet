@@ -1,0 +1,18 @@
+// What a pan measures.
+import json { Json }
+
+// An exact amount in a sensor's own unit.
+pub type Amount = Decimal(2)
+
+// Every sensor's scale is about 0 to 100. A real one strays a little past its ends.
+pub type Value = Amount where -10 <= it <= 110
+
+// Level is in percent of the pan, vacuum in kPa below the atmosphere, and concentration in Brix.
+pub data Conditions is Json { level: Value, vacuum: Value, concentration: Value }
+
+pub const max_seconds = 24 * 60 * 60
+
+// A time within a batch, counted from its start.
+pub type Second = Int where 0 <= it <= max_seconds
+
+pub data Reading { second: Second, conditions: Conditions }
