@@ -1,12 +1,18 @@
 // The routes that record a batch. Each write can be repeated safely.
 import error
 import json { Json }
-import server/http { Request, Response }
+import server/http { Request, Response, SignedIn }
 import server/verbs { Verbs }
 import ./callers { Pan }
-import ./state { database, Batch, Name, State }
+import ./profiles { Profile }
+import ./sensors { Reading, Second }
+import ./state { database, Batch, Ending, Name, State }
 
-pub fn add_routes(edit router: http.Router<Text>) { router.write("PUT /batches/:id", start) }
+pub fn add_routes(edit router: http.Router<Text>) {
+  router.write("PUT /batches/:id", start)
+  router.write("POST /batches/:id/finish", finish)
+  router.read("GET /batches/:id", show)
+}
 
 pub fn own_batch(state: State, id: Str, pan: Str) -> Batch {
   batch = error.found(state.batches.get(id))
@@ -14,11 +20,30 @@ pub fn own_batch(state: State, id: Str, pan: Str) -> Batch {
   batch
 }
 
-data BatchView { id: Text, pan: Text, product: Text, started_at: Moment }
+data BatchView {
+  id: Text,
+  pan: Text,
+  product: Text,
+  started_at: Moment,
+  seconds: Int?,
+  longest_gap_seconds: Int?,
+}
+
 BatchView is Json { writes_null = true }
 
 fn view(id: Str, batch: Batch) -> BatchView {
-  BatchView { id, pan: batch.pan, product: batch.product, started_at: batch.started_at }
+  BatchView {
+    id,
+    pan: batch.pan,
+    product: batch.product,
+    started_at: batch.started_at,
+    seconds: batch.ending?.seconds,
+    longest_gap_seconds: batch.ending?.longest_gap,
+  }
+}
+
+fn show(_: SignedIn<Text>, request: Request, id: Str) -> BatchView {
+  view(id, error.found(database.read(request, state => state.batches.get(id))))
 }
 
 data Start is Json { product: Name, started_at: Moment }
@@ -28,7 +53,7 @@ fn start(pan: Pan, request: Request, id: Str, new: Start) -> Response {
   database.write(request, pan.caller, (state, tx) => {
     batch = Batch { pan: tx.user_id, product: new.product, started_at: new.started_at }
     if state.batches.get(id) is some(known) {
-      if known != batch {
+      if not known.has_same_start(batch) {
         fail error.conflict("Another batch has that id.", code: "id_taken")
       }
 
@@ -37,5 +62,36 @@ fn start(pan: Pan, request: Request, id: Str, new: Start) -> Response {
 
     state.batches.insert(id, batch)
     http.json_of(201, view(id, batch))
+  })
+}
+
+data Finish is Json { seconds: Second }
+
+fn finish(pan: Pan, request: Request, id: Str, given: Finish) -> Response {
+  database.write(request, pan.caller, (state, tx) => {
+    var batch = own_batch(state, id, tx.user_id)
+    if batch.ending is some(ending) {
+      if ending.seconds == given.seconds { return http.json_of(200, view(id, batch)) }
+      fail error.conflict("The batch finished at second {ending.seconds}.", code: "finished")
+    }
+
+    readings = state.readings.all()
+      .under(id)
+      .map(row => { Reading { second: row.key().1, conditions: row.value() } })
+
+    if readings.size < 2 {
+      fail error.conflict("A batch needs at least two readings.", code: "too_few_readings")
+    }
+
+    last = readings[readings.size - 1].second
+    if last > given.seconds {
+      fail error.conflict("The batch has a reading at second {last}.", code: "ends_too_early")
+    }
+
+    longest_gap = profiles.longest_gap(readings, given.seconds)
+    batch.ending = Ending { seconds: given.seconds, longest_gap }
+    state.batches.put(id, batch)
+    state.profiles.insert(id, Profile.of_readings(readings, given.seconds))
+    http.json_of(200, view(id, batch))
   })
 }

@@ -1,5 +1,6 @@
+import tasks
 import server/scenarios { anonymous, kill }
-import ./refinery { start_batch, with_server }
+import ./refinery { caller, finish_batch, post_levels, start_batch, with_server }
 
 with scenarios
 
@@ -25,5 +26,40 @@ test "only a pan starts a batch, and only with plain names" {
     expect start_batch("pan-1", "b%201").status() == 400
     expect start_batch("pan-1", "b1", product: "").status() == 400
     expect start_batch("pan-1", "b1", at: "yesterday").status() == 400
+  })
+}
+
+test "a batch finishes once, after its last reading" {
+  with_server(() => {
+    _ = start_batch("pan-1", "b1")
+    _ = post_levels("pan-1", "b1", [(0, 1.0)])
+    expect finish_batch("pan-1", "b1", 100).text_at("error") == "too_few_readings"
+    _ = post_levels("pan-1", "b1", [(60, 2.0)])
+    expect finish_batch("pan-1", "b1", 59).text_at("error") == "ends_too_early"
+    expect finish_batch("pan-2", "b1", 100).status() == 403
+    expect caller("sue").get("/batches/b1").json_at("seconds") == "null"
+
+    expect finish_batch("pan-1", "b1", 100).int_at("longest_gap_seconds") == 60
+    expect finish_batch("pan-1", "b1", 100).status() == 200
+    expect finish_batch("pan-1", "b1", 101).text_at("error") == "finished"
+    expect post_levels("pan-1", "b1", [(90, 3.0)]).text_at("error") == "finished"
+    expect post_levels("pan-1", "b1", [(60, 2.0)]).int_at("added") == 0
+    expect start_batch("pan-1", "b1").int_at("seconds") == 100
+  })
+}
+
+test "a reading that races the finish is either in the batch or refused" {
+  with_server(() => {
+    _ = start_batch("pan-1", "b1")
+    _ = post_levels("pan-1", "b1", [(0, 1.0), (10, 2.0)])
+    (posted, finished) = simulate(
+      only: [],
+      () => tasks.all(
+        () => post_levels("pan-1", "b1", [(60, 3.0)]),
+        () => finish_batch("pan-1", "b1", 100),
+      ),
+    )
+
+    expect [(200, 50), (409, 90)].has((posted.status(), finished.int_at("longest_gap_seconds")))
   })
 }

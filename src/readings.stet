@@ -42,13 +42,17 @@ data Added is Json { added: Int }
 // Readings may come in any order, and more than once. Either all of them are taken, or none.
 fn add(pan: Pan, request: Request, id: Str, new: NewReadings) -> Response {
   database.write(request, pan.caller, (state, tx) => {
-    _ = batches.own_batch(state, id, tx.user_id)
+    batch = batches.own_batch(state, id, tx.user_id)
     var added = 0
     for posted in new.readings {
       conditions = posted.conditions()
       if state.readings.get((id, posted.second)) is some(known) {
         if known == conditions { continue }
         fail error.conflict("Second {posted.second} has other values.", code: "reading_differs")
+      }
+
+      if batch.ending is not none {
+        fail error.conflict("The batch has finished.", code: "finished")
       }
 
       state.readings.insert((id, posted.second), conditions)

@@ -39,3 +39,7 @@ pub fn post_levels(pan: Str, id: Str, levels: [(Int, F64)]) -> Reply {
 
   caller(pan).post("/batches/{id}/readings", `{"readings":[` + readings.join(",") + "]}")
 }
+
+pub fn finish_batch(pan: Str, id: Str, seconds: Int) -> Reply {
+  caller(pan).post("/batches/{id}/finish", json.object().put("seconds", seconds).finish())
+}

@@ -2,7 +2,8 @@
 import server/saved_state { Tx }
 import server/store
 import ./callers
-import ./sensors { Conditions }
+import ./profiles { Profile }
+import ./sensors { Conditions, Second }
 
 const name_bytes = ascii_set_where(c => c is 'a'..='z' | 'A'..='Z' | '0'..='9' | '-' | '_')
 
@@ -13,13 +14,23 @@ fn is_name(text: Str) -> Bool {
   1 <= text.size <= 64 and text.bytes.all(c => name_bytes.has(c))
 }
 
-pub data Batch { pan: Text, product: Text, started_at: Moment }
+pub data Ending { seconds: Second, longest_gap: Int }
+
+// A batch has no ending while it's boiling.
+pub data Batch { pan: Text, product: Text, started_at: Moment, ending: Ending? = none }
+
+pub fn Batch.has_same_start(self, other: Batch) -> Bool {
+  @pan == other.pan and @product == other.product and @started_at == other.started_at
+}
 
 pub type State {
   pub batches: store.Table<Text, Batch> = store.Table(),
 
   // By batch and second.
   pub readings: store.Table<(Text, Int), Conditions, store.OnDisk> = store.Table(),
+
+  // By batch. Each is made from the readings when its batch finishes.
+  pub profiles: store.Table<Text, Profile, store.OnDisk> = store.Table(),
 }
 
 pub State is store.Tables
@@ -28,22 +39,38 @@ pub const database = saved_state.Database<State>.new()
 
 pub State is saved_state.Stored {
   fn rules(before: State, after: State, edit tx: Tx) {
-    State { batches, readings } = after
+    State { batches, readings, profiles } = after
 
     by_own_pan = batches.all_changes(before.batches, (_, old_batch, new_batch) => {
       batch = new_batch else return false
-      old_batch is none and tx.role == callers.pan_role and tx.user_id == batch.pan
+      is_pan(tx, batch.pan)
+        and if old_batch is some(was) { was.has_same_start(batch) } else { true }
     })
 
-    tx.guard_rule("only its own pan starts a batch", by_own_pan)
+    tx.guard_rule("only its own pan starts or finishes a batch", by_own_pan)
 
     readings_stay = readings.all_old_rows(before.readings, _ => false)
     tx.guard_rule("a reading is never changed or removed", readings_stay)
 
-    posted_by_own_pan = readings.all_changes(before.readings, ((id, _), _, _) => {
-      batches.get(id) is some(batch) and tx.role == callers.pan_role and tx.user_id == batch.pan
+    posted_while_boiling = readings.all_changes(before.readings, ((id, _), _, _) => {
+      batches.get(id) is some(batch) and is_pan(tx, batch.pan) and batch.ending is none
     })
 
-    tx.guard_rule("only its own pan adds to a batch", posted_by_own_pan)
+    tx.guard_rule("only its own pan adds to a batch, while it's boiling", posted_while_boiling)
+
+    endings_stay = batches.all_changes(before.batches, (_, old_batch, new_batch) => {
+      old_batch?.ending is none or old_batch?.ending == new_batch?.ending
+    })
+
+    profiles_stay = profiles.all_old_rows(before.profiles, _ => false)
+    tx.guard_rule("a finished batch stays as it ended", endings_stay and profiles_stay)
+
+    lengths_agree = profiles.all_changes(before.profiles, (id, _, profile) => {
+      profile?.seconds == batches.get(id)?.ending?.seconds
+    })
+
+    tx.guard_rule("a profile is as long as its batch", lengths_agree)
   }
 }
+
+fn is_pan(tx: Tx, pan: Str) -> Bool { tx.role == callers.pan_role and tx.user_id == pan }

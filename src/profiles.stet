@@ -1,0 +1,49 @@
+// A finished batch's history, at the resolution at which batches are compared.
+import ./sensors { Amount, Conditions, Reading, Second, Value }
+
+// Aligning two batches takes a step for each pair of their points. This many still gives a
+// three-hour batch a point every 22 seconds.
+pub const max_points = 500
+
+// `seconds` is the batch's length.
+pub data Profile { seconds: Second, points: List<Reading> }
+  where 1 <= @points.size <= max_points
+    and (every point in @points { point.second <= @seconds })
+    and (every i in 1..@points.size { @points[i - 1].second < @points[i].second })
+
+// Cuts the batch into equal spans of time, and averages the readings in each. A span with no
+// readings gets no point, so nothing is made up for a time when the sensors were silent.
+// The readings have to be in order of time, and inside the batch.
+pub fn Profile.of_readings(readings: [Reading], seconds: Second) -> Profile {
+  span = seconds / max_points + 1
+  points = readings.chunks_by(reading => reading.second / span).map(group => average(group))
+  Profile { seconds, points }
+}
+
+pub fn average(readings: [Reading]) -> Reading {
+  require not readings.is_empty()
+
+  Reading {
+    second: readings.sum(reading => Int(reading.second)) / readings.size,
+    conditions: Conditions {
+      level: mean(readings, conditions => conditions.level),
+      vacuum: mean(readings, conditions => conditions.vacuum),
+      concentration: mean(readings, conditions => conditions.concentration),
+    },
+  }
+}
+
+fn mean(readings: [Reading], value: fn(Conditions) -> Value) -> Value {
+  readings.sum(reading => Amount(value(reading.conditions))).div(readings.size, :half_even)
+}
+
+// The longest time without a reading, counting the two ends of the batch.
+pub fn longest_gap(readings: [Reading], seconds: Second) -> Int {
+  var longest = 0, previous = 0
+  for reading in readings {
+    longest = max(longest, reading.second - previous)
+    previous = reading.second
+  }
+
+  max(longest, seconds - previous)
+}
