@@ -3,14 +3,15 @@ import error
 import json { Json }
 import server/http { Request, Response, SignedIn }
 import server/verbs { Verbs }
-import ./callers { Pan }
+import ./callers { Lab, Pan }
 import ./profiles { Profile }
 import ./sensors { Reading, Second }
-import ./state { database, Batch, Ending, Name, State }
+import ./state { database, Batch, Ending, Grade, Name, State }
 
 pub fn add_routes(edit router: http.Router<Text>) {
   router.write("PUT /batches/:id", start)
   router.write("POST /batches/:id/finish", finish)
+  router.write("PUT /batches/:id/grade", set_grade)
   router.read("GET /batches/:id", show)
 }
 
@@ -27,6 +28,7 @@ data BatchView {
   started_at: Moment,
   seconds: Int?,
   longest_gap_seconds: Int?,
+  grade: Grade?,
 }
 
 BatchView is Json { writes_null = true }
@@ -39,6 +41,7 @@ fn view(id: Str, batch: Batch) -> BatchView {
     started_at: batch.started_at,
     seconds: batch.ending?.seconds,
     longest_gap_seconds: batch.ending?.longest_gap,
+    grade: batch.grade,
   }
 }
 
@@ -94,4 +97,19 @@ fn finish(pan: Pan, request: Request, id: Str, given: Finish) -> Response {
     state.profiles.insert(id, Profile.of_readings(readings, given.seconds))
     http.json_of(200, view(id, batch))
   })
+}
+
+// A later grade replaces an earlier one, as after a retest.
+fn set_grade(lab: Lab, request: Request, id: Str, grade: Grade) -> Response {
+  database.write(request, lab.caller, (state, _) => {
+    var batch = error.found(state.batches.get(id))
+    if batch.ending is none { fail still_boiling() }
+    batch.grade = grade
+    state.batches.put(id, batch)
+    http.json_of(200, view(id, batch))
+  })
+}
+
+pub fn still_boiling() -> error.Error {
+  error.conflict("The batch hasn't finished.", code: "still_boiling")
 }

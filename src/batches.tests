@@ -1,6 +1,6 @@
 import tasks
 import server/scenarios { anonymous, kill }
-import ./refinery { caller, finish_batch, post_levels, start_batch, with_server }
+import ./refinery { caller, finish_batch, grade_batch, post_levels, start_batch, with_server }
 
 with scenarios
 
@@ -61,5 +61,21 @@ test "a reading that races the finish is either in the batch or refused" {
     )
 
     expect [(200, 50), (409, 90)].has((posted.status(), finished.int_at("longest_gap_seconds")))
+  })
+}
+
+test "only the lab grades a batch, once it has finished, and it may grade it again" {
+  with_server(() => {
+    _ = start_batch("pan-1", "b1")
+    _ = post_levels("pan-1", "b1", [(0, 1.0), (10, 2.0)])
+    expect grade_batch("b1", true).text_at("error") == "still_boiling"
+    _ = finish_batch("pan-1", "b1", 10)
+    expect grade_batch("b1", true, by: "pan-1").status() == 403
+    expect grade_batch("b1", true, by: "sue").status() == 403
+    expect grade_batch("b2", true).status() == 404
+    expect caller("lab").put("/batches/b1/grade", `{"label":"A"}`).status() == 400
+    expect grade_batch("b1", true).json_at("grade.passed") == "true"
+    expect grade_batch("b1", false).status() == 200
+    expect caller("sue").get("/batches/b1").json_at("grade") == `{"label":"A","passed":false}`
   })
 }

@@ -37,6 +37,7 @@ pub fn sign_in(tokens: Tokens, request: http.SignInRequest) -> auth.SignIn<Text>
 
 pub check InRole<wanted> { pub caller: SignedIn<Text> }
 pub type Pan = InRole<pan_role>
+pub type Lab = InRole<lab_role>
 
 pub InRole<wanted> is verbs.Caller<Text> {
   checks = ["role {wanted}"]

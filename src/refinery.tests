@@ -43,3 +43,8 @@ pub fn post_levels(pan: Str, id: Str, levels: [(Int, F64)]) -> Reply {
 pub fn finish_batch(pan: Str, id: Str, seconds: Int) -> Reply {
   caller(pan).post("/batches/{id}/finish", json.object().put("seconds", seconds).finish())
 }
+
+pub fn grade_batch(id: Str, passed: Bool, by: Str = "lab") -> Reply {
+  caller(by)
+    .put("/batches/{id}/grade", json.object().put("label", "A").put("passed", passed).finish())
+}

@@ -1,4 +1,5 @@
 // The stored data, and the rules that every change to it has to keep.
+import json { Json }
 import server/saved_state { Tx }
 import server/store
 import ./callers
@@ -16,8 +17,19 @@ fn is_name(text: Str) -> Bool {
 
 pub data Ending { seconds: Second, longest_gap: Int }
 
+pub type GradeLabel = Text where 1 <= it.size <= 64
+
+// The label is the lab's own, such as "A2". Only `passed` has a meaning here.
+pub data Grade is Json { label: GradeLabel, passed: Bool }
+
 // A batch has no ending while it's boiling.
-pub data Batch { pan: Text, product: Text, started_at: Moment, ending: Ending? = none }
+pub data Batch {
+  pan: Text,
+  product: Text,
+  started_at: Moment,
+  ending: Ending? = none,
+  grade: Grade? = none,
+} where @grade is none or @ending is not none
 
 pub fn Batch.has_same_start(self, other: Batch) -> Bool {
   @pan == other.pan and @product == other.product and @started_at == other.started_at
@@ -43,11 +55,17 @@ pub State is saved_state.Stored {
 
     by_own_pan = batches.all_changes(before.batches, (_, old_batch, new_batch) => {
       batch = new_batch else return false
-      is_pan(tx, batch.pan)
-        and if old_batch is some(was) { was.has_same_start(batch) } else { true }
+      was = old_batch else return is_pan(tx, batch.pan)
+      was.has_same_start(batch) and (was.ending == batch.ending or is_pan(tx, batch.pan))
     })
 
     tx.guard_rule("only its own pan starts or finishes a batch", by_own_pan)
+
+    graded_by_lab = batches.all_changes(before.batches, (_, old_batch, new_batch) => {
+      old_batch?.grade == new_batch?.grade or tx.role == callers.lab_role
+    })
+
+    tx.guard_rule("only the lab grades a batch", graded_by_lab)
 
     readings_stay = readings.all_old_rows(before.readings, _ => false)
     tx.guard_rule("a reading is never changed or removed", readings_stay)

@@ -1,0 +1,66 @@
+// These break each rule in `State.rules` on purpose, as a route with a bug would.
+import ./callers { lab_role, pan_role, supervisor_role }
+import ./sensors { Reading }
+
+const steady = Conditions { level: 50, vacuum: 80, concentration: 70 }
+
+fn boiling() -> Batch {
+  Batch { pan: "pan-1", product: "white", started_at: Moment.epoch() }
+}
+
+fn finished(seconds: Second) -> Batch {
+  Batch { ..boiling(), ending: Ending { seconds, longest_gap: seconds } }
+}
+
+fn profile(seconds: Second) -> Profile {
+  Profile { seconds, points: [Reading { second: 0, conditions: steady }] }
+}
+
+// Returns whether the rules let this caller make the change.
+fn allows(who: Str, role: Int, change: fn(edit State)) -> Bool {
+  var before = State {}
+  before.batches.insert("open", boiling())
+  before.readings.insert(("open", 0), steady)
+  before.batches.insert("done", finished(60))
+  before.profiles.insert("done", profile(60))
+  var after = copy before, tx = saved_state.fake_tx(who, Moment.epoch(), role)
+  change(edit after)
+  saved_state.run_rules(before, after, edit tx)
+  tx.broken_rule is none
+}
+
+fn allows_pan(change: fn(edit State)) -> Bool { allows("pan-1", pan_role, change) }
+
+test "only its own pan writes a batch's history" {
+  (who, role) = each(("pan-1", pan_role), ("pan-2", pan_role), ("pan-1", lab_role))
+  is_own = who == "pan-1" and role == pan_role
+  expect allows(who, role, state => state.batches.put("new", boiling())) == is_own
+  expect allows(who, role, state => state.readings.put(("open", 1), steady)) == is_own
+  expect allows(who, role, state => state.batches.put("open", finished(9))) == is_own
+}
+
+test "only the lab grades a batch" {
+  role = each(pan_role, lab_role, supervisor_role)
+  graded = Batch { ..finished(60), grade: Grade { label: "A", passed: true } }
+  expect allows("pan-1", role, state => state.batches.put("done", graded)) == (role == lab_role)
+}
+
+test "history isn't rewritten" {
+  expect not allows_pan(state => state.readings.put(("open", 0), Conditions { ..steady, level: 1 }))
+  expect not allows_pan(state => state.readings.remove(("open", 0)))
+  expect not allows_pan(state => state.readings.put(("done", 1), steady))
+  expect not allows_pan(state => state.batches.remove("open"))
+  expect not allows_pan(state => state.batches.put("open", Batch { ..boiling(), product: "brown" }))
+  expect not allows_pan(state => state.batches.put("done", finished(61)))
+  expect not allows_pan(state => state.profiles.remove("done"))
+}
+
+test "a profile is as long as its batch" {
+  seconds: Second = each(9, 10)
+  is_allowed = allows_pan(state => {
+    state.batches.put("open", finished(9))
+    state.profiles.put("open", profile(seconds))
+  })
+
+  expect is_allowed == (seconds == 9)
+}
