@@ -1,5 +1,5 @@
 // A finished batch's history, at the resolution at which batches are compared.
-import ./sensors { Amount, Conditions, Reading, Second, Value }
+import ./sensors { Amount, Conditions, Reading, Second, Sensor, Value }
 
 // Aligning two batches takes a step for each pair of their points. This many still gives a
 // three-hour batch a point every 22 seconds.
@@ -26,15 +26,15 @@ pub fn average(readings: [Reading]) -> Reading {
   Reading {
     second: readings.sum(reading => Int(reading.second)) / readings.size,
     conditions: Conditions {
-      level: mean(readings, conditions => conditions.level),
-      vacuum: mean(readings, conditions => conditions.vacuum),
-      concentration: mean(readings, conditions => conditions.concentration),
+      level: mean(readings, :level),
+      vacuum: mean(readings, :vacuum),
+      concentration: mean(readings, :concentration),
     },
   }
 }
 
-fn mean(readings: [Reading], value: fn(Conditions) -> Value) -> Value {
-  readings.sum(reading => Amount(value(reading.conditions))).div(readings.size, :half_even)
+fn mean(readings: [Reading], sensor: Sensor) -> Value {
+  readings.sum(reading => Amount(reading.conditions.value(sensor))).div(readings.size, :half_even)
 }
 
 // The longest time without a reading, counting the two ends of the batch.

@@ -10,6 +10,23 @@ pub type Value = Amount where -10 <= it <= 110
 // Level is in percent of the pan, vacuum in kPa below the atmosphere, and concentration in Brix.
 pub data Conditions is Json { level: Value, vacuum: Value, concentration: Value }
 
+// A difference within a sensor's tolerance doesn't matter to a boiling.
+pub table Sensor | tolerance: Amount {
+  level          | 2
+  vacuum         | 1
+  concentration  | 0.5
+}
+
+pub Sensor is Json
+
+pub fn Conditions.value(self, sensor: Sensor) -> Value {
+  match sensor {
+    :level => @level
+    :vacuum => @vacuum
+    :concentration => @concentration
+  }
+}
+
 pub const max_seconds = 24 * 60 * 60
 
 // A time within a batch, counted from its start.
