@@ -1,0 +1,79 @@
+// Made-up boilings whose true stages and faults are known.
+import random
+import ./profiles { Profile }
+import ./sensors { Amount, Conditions, Reading, Sensor, Value }
+import ./stages { Stage, Stages }
+
+pub const stage_names: List<Text> = [
+  "charge", "concentrate", "seed", "grow", "tighten", "discharge",
+]
+
+pub const usual_seconds = [600, 1200, 600, 4800, 900, 300]
+
+// Level, vacuum and concentration at the start of each stage, and at the end of the last.
+const corners = [
+  [0.0, 20.0, 66.0],
+  [35.0, 82.0, 68.0],
+  [30.0, 84.0, 80.0],
+  [31.0, 80.0, 82.0],
+  [85.0, 84.0, 89.0],
+  [82.0, 88.0, 93.0],
+  [0.0, 0.0, 93.0],
+]
+
+// One sensor is off by this much, from one second up to another.
+pub data Fault { sensor: Sensor, offset: F64, from: Int, to: Int }
+
+pub data Plan {
+  seed: Int = 0,
+  stage_seconds: [Int; 6] = usual_seconds,
+  interval: Int = 30,
+  faults: List<Fault> = [],
+}
+
+pub fn usual_stages() -> Stages {
+  List.filled_by(6, i => Stage { name: stage_names[i], starts_at_second: usual_seconds[..i].sum() })
+}
+
+pub fn Plan.seconds(self) -> Int { @stage_seconds.sum() }
+
+// The noise's deviation is a tenth of each sensor's tolerance.
+pub fn Plan.readings(self) -> List<Reading> {
+  var rng = random.new(@seed), readings = List<Reading>()
+  for second in 0..=@seconds() by @interval {
+    values = Sensor.all.map(sensor => {
+      noisy = @true_value(sensor, second) + rng.normal() * F64(sensor.tolerance) / 10.0
+      Amount.from_float(noisy, :half_even) else panic("it's finite")
+    })
+
+    conditions = Conditions { level: values[0], vacuum: values[1], concentration: values[2] }
+    readings.push(Reading { second, conditions })
+  }
+
+  readings
+}
+
+pub fn Plan.profile(self) -> Profile { Profile.of_readings(@readings(), @seconds()) }
+
+fn Plan.true_value(self, sensor: Sensor, second: Int) -> F64 {
+  var stage = 0, into = second
+  while into > @stage_seconds[stage] {
+    into -= @stage_seconds[stage]
+    stage += 1
+  }
+
+  (from, to) = (corners[stage][Int(sensor)], corners[stage + 1][Int(sensor)])
+  var value = from + (to - from) * F64(into) / F64(@stage_seconds[stage])
+  for fault in @faults {
+    if fault.sensor == sensor and fault.from <= second < fault.to { value += fault.offset }
+  }
+
+  value
+}
+
+// Any readings at all, in order, with the batch ending some time after the last.
+pub fn odd_profile(first: Reading, more: [Reading], tail: u8) -> Profile {
+  var readings = (more + [first]).sorted_by(one => one.second)
+  readings.dedup_by(one => one.second)
+  Profile.of_readings(readings, min(readings[readings.size - 1].second + tail, sensors.max_seconds))
+}
