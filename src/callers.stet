@@ -38,6 +38,7 @@ pub fn sign_in(tokens: Tokens, request: http.SignInRequest) -> auth.SignIn<Text>
 pub check InRole<wanted> { pub caller: SignedIn<Text> }
 pub type Pan = InRole<pan_role>
 pub type Lab = InRole<lab_role>
+pub type Supervisor = InRole<supervisor_role>
 
 pub InRole<wanted> is verbs.Caller<Text> {
   checks = ["role {wanted}"]

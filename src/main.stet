@@ -10,12 +10,16 @@ import server/saved_state
 import server/saved_state_disk
 import ./batches
 import ./callers
+import ./comparisons
 import ./readings
+import ./references
 import ./state { database }
 
 fn add_routes(edit router: http.Router<Text>) {
   batches.add_routes(edit router)
   readings.add_routes(edit router)
+  references.add_routes(edit router)
+  comparisons.add_routes(edit router)
   router.health("/healthz", () => true)
 }
 

@@ -1,7 +1,9 @@
 // The server and its callers, for the scenario tests.
-import json
+import json { Json }
 import server/scenarios { Reply, TestClient, as_user }
 import ./main
+import ./stages { Stages }
+import ./synthetic { Plan, usual_stages }
 
 fn token(name: Str) -> Text { "{name}-token-0123456789abcdef" }
 
@@ -47,4 +49,34 @@ pub fn finish_batch(pan: Str, id: Str, seconds: Int) -> Reply {
 pub fn grade_batch(id: Str, passed: Bool, by: Str = "lab") -> Reply {
   caller(by)
     .put("/batches/{id}/grade", json.object().put("label", "A").put("passed", passed).finish())
+}
+
+data Posted is Json { second: Int, level: F64, vacuum: F64, concentration: F64 }
+
+// Runs a whole batch through the server, and grades it unless `passed` is none.
+pub fn boil(
+  id: Str,
+  plan: Plan,
+  passed: Bool?,
+  pan: Str = "pan-1",
+  at: Str = "2027-02-01T06:00:00Z",
+  product: Str = "white",
+) {
+  readings = plan.readings().map(one => Posted {
+    second: one.second,
+    level: F64(one.conditions.level),
+    vacuum: F64(one.conditions.vacuum),
+    concentration: F64(one.conditions.concentration),
+  })
+
+  expect start_batch(pan, id, at, product).status() == 201
+  body = json.object().put("readings", readings).finish()
+  expect caller(pan).post("/batches/{id}/readings", body).status() == 200
+  expect finish_batch(pan, id, plan.seconds()).status() == 200
+  if passed is some(result) { expect grade_batch(id, result).status() == 200 }
+}
+
+pub fn choose_reference(id: Str, stages: Stages = usual_stages(), by: Str = "sue") -> Reply {
+  body = json.object().put("batch", id).put("stages", stages).finish()
+  caller(by).put("/products/white/reference", body)
 }

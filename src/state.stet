@@ -5,6 +5,7 @@ import server/store
 import ./callers
 import ./profiles { Profile }
 import ./sensors { Conditions, Second }
+import ./stages { Stages }
 
 const name_bytes = ascii_set_where(c => c is 'a'..='z' | 'A'..='Z' | '0'..='9' | '-' | '_')
 
@@ -35,6 +36,10 @@ pub fn Batch.has_same_start(self, other: Batch) -> Bool {
   @pan == other.pan and @product == other.product and @started_at == other.started_at
 }
 
+pub fn Batch.is_passed(self) -> Bool { @grade is some(grade) and grade.passed }
+
+pub data Reference is Json { batch: Name, stages: Stages }
+
 pub type State {
   pub batches: store.Table<Text, Batch> = store.Table(),
 
@@ -43,6 +48,9 @@ pub type State {
 
   // By batch. Each is made from the readings when its batch finishes.
   pub profiles: store.Table<Text, Profile, store.OnDisk> = store.Table(),
+
+  // By product.
+  pub references: store.Table<Text, Reference> = store.Table(),
 }
 
 pub State is store.Tables
@@ -51,7 +59,7 @@ pub const database = saved_state.Database<State>.new()
 
 pub State is saved_state.Stored {
   fn rules(before: State, after: State, edit tx: Tx) {
-    State { batches, readings, profiles } = after
+    State { batches, readings, profiles, references } = after
 
     by_own_pan = batches.all_changes(before.batches, (_, old_batch, new_batch) => {
       batch = new_batch else return false
@@ -88,6 +96,18 @@ pub State is saved_state.Stored {
     })
 
     tx.guard_rule("a profile is as long as its batch", lengths_agree)
+
+    well_chosen = references.all_changes(before.references, (product, _, chosen) => {
+      tx.role == callers.supervisor_role
+        and chosen is some(reference)
+        and batches.get(reference.batch) is some(batch)
+        and batch.product == product
+        and batch.is_passed()
+        and batch.ending is some(ending)
+        and stages.fit_within(reference.stages, ending.seconds)
+    })
+
+    tx.guard_rule("a supervisor picks a passed batch of the product as its reference", well_chosen)
   }
 }
 

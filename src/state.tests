@@ -1,6 +1,7 @@
 // These break each rule in `State.rules` on purpose, as a route with a bug would.
 import ./callers { lab_role, pan_role, supervisor_role }
 import ./sensors { Reading }
+import ./stages { Stage }
 
 const steady = Conditions { level: 50, vacuum: 80, concentration: 70 }
 
@@ -43,6 +44,23 @@ test "only the lab grades a batch" {
   role = each(pan_role, lab_role, supervisor_role)
   graded = Batch { ..finished(60), grade: Grade { label: "A", passed: true } }
   expect allows("pan-1", role, state => state.batches.put("done", graded)) == (role == lab_role)
+}
+
+test "a supervisor picks a passed batch of the product as its reference" {
+  (role, passed) = (each(lab_role, supervisor_role), each(false, true))
+  product = each("white", "brown")
+  last_start: Second = each(59, 60)
+  var before = State {}
+  before.batches.insert("b", Batch { ..finished(60), grade: Grade { label: "A", passed } })
+  var after = copy before, tx = saved_state.fake_tx("sue", Moment.epoch(), role)
+  marks: Stages = [
+    Stage { name: "a", starts_at_second: 0 },
+    Stage { name: "b", starts_at_second: last_start },
+  ]
+  after.references.put(product, Reference { batch: "b", stages: marks })
+  saved_state.run_rules(before, after, edit tx)
+  expect (tx.broken_rule is none)
+    == (role == supervisor_role and passed and product == "white" and last_start == 59)
 }
 
 test "history isn't rewritten" {

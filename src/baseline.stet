@@ -1,0 +1,43 @@
+// Reads what a comparison needs from the store. Nothing that's worked out from it is saved, so a
+// new grade or reference takes effect at once.
+import error
+import ./alignment { Alignment }
+import ./profiles { Profile }
+import ./references
+import ./stages { Stages, StageTime }
+import ./state { Grade, State }
+
+// A finished batch.
+pub data Boiling { id: Text, grade: Grade?, profile: Profile }
+
+pub fn Boiling.is_passed(self) -> Bool { @grade is some(grade) and grade.passed }
+
+pub fn load(state: State, id: Str) -> Boiling {
+  batch = state.batches.get(id) else panic("the batch exists")
+  profile = state.profiles.get(id) else panic("a finished batch has a profile")
+  Boiling { id, grade: batch.grade, profile }
+}
+
+// What a product's batches are compared with.
+pub data Baseline { product: Text, reference: Boiling, stages: Stages }
+
+pub fn of_product(state: State, product: Str) -> Baseline {
+  chosen = state.references.get(product)
+    else fail error.conflict("The product has no reference batch yet.", code: "no_reference")
+
+  // The lab may have failed the reference since it was chosen.
+  reference = load(state, chosen.batch)
+  if not reference.is_passed() { fail references.not_passed() }
+  Baseline { product, reference, stages: chosen.stages }
+}
+
+pub fn Baseline.align(self, batch: Boiling) -> Alignment {
+  Alignment(batch.profile, @reference.profile)
+}
+
+pub fn Baseline.stage_times(self, batch: Boiling) -> List<StageTime> {
+  claim result.sum(time => time.seconds) == batch.profile.seconds
+  claim every time in result { time.seconds >= 0 }
+
+  stages.stage_times(@align(batch), @stages)
+}
