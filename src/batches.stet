@@ -21,7 +21,7 @@ pub fn own_batch(state: State, id: Str, pan: Str) -> Batch {
   batch
 }
 
-data BatchView {
+pub data BatchView {
   id: Text,
   pan: Text,
   product: Text,
@@ -31,9 +31,9 @@ data BatchView {
   grade: Grade?,
 }
 
-BatchView is Json { writes_null = true }
+pub BatchView is Json { writes_null = true }
 
-fn view(id: Str, batch: Batch) -> BatchView {
+pub fn view(id: Str, batch: Batch) -> BatchView {
   BatchView {
     id,
     pan: batch.pan,

@@ -13,6 +13,7 @@ import ./callers
 import ./comparisons
 import ./readings
 import ./references
+import ./reports
 import ./state { database }
 
 fn add_routes(edit router: http.Router<Text>) {
@@ -20,6 +21,7 @@ fn add_routes(edit router: http.Router<Text>) {
   readings.add_routes(edit router)
   references.add_routes(edit router)
   comparisons.add_routes(edit router)
+  reports.add_routes(edit router)
   router.health("/healthz", () => true)
 }
 

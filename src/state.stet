@@ -38,10 +38,24 @@ pub fn Batch.has_same_start(self, other: Batch) -> Bool {
 
 pub fn Batch.is_passed(self) -> Bool { @grade is some(grade) and grade.passed }
 
+// Each is by product and start.
+pub data BatchIndexes {
+  started: store.Index<(Text, Moment)>,
+  finished: store.Index<(Text, Moment)>,
+}
+
+BatchIndexes is store.Indexes<Text, Batch> {
+  fn add_keys(edit self, _id: Text, batch: Batch) {
+    key = (batch.product, batch.started_at)
+    @started.add(key)
+    if batch.ending is not none { @finished.add(key) }
+  }
+}
+
 pub data Reference is Json { batch: Name, stages: Stages }
 
 pub type State {
-  pub batches: store.Table<Text, Batch> = store.Table(),
+  pub batches: store.Table<Text, Batch, store.InMemory, BatchIndexes> = store.Table(),
 
   // By batch and second.
   pub readings: store.Table<(Text, Int), Conditions, store.OnDisk> = store.Table(),

@@ -1,0 +1,88 @@
+// The routes that look at a product's batches over a period.
+import error
+import format
+import json { Json }
+import server/http { Request, SignedIn }
+import server/verbs { Verbs }
+import ./baseline
+import ./batches { BatchView }
+import ./callers { Supervisor }
+import ./paging { PageWanted }
+import ./state { database, State }
+import ./time_lost { Loss }
+
+pub fn add_routes(edit router: http.Router<Text>) {
+  router.read("GET /products/:product/batches", list_batches)
+  router.read("GET /products/:product/time-lost", show_time_lost)
+}
+
+// The batches that started at or after `from`, and before `to`.
+data Period is http.Query { from: Moment? = none, to: Moment? = none }
+
+// The two ends of the period, as keys of an index by product and start.
+fn Period.keys(self, product: Str) -> ((Text, Moment), (Text, Moment)) {
+  (from, to) = (@from else earliest, @to else latest)
+  if from > to {
+    fail error.bad_request("`from` is after `to`.", code: "bad_period")
+  }
+
+  ((product, from), (product, to))
+}
+
+// These are outside the years 0 to 9999, which are all that RFC 3339 can write.
+const earliest = Moment.from_seconds(-300_000_000_000)
+const latest = Moment.from_seconds(300_000_000_000)
+
+data Batches { batches: List<BatchView>, next: Text? }
+Batches is Json { writes_null = true }
+
+fn list_batches(
+  _: SignedIn<Text>,
+  request: Request,
+  product: Str,
+  period: Period,
+  wanted: PageWanted,
+) -> Batches {
+  (from, to) = period.keys(product)
+  database.read(request, state => {
+    newest_first = state.batches.all_by(it => it.started).from(from).before(to).reversed()
+    page =
+      newest_first.page(wanted.cursor, wanted.limit, (id, batch) => some(batches.view(id, batch)))
+    Batches { batches: page.items, next: page.next }
+  })
+}
+
+// Each batch in a report is aligned afresh, so this bounds one request's work.
+const max_report_batches = 5_000
+
+data PanLoss is Json { pan: Text, loss: format.Flat<Loss> }
+data TimeLost is Json { reference: Text, all_pans: Loss, pans: List<PanLoss> }
+
+fn show_time_lost(_: Supervisor, request: Request, product: Str, period: Period) -> TimeLost {
+  database.read(request, state => add_up_time_lost(state, product, period, max_report_batches))
+}
+
+fn add_up_time_lost(state: State, product: Str, period: Period, max_batches: Int) -> TimeLost {
+  (from, to) = period.keys(product)
+  base = baseline.of_product(state, product)
+  found =
+    state.batches.all_by(it => it.finished).from(from).before(to).limit(max_batches + 1).to_list()
+  if found.size > max_batches {
+    fail error.new(
+      422,
+      "Ask for a period with at most {max_batches} batches.",
+      code: "period_too_long",
+    )
+  }
+
+  var all_pans = Loss(base.stages), by_pan = Map<Text, Loss>()
+  for (id, batch) in found {
+    times = base.stage_times(baseline.load(state, id))
+    all_pans.add(times)
+    by_pan.get_or_insert_by(batch.pan, () => Loss(base.stages)).add(times)
+  }
+
+  pans = by_pan.map((pan, loss) => PanLoss { pan, loss: format.Flat(loss) })
+  worst_first = pans.sorted_by(row => (-row.loss.value.lost_seconds, row.pan[..]))
+  TimeLost { reference: base.reference.id, all_pans, pans: worst_first }
+}

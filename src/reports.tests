@@ -1,0 +1,62 @@
+import server/scenarios { Reply }
+import ./refinery { boil, caller, choose_reference, start_batch, with_server }
+import ./synthetic { Plan }
+
+with scenarios
+
+fn report(path: Str) -> Reply { caller("sue").get("/products/white/{path}") }
+
+fn growing_for(seconds: Int) -> Plan {
+  Plan { seed: seconds, stage_seconds: [600, 1200, 600, seconds, 900, 300] }
+}
+
+fn boil_a_week() {
+  boil("ref", Plan {}, true, at: "2027-02-01T00:00:00Z")
+  boil("slow", growing_for(6000), false, pan: "pan-2", at: "2027-02-02T00:00:00Z")
+  boil("quick", growing_for(4200), none, pan: "pan-2", at: "2027-02-03T00:00:00Z")
+  boil("brown", growing_for(9000), true, at: "2027-02-03T00:00:00Z", product: "brown")
+  _ = start_batch("pan-1", "open", "2027-02-04T00:00:00Z")
+}
+
+test "time lost is added up by stage and by pan, worst pan first" {
+  with_server(() => {
+    boil_a_week()
+    expect report("time-lost").text_at("error") == "no_reference"
+    _ = choose_reference("ref")
+    lost = report("time-lost")
+    expect lost.int_at("all_pans.batches") == 3 and lost.int_at("all_pans.lost_seconds") == 600
+    expect List.filled_by(6, i => lost.int_at("all_pans.stages.{i}.lost_seconds")).sum() == 600
+    expect lost.text_at("pans.0.pan") == "pan-2" and lost.int_at("pans.0.batches") == 2
+    expect lost.text_at("pans.1.pan") == "pan-1" and lost.int_at("pans.1.lost_seconds") == 0
+
+    grow = ["slow", "quick"].map(
+      id => caller("sue").get("/batches/{id}/stages").int_at("stages.3.lost_seconds")
+    )
+    expect lost.int_at("pans.0.stages.3.lost_seconds") == grow[0] + grow[1]
+    expect lost.int_at("pans.0.stages.3.overrun_seconds") == grow[0]
+    expect caller("lab").get("/products/white/time-lost").status() == 403
+  })
+}
+
+test "a period includes its start and not its end" {
+  with_server(() => {
+    boil_a_week()
+    _ = choose_reference("ref")
+    one_day = "from=2027-02-02T00:00:00Z&to=2027-02-03T00:00:00Z"
+    expect report("time-lost?{one_day}").int_at("all_pans.lost_seconds") == 1200
+    expect report("batches?{one_day}").int_at("batches.size") == 1
+    expect report("time-lost?from=2030-01-01T00:00:00Z").json_at("pans") == "[]"
+    expect report("time-lost?from=2030-01-01T00:00:00Z&to=2029-01-01T00:00:00Z").status() == 400
+  })
+}
+
+test "batches are listed newest first, however odd their dates" {
+  with_server(() => {
+    _ = start_batch("pan-1", "now")
+    expect start_batch("pan-1", "future", "9999-12-31T23:59:59Z").status() == 201
+    expect start_batch("pan-1", "past", "0001-01-01T00:00:00Z").status() == 201
+    first = report("batches?limit=2")
+    expect first.text_at("batches.0.id") == "future" and first.text_at("batches.1.id") == "now"
+    expect report("batches?cursor={first.text_at("next")}").text_at("batches.0.id") == "past"
+  })
+}
