@@ -13,6 +13,9 @@ pub data Boiling { id: Text, grade: Grade?, profile: Profile }
 pub fn Boiling.is_passed(self) -> Bool { @grade is some(grade) and grade.passed }
 
 pub fn load(state: State, id: Str) -> Boiling {
+  claim result.id == id and state.profiles.row(id) == some(result.profile)
+  claim state.batches.row(id) is some(stored) and result.grade == stored.grade
+
   batch = state.batches.get(id) else panic("the batch exists")
   profile = state.profiles.get(id) else panic("a finished batch has a profile")
   Boiling { id, grade: batch.grade, profile }
@@ -22,6 +25,8 @@ pub fn load(state: State, id: Str) -> Boiling {
 pub data Baseline { product: Text, reference: Boiling, stages: Stages }
 
 pub fn of_product(state: State, product: Str) -> Baseline {
+  claim if succeeds { result.reference.is_passed() }
+
   chosen = state.references.get(product)
     else fail error.conflict("The product has no reference batch yet.", code: "no_reference")
 

@@ -1,12 +1,14 @@
-// The routes that look at a product's batches over a period.
+// The routes that look at a product's batches together.
 import error
 import format
 import json { Json }
 import server/http { Request, SignedIn }
 import server/verbs { Verbs }
+import ./band { BandPoint }
 import ./baseline
 import ./batches { BatchView }
 import ./callers { Supervisor }
+import ./normal
 import ./paging { PageWanted }
 import ./state { database, State }
 import ./time_lost { Loss }
@@ -14,6 +16,7 @@ import ./time_lost { Loss }
 pub fn add_routes(edit router: http.Router<Text>) {
   router.read("GET /products/:product/batches", list_batches)
   router.read("GET /products/:product/time-lost", show_time_lost)
+  router.read("GET /products/:product/band", show_band)
 }
 
 // The batches that started at or after `from`, and before `to`.
@@ -85,4 +88,13 @@ fn add_up_time_lost(state: State, product: Str, period: Period, max_batches: Int
   pans = by_pan.map((pan, loss) => PanLoss { pan, loss: format.Flat(loss) })
   worst_first = pans.sorted_by(row => (-row.loss.value.lost_seconds, row.pan[..]))
   TimeLost { reference: base.reference.id, all_pans, pans: worst_first }
+}
+
+data BandView is Json { reference: Text, batches: List<Text>, points: List<BandPoint> }
+
+fn show_band(_: Supervisor, request: Request, product: Str) -> BandView {
+  database.read(request, state => {
+    usual = normal.band_without(state, baseline.of_product(state, product), none)
+    BandView { reference: usual.reference.id, batches: usual.members, points: usual.points }
+  })
 }

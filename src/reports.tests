@@ -1,6 +1,6 @@
 import server/scenarios { Reply }
-import ./refinery { boil, caller, choose_reference, start_batch, with_server }
-import ./synthetic { Plan }
+import ./refinery { boil, caller, choose_reference, grade_batch, start_batch, with_server }
+import ./synthetic { Fault, Plan }
 
 with scenarios
 
@@ -58,5 +58,31 @@ test "batches are listed newest first, however odd their dates" {
     first = report("batches?limit=2")
     expect first.text_at("batches.0.id") == "future" and first.text_at("batches.1.id") == "now"
     expect report("batches?cursor={first.text_at("next")}").text_at("batches.0.id") == "past"
+  })
+}
+
+test "the band follows the lab's grades, and nothing else changes it" {
+  with_server(() => {
+    for i in 0..4 { boil("good-{i}", Plan { seed: i, interval: 120 }, true) }
+    _ = choose_reference("good-0")
+    expect report("band").text_at("error") == "too_few_passed"
+    boil("good-4", Plan { seed: 4, interval: 120 }, true)
+    first = report("band")
+    expect first.int_at("batches.size") == 5 and first.int_at("points.size") == 71
+
+    leak = Plan {
+      interval: 120,
+      faults: [Fault { sensor: :vacuum, offset: -9.0, from: 0, to: 9000 }],
+    }
+
+    boil("failed", leak, false)
+    boil("ungraded", leak, none)
+    boil("brown", leak, true, product: "brown")
+    expect report("band").body == first.body
+
+    for id in ["failed", "ungraded"] { _ = grade_batch(id, true) }
+    expect report("band").json_at("points") != first.json_at("points")
+    for id in ["failed", "ungraded"] { _ = grade_batch(id, false) }
+    expect report("band").body == first.body
   })
 }

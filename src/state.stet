@@ -42,6 +42,7 @@ pub fn Batch.is_passed(self) -> Bool { @grade is some(grade) and grade.passed }
 pub data BatchIndexes {
   started: store.Index<(Text, Moment)>,
   finished: store.Index<(Text, Moment)>,
+  passed: store.Index<(Text, Moment)>,
 }
 
 BatchIndexes is store.Indexes<Text, Batch> {
@@ -49,6 +50,7 @@ BatchIndexes is store.Indexes<Text, Batch> {
     key = (batch.product, batch.started_at)
     @started.add(key)
     if batch.ending is not none { @finished.add(key) }
+    if batch.is_passed() { @passed.add(key) }
   }
 }
 

@@ -1,8 +1,10 @@
 // Made-up boilings whose true stages and faults are known.
 import random
+import ./baseline { Boiling }
 import ./profiles { Profile }
 import ./sensors { Amount, Conditions, Reading, Sensor, Value }
 import ./stages { Stage, Stages }
+import ./state { Grade }
 
 pub const stage_names: List<Text> = [
   "charge", "concentrate", "seed", "grow", "tighten", "discharge",
@@ -54,6 +56,10 @@ pub fn Plan.readings(self) -> List<Reading> {
 }
 
 pub fn Plan.profile(self) -> Profile { Profile.of_readings(@readings(), @seconds()) }
+
+pub fn Plan.boiling(self, id: Str, passed: Bool) -> Boiling {
+  Boiling { id, grade: Grade { label: "A", passed }, profile: @profile() }
+}
 
 fn Plan.true_value(self, sensor: Sensor, second: Int) -> F64 {
   var stage = 0, into = second
