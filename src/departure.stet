@@ -1,0 +1,72 @@
+// Finds where a batch first left the normal band and stayed out.
+import json { Json }
+import ./band { Band, Range }
+import ./baseline { Boiling }
+import ./sensors { Amount, Sensor }
+import ./warping
+
+// A departure lasts if it spans this long. It also needs a few points, or two stray readings on
+// either side of a silence would count.
+const lasting_seconds = 300
+const lasting_points = 3
+
+pub type Side = above | below
+
+// `value` and `normal` are at its first point. It's last seen at `until_second`.
+pub data Departure is Json {
+  sensor: Sensor,
+  side: Side,
+  second: Int,
+  until_second: Int,
+  value: Amount,
+  normal: Range,
+}
+
+// If two sensors depart at the same point, the one that stays out longer is named.
+pub fn first_lasting(band: Band, batch: Boiling) -> Departure? {
+  proved require not band.includes(batch.id)
+
+  points = batch.profile.points
+  matched =
+    warping.best_path(points, band.reference.profile.points).chunks_by(pair => pair.batch).list()
+  departures = Sensor.all.filter_map(sensor => {
+    samples = List.filled_by(points.size, at => Sample {
+      second: points[at].second,
+      value: points[at].conditions.value(sensor),
+      normal: widest(matched[at].map(pair => band.points[pair.reference].range(sensor))),
+    })
+
+    first_lasting_run(sensor, samples)
+  })
+
+  departures.min_by(departure => (departure.second, -departure.until_second))
+}
+
+// Where a batch hurried, one of its points stands for several of the reference's.
+fn widest(ranges: [Range]) -> Range {
+  var all = ranges[0]
+  for range in ranges {
+    all = Range { low: min(all.low, range.low), high: max(all.high, range.high) }
+  }
+
+  all
+}
+
+data Sample { second: Int, value: Amount, normal: Range }
+
+fn Sample.side(self) -> Side? {
+  if @value > @normal.high { :above } else if @value < @normal.low { :below } else { none }
+}
+
+fn first_lasting_run(sensor: Sensor, samples: [Sample]) -> Departure? {
+  for run in samples.chunks_by(sample => sample.side()) {
+    (first, last) = (run[0], run[run.size - 1])
+    side = first.side() else continue
+    if run.size >= lasting_points and last.second - first.second >= lasting_seconds {
+      Sample { second, value, normal } = first
+      return Departure { sensor, side, second, until_second: last.second, value, normal }
+    }
+  }
+
+  none
+}
