@@ -12,6 +12,10 @@ pub data Boiling { id: Text, grade: Grade?, profile: Profile }
 
 pub fn Boiling.is_passed(self) -> Bool { @grade is some(grade) and grade.passed }
 
+pub spec fn was_passed(state: State, id: Str) -> Bool {
+  state.batches.row(id) is some(batch) and batch.grade is some(grade) and grade.passed
+}
+
 pub fn load(state: State, id: Str) -> Boiling {
   claim result.id == id and state.profiles.row(id) == some(result.profile)
   claim state.batches.row(id) is some(stored) and result.grade == stored.grade
@@ -25,7 +29,9 @@ pub fn load(state: State, id: Str) -> Boiling {
 pub data Baseline { product: Text, reference: Boiling, stages: Stages }
 
 pub fn of_product(state: State, product: Str) -> Baseline {
-  claim if succeeds { result.reference.is_passed() }
+  claim if succeeds {
+    result.reference.is_passed() and was_passed(state, result.reference.id)
+  }
 
   chosen = state.references.get(product)
     else fail error.conflict("The product has no reference batch yet.", code: "no_reference")

@@ -21,6 +21,15 @@ pub fn own_batch(state: State, id: Str, pan: Str) -> Batch {
   batch
 }
 
+pub fn finished_batch(state: State, id: Str) -> Batch {
+  batch = error.found(state.batches.get(id))
+  if batch.ending is none {
+    fail error.conflict("The batch hasn't finished.", code: "still_boiling")
+  }
+
+  batch
+}
+
 pub data BatchView {
   id: Text,
   pan: Text,
@@ -102,14 +111,9 @@ fn finish(pan: Pan, request: Request, id: Str, given: Finish) -> Response {
 // A later grade replaces an earlier one, as after a retest.
 fn set_grade(lab: Lab, request: Request, id: Str, grade: Grade) -> Response {
   database.write(request, lab.caller, (state, _) => {
-    var batch = error.found(state.batches.get(id))
-    if batch.ending is none { fail still_boiling() }
+    var batch = finished_batch(state, id)
     batch.grade = grade
     state.batches.put(id, batch)
     http.json_of(200, view(id, batch))
   })
-}
-
-pub fn still_boiling() -> error.Error {
-  error.conflict("The batch hasn't finished.", code: "still_boiling")
 }

@@ -1,5 +1,4 @@
 // The routes that compare one batch with its product's reference.
-import error
 import json { Json }
 import server/http { Request }
 import server/verbs { Verbs }
@@ -16,8 +15,7 @@ pub fn add_routes(edit router: http.Router<Text>) {
 }
 
 fn with_baseline(state: State, id: Str) -> (Boiling, Baseline) {
-  batch = error.found(state.batches.get(id))
-  if batch.ending is none { fail batches.still_boiling() }
+  batch = batches.finished_batch(state, id)
   (baseline.load(state, id), baseline.of_product(state, batch.product))
 }
 

@@ -11,6 +11,7 @@ import server/saved_state_disk
 import ./batches
 import ./callers
 import ./comparisons
+import ./departures
 import ./readings
 import ./references
 import ./reports
@@ -22,6 +23,7 @@ fn add_routes(edit router: http.Router<Text>) {
   references.add_routes(edit router)
   comparisons.add_routes(edit router)
   reports.add_routes(edit router)
+  departures.add_routes(edit router)
   router.health("/healthz", () => true)
 }
 

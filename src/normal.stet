@@ -1,15 +1,11 @@
 // Chooses the stored batches that make up a band.
 import error
 import ./band { Band }
-import ./baseline { Baseline }
+import ./baseline { Baseline, was_passed }
 import ./state { State }
 
 // Normal follows the latest good batches, since syrup and pans change over a season.
 const max_members = 100
-
-spec fn was_passed(state: State, id: Str) -> Bool {
-  state.batches.row(id) is some(batch) and batch.grade is some(grade) and grade.passed
-}
 
 // The product's band, made without the batch that it's going to judge.
 pub fn band_without(state: State, base: Baseline, judged: Str?) -> Band {

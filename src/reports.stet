@@ -9,7 +9,7 @@ import ./baseline
 import ./batches { BatchView }
 import ./callers { Supervisor }
 import ./normal
-import ./paging { PageWanted }
+import ./paging { PageWanted, Period }
 import ./state { database, State }
 import ./time_lost { Loss }
 
@@ -18,23 +18,6 @@ pub fn add_routes(edit router: http.Router<Text>) {
   router.read("GET /products/:product/time-lost", show_time_lost)
   router.read("GET /products/:product/band", show_band)
 }
-
-// The batches that started at or after `from`, and before `to`.
-data Period is http.Query { from: Moment? = none, to: Moment? = none }
-
-// The two ends of the period, as keys of an index by product and start.
-fn Period.keys(self, product: Str) -> ((Text, Moment), (Text, Moment)) {
-  (from, to) = (@from else earliest, @to else latest)
-  if from > to {
-    fail error.bad_request("`from` is after `to`.", code: "bad_period")
-  }
-
-  ((product, from), (product, to))
-}
-
-// These are outside the years 0 to 9999, which are all that RFC 3339 can write.
-const earliest = Moment.from_seconds(-300_000_000_000)
-const latest = Moment.from_seconds(300_000_000_000)
 
 data Batches { batches: List<BatchView>, next: Text? }
 Batches is Json { writes_null = true }

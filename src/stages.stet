@@ -78,3 +78,10 @@ pub fn longest_overrun(times: [StageTime]) -> Text? {
   worst = try times.min_by(time => -time.lost_seconds)
   if worst.lost_seconds > 0 { worst.name } else { none }
 }
+
+// A stage that took no time has no second of its own, and the batch's end is in the last that did.
+pub fn stage_at(times: [StageTime], second: Int) -> Text {
+  stage = times.last_where(time => time.seconds > 0 and time.starts_at_second <= second)
+    else panic("the stages cover the batch")
+  stage.name
+}

@@ -70,3 +70,10 @@ test "any two histories give stages that tile the batch" (
 
   expect reached == batch.seconds
 }
+
+test "a stage has its first second, and the last one has the batch's end" {
+  reference = Plan {}.profile()
+  times = stage_times(Alignment(reference, reference), usual_stages())
+  expect [0, 599, 600, 8400].map(second => stage_at(times, second))
+    == ["charge", "charge", "concentrate", "discharge"]
+}

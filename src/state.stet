@@ -43,6 +43,7 @@ pub data BatchIndexes {
   started: store.Index<(Text, Moment)>,
   finished: store.Index<(Text, Moment)>,
   passed: store.Index<(Text, Moment)>,
+  failed: store.Index<(Text, Moment)>,
 }
 
 BatchIndexes is store.Indexes<Text, Batch> {
@@ -50,7 +51,9 @@ BatchIndexes is store.Indexes<Text, Batch> {
     key = (batch.product, batch.started_at)
     @started.add(key)
     if batch.ending is not none { @finished.add(key) }
-    if batch.is_passed() { @passed.add(key) }
+    if batch.grade is some(grade) {
+      if grade.passed { @passed.add(key) } else { @failed.add(key) }
+    }
   }
 }
 

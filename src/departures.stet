@@ -1,0 +1,101 @@
+// The routes that judge batches against the normal band.
+import error
+import format
+import json { Json }
+import server/http { Request }
+import server/verbs { Verbs }
+import ./band { Band }
+import ./baseline { Baseline, Boiling }
+import ./batches { BatchView }
+import ./callers { Supervisor }
+import ./departure { Departure }
+import ./normal
+import ./paging { PageWanted, Period }
+import ./stages
+import ./state { database, Batch }
+
+pub fn add_routes(edit router: http.Router<Text>) {
+  router.read("GET /batches/:id/departure", show)
+  router.read("GET /products/:product/departures", list_poor_batches)
+}
+
+data DepartureView is Json { at: Moment, stage: Text, found: format.Flat<Departure> }
+
+fn judge(base: Baseline, usual: Band, batch: Boiling, started_at: Moment) -> DepartureView? {
+  proved require not usual.includes(batch.id)
+
+  found = try departure.first_lasting(usual, batch)
+  DepartureView {
+    at: started_at + Duration.from_seconds(found.second),
+    stage: stages.stage_at(base.stage_times(batch), found.second),
+    found: format.Flat(found),
+  }
+}
+
+data Judgment { reference: Text, band_batches: List<Text>, departure: DepartureView? }
+Judgment is Json { writes_null = true }
+
+// Any finished batch can be judged, so a supervisor needn't wait for the lab.
+fn show(_: Supervisor, request: Request, id: Str) -> Judgment {
+  database.read(request, state => {
+    stored = batches.finished_batch(state, id)
+    base = baseline.of_product(state, stored.product)
+    if base.reference.id == id {
+      fail error.conflict("The band is built around this batch.", code: "is_reference")
+    }
+
+    usual = normal.band_without(state, base, id)
+    Judgment {
+      reference: base.reference.id,
+      band_batches: usual.members,
+      departure: judge(base, usual, baseline.load(state, id), stored.started_at),
+    }
+  })
+}
+
+data PoorBatch { batch: BatchView, departure: DepartureView? }
+PoorBatch is Json { writes_null = true }
+
+data PoorBatches {
+  reference: Text,
+  band_batches: List<Text>,
+  batches: List<PoorBatch>,
+  next: Text?,
+}
+
+PoorBatches is Json { writes_null = true }
+
+fn list_poor_batches(
+  _: Supervisor,
+  request: Request,
+  product: Str,
+  period: Period,
+  wanted: PageWanted,
+) -> PoorBatches {
+  (from, to) = period.keys(product)
+  database.read(request, state => {
+    base = baseline.of_product(state, product)
+
+    // No failed batch is in any band, so one serves for them all.
+    usual = normal.band_without(state, base, none)
+    newest_first = state.batches.all_by(it => it.failed).from(from).before(to).reversed()
+    page =
+      newest_first.page(wanted.cursor, wanted.limit, (id, stored) => some((copy id, copy stored)))
+    var poor = List<PoorBatch>()
+    for (id, stored) in page.items {
+      batch = baseline.load(state, id)
+      if batch.is_passed() { panic("the index has only failed batches") }
+      poor.push(PoorBatch {
+        batch: batches.view(id, stored),
+        departure: judge(base, usual, batch, stored.started_at),
+      })
+    }
+
+    PoorBatches {
+      reference: base.reference.id,
+      band_batches: usual.members,
+      batches: poor,
+      next: page.next,
+    }
+  })
+}

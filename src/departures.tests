@@ -1,0 +1,72 @@
+import tasks
+import server/scenarios { Reply }
+import ./refinery { boil, caller, choose_reference, grade_batch, with_server }
+import ./synthetic { Fault, Plan }
+
+with scenarios
+
+fn departure_of(id: Str) -> Reply { caller("sue").get("/batches/{id}/departure") }
+
+fn poor_batches(query: Str = "") -> Reply { caller("sue").get("/products/white/departures{query}") }
+
+fn boil_good_batches(count: Int) {
+  for i in 0..count { boil("good-{i}", Plan { seed: i, interval: 120 }, true) }
+  expect choose_reference("good-0").status() == 200
+}
+
+fn leaking() -> Plan {
+  Plan {
+    seed: 99,
+    interval: 120,
+    faults: [Fault { sensor: :vacuum, offset: -6.0, from: 3600, to: 4800 }],
+  }
+}
+
+test "each poor batch is listed with its first lasting departure, if it has one" {
+  with_server(() => {
+    boil_good_batches(5)
+    boil("leak", leaking(), false, pan: "pan-2", at: "2027-02-03T06:00:00Z")
+    boil("puzzle", Plan { seed: 98, interval: 120 }, false, at: "2027-02-02T06:00:00Z")
+    boil("ungraded", leaking(), none)
+
+    first = poor_batches("?limit=1")
+    expect first.text_at("batches.0.batch.pan") == "pan-2"
+    expect first.json_at("batches.0.departure") == departure_of("leak").json_at("departure")
+    expect ["at", "stage", "sensor", "side"].map(
+      field => first.text_at("batches.0.departure.{field}")
+    ) == ["2027-02-03T07:00:00.000Z", "grow", "vacuum", "below"]
+
+    rest = poor_batches("?cursor={first.text_at("next")}")
+    expect rest.int_at("batches.size") == 1 and rest.json_at("batches.0.departure") == "null"
+    expect poor_batches("?to=2027-02-03T00:00:00Z").text_at("batches.0.batch.id") == "puzzle"
+    expect departure_of("ungraded").int_at("departure.second") == 3600
+    expect caller("lab").get("/products/white/departures").status() == 403
+    expect caller("pan-2").get("/batches/leak/departure").status() == 403
+  })
+}
+
+test "a passed batch can't vouch for itself" {
+  with_server(() => {
+    boil_good_batches(5)
+    expect departure_of("good-1").text_at("error") == "too_few_passed"
+    expect departure_of("good-0").text_at("error") == "is_reference"
+
+    // With both of these in it, the band would be wide enough to hide their leak.
+    for id in ["leak", "twin"] { boil(id, leaking(), true) }
+    judged = departure_of("leak")
+    expect judged.int_at("departure.second") == 3600
+    expect judged.contains("twin") and not judged.json_at("band_batches").contains("leak")
+  })
+}
+
+test "a batch that's regraded during a report is either in the band or judged, never both" {
+  with_server(() => {
+    boil_good_batches(5)
+    boil("leak", leaking(), false)
+    (regraded, listed) =
+      simulate(only: [], () => tasks.all(() => grade_batch("leak", true), () => poor_batches()))
+    expect regraded.status() == 200
+    expect listed.json_at("band_batches").contains("leak")
+      != listed.json_at("batches").contains("leak")
+  })
+}
