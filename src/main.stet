@@ -22,8 +22,13 @@ fn add_routes(edit router: http.Router<Text>) {
   readings.add_routes(edit router)
   references.add_routes(edit router)
   comparisons.add_routes(edit router)
-  reports.add_routes(edit router)
-  departures.add_routes(edit router)
+
+  // These align up to thousands of batches, so they run long, behind the pans' requests.
+  router.with(http.Options { slow: :cut }, group => {
+    reports.add_routes(edit group)
+    departures.add_routes(edit group)
+  })
+
   router.health("/healthz", () => true)
 }
 
