@@ -70,3 +70,12 @@ test "a batch that's regraded during a report is either in the band or judged, n
       != listed.json_at("batches").contains("leak")
   })
 }
+
+test "a pan's wrong clock doesn't spoil the list" {
+  at = each("9999-12-31T23:59:59Z", "9999-12-31T23:59:59-23:00", "0000-01-01T00:00:00+23:00")
+  with_server(() => {
+    boil_good_batches(5)
+    boil("leak", leaking(), false, at: at)
+    expect poor_batches().int_at("batches.0.departure.second") == 3600
+  })
+}
