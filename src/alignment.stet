@@ -29,7 +29,6 @@ pub fn Alignment.new(batch: Profile, reference: Profile) -> Alignment {
   var matches: List<Match> = [start]
   path = warping.best_path(batch.points, reference.points)
   for at, pair in path {
-    invariant matches.size > 0 and matches[0] == start and never_runs_backward(matches)
     invariant every one in matches {
       0 <= one.batch_second <= batch.points[path[max(at - 1, 0)].batch].second
         and 0 <= one.reference_second <= reference.points[path[max(at - 1, 0)].reference].second

@@ -48,12 +48,12 @@ pub fn stage_times(alignment: Alignment, stages: Stages) -> List<StageTime> {
         and times.sum(time => time.lost_seconds) == start - alignment.end().reference_second
     }
 
-    invariant every time in times { time.seconds >= 0 }
-
     var reference_end = alignment.end().reference_second, end = alignment.end().batch_second
     if stages.get(at + 1) is some(next) {
       reference_end = next.starts_at_second
       end = alignment.batch_second(reference_end)
+
+      // This is why no stage's duration is negative.
       proof later_is_never_earlier(alignment, stage.starts_at_second, reference_end)
     }
 

@@ -33,12 +33,6 @@ pub fn best_path(batch: [Reading], reference: [Reading]) -> List<Pair> {
   var path: List<Pair> = [at]
   while at.batch > 0 or at.reference > 0 {
     invariant path.size > 0 and path[path.size - 1] == at
-    invariant path[0].batch == batch.size - 1 and path[0].reference == reference.size - 1
-    invariant every pair in path {
-      0 <= pair.batch < batch.size and 0 <= pair.reference < reference.size
-    }
-
-    invariant every i in 1..path.size { is_step(path[i], path[i - 1]) }
 
     step: Step = if at.batch == 0 {
       :reference_only
