@@ -8,6 +8,13 @@
 - **What is a poor batch?** One that the lab failed. The lab says so itself, beside its grade.
 - **How long is "lasting", and how wide is "normal"?** A process engineer should confirm the five
   minutes and the tolerances that were chosen here.
+- **Is it acceptable that a fault can pass for a change of speed?** Where one sensor alone shows a
+  stage's progress, as concentration does before seeding, an offset in it is aligned away. It then
+  shows as time lost or gained, or not at all.
+- **Should an old batch be judged by the normal of its own day?** Every comparison uses today's
+  reference and band, so a past answer can change.
+- **Should a supervisor be able to withdraw a batch?** Nothing is ever deleted. A batch that was
+  abandoned halfway, or finished with a wrong length, counts in the time lost once it's finished.
 
 ## Rules that must always hold
 1. An alignment never runs backward in time.
@@ -16,3 +23,26 @@
 4. A batch is never judged against a band that includes itself.
 5. Only the lab grades a batch, and only a batch's own pan writes its history.
 6. A reading that was accepted is never lost or changed, and a finished batch takes no more.
+
+## Other rules
+- The pan chooses a batch's id, which is unique across pans. Ids and products are 1 to 64 letters,
+  digits, `-` or `_`.
+- A batch lasts at most 24 hours, with at most one reading for each whole second. It needs two
+  readings to finish, and can't end before its last one.
+- A post has up to 10,000 readings, in any order, and is taken whole or not at all. Other values for a
+  second that's already stored are refused. Values are from -10 to 110, and rounded to two places.
+- Only a finished batch is graded or compared. A later grade replaces an earlier one, at once.
+- A reference is a passed batch of its product, with 1 to 50 stages. If the lab later fails it, the
+  product's comparisons are refused until it's passed again or replaced.
+- For comparing, a history is averaged over 500 equal spans of time. A span with no readings is left
+  out. A batch with a long gap is still compared, so `longest_gap_seconds` says how far to trust it.
+- The tolerances are 2 for level, 1 for vacuum and 0.5 for concentration. In matching moments, a
+  sensor's difference is counted in tolerances, up to five.
+- The band is made of the product's 100 passed batches that started last, leaving out the one being
+  judged, and needs at least five. At each point it drops the highest and lowest twentieth of their
+  values, rounded up, and adds one tolerance on each side. A value on its edge is normal.
+- The reference itself is never judged. Any other finished batch can be, whatever its grade.
+- A departure is lasting if one sensor stays out on one side for five minutes and three points. Of two
+  that begin together, the longer is named.
+- A period has the batches that started at or after `from` and before `to`. Time lost counts all the
+  finished ones, whatever their grades, and refuses a period with over 5,000.
