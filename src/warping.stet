@@ -1,6 +1,5 @@
 // Dynamic time warping, which pairs the similar moments of two batches that ran at different
 // speeds.
-import arrays
 import ./sensors { Conditions, Reading, Sensor }
 
 // A point of the batch and a point of the reference, by their positions.
@@ -94,9 +93,15 @@ fn cheapest_arrivals(batch: [Reading], reference: [Reading]) -> List<Step> {
 type Scaled = [i32; 3]
 
 fn scaled(conditions: Conditions) -> Scaled {
-  arrays.map([Sensor.level, :vacuum, :concentration], sensor => {
-    i32(conditions.value(sensor).units * 100 / sensor.tolerance.units)
-  })
+  [
+    in_tolerances(conditions, :level),
+    in_tolerances(conditions, :vacuum),
+    in_tolerances(conditions, :concentration),
+  ]
+}
+
+fn in_tolerances(conditions: Conditions, sensor: Sensor) -> i32 {
+  i32(conditions.value(sensor).units * 100 / sensor.tolerance.units)
 }
 
 // A sensor counts for five tolerances at most. Without that cap, one that had gone wrong would drag
