@@ -75,7 +75,8 @@ has the finer rules, such as what counts as normal and as lasting.
 
 **Only tested**
 - The alignment is the closest match, compared with a search of every path on small inputs.
-- On made-up boilings, stage starts and faults are found to within two minutes. It hasn't seen a real
+- On made-up boilings, stage starts and faults are found to within two minutes. Their sensors are
+  noisy but well calibrated, and offsets between pans make it less exact. It hasn't seen a real
   pan's data.
 - The band's edges, which departure is the first lasting one, the reports' totals, who may read what,
   and the JSON of the replies.

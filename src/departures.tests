@@ -9,8 +9,8 @@ fn departure_of(id: Str) -> Reply { caller("sue").get("/batches/{id}/departure")
 
 fn poor_batches(query: Str = "") -> Reply { caller("sue").get("/products/white/departures{query}") }
 
-fn boil_good_batches(count: Int) {
-  for i in 0..count { boil("good-{i}", Plan { seed: i, interval: 120 }, true) }
+fn boil_good_batches(count: Int, interval: Int = 120) {
+  for i in 0..count { boil("good-{i}", Plan { seed: i, interval }, true) }
   expect choose_reference("good-0").status() == 200
 }
 
@@ -61,8 +61,8 @@ test "a passed batch can't vouch for itself" {
 
 test "a batch that's regraded during a report is either in the band or judged, never both" {
   with_server(() => {
-    boil_good_batches(5)
-    boil("leak", leaking(), false)
+    boil_good_batches(5, interval: 4200)
+    boil("leak", Plan { ..leaking(), interval: 4200 }, false)
     (regraded, listed) =
       simulate(only: [], () => tasks.all(() => grade_batch("leak", true), () => poor_batches()))
     expect regraded.status() == 200
