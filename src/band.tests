@@ -1,4 +1,5 @@
-import ./synthetic { Plan }
+import random
+import ./synthetic { Plan, hand_made, random_values }
 
 fn at_levels(levels: [Int]) -> List<Conditions> {
   levels.map(level => Conditions { level: Amount(level), vacuum: 80, concentration: 70 })
@@ -29,4 +30,61 @@ test "batches of different speeds make a narrow band around the reference" {
       expect high - low <= sensor.tolerance * 3
     }
   }
+}
+
+test "the twentieth that's dropped is rounded up" {
+  (count, dropped) = each((5, 1), (20, 1), (21, 2), (40, 2), (41, 3), (80, 4), (81, 5), (99, 5))
+  expect normal_range(at_levels(List.filled_by(count, i => count - i)), :level)
+    == Range { low: Amount(1 + dropped - 2), high: Amount(count - dropped + 2) }
+}
+
+test "a member that lingered at a point of the reference gives its average there" {
+  reference = hand_made("ref", [0, 50, 100].map(level => (level, 80, 70)))
+  lingering = [0, 46, 48, 53, 100].map(level => (level, 80, 70))
+  band = Band(reference, List.filled_by(5, i => hand_made("{i}", lingering)))
+  expect band.points.map(point => (point.reference_second, point.level)) == [
+    (0, Range { low: -2, high: 2 }),
+    (150, Range { low: 47, high: 51 }),
+    (300, Range { low: 98, high: 102 }),
+  ]
+}
+
+// One range of the band, as NOTES.md words it. It shares only the path with the real code.
+fn plain_range(reference: Boiling, members: [Boiling], at: Int, sensor: Sensor) -> Range {
+  var values = members.map(member => {
+    matching = warping.best_path(member.profile.points, reference.profile.points)
+      .filter(pair => pair.reference == at)
+      .map(pair => plain_value(member.profile.points[pair.batch].conditions, sensor))
+    matching.sum().div(matching.size, :half_even)
+  })
+
+  values.sort()
+  var dropped = 0
+  while dropped * 20 < members.size {
+    values = copy values[1..values.size - 1]
+    dropped += 1
+  }
+
+  tolerances: [Amount; 3] = [2, 1, 0.5]
+  Range {
+    low: values[0] - tolerances[Int(sensor)],
+    high: values[values.size - 1] + tolerances[Int(sensor)],
+  }
+}
+
+fn plain_value(conditions: Conditions, sensor: Sensor) -> Amount {
+  [conditions.level, conditions.vacuum, conditions.concentration][Int(sensor)]
+}
+
+test "a band is what a plain version makes of the same batches" (seed: Int) {
+  var rng = random.new(seed), members = List<Boiling>()
+  reference = hand_made("ref", random_values(edit rng, 4))
+  for i in 0..5 + rng.below(20) { members.push(hand_made("{i}", random_values(edit rng, 6))) }
+  expect Band(reference, members).points
+    == List.filled_by(reference.profile.points.size, at => BandPoint {
+      reference_second: at * 150,
+      level: plain_range(reference, members, at, :level),
+      vacuum: plain_range(reference, members, at, :vacuum),
+      concentration: plain_range(reference, members, at, :concentration),
+    })
 }

@@ -83,3 +83,26 @@ pub fn odd_profile(first: Reading, more: [Reading], tail: u8) -> Profile {
   readings.dedup_by(one => one.second)
   Profile.of_readings(readings, min(readings[readings.size - 1].second + tail, sensors.max_seconds))
 }
+
+// A passed batch with exactly these points, 150 seconds apart. Each is a level, a vacuum and a
+// concentration.
+pub fn hand_made(id: Str, values: [(Int, Int, Int)]) -> Boiling {
+  points = List.filled_by(values.size, at => Reading {
+    second: at * 150,
+    conditions: Conditions {
+      level: Amount(values[at].0),
+      vacuum: Amount(values[at].1),
+      concentration: Amount(values[at].2),
+    },
+  })
+
+  profile = Profile { seconds: values.size * 150, points }
+  Boiling { id, grade: Grade { label: "A", passed: true }, profile }
+}
+
+// From 1 to `max_size` points, whose values are close enough together that paths often stretch.
+pub fn random_values(edit rng: random.Rng, max_size: Int) -> List<(Int, Int, Int)> {
+  var values = List<(Int, Int, Int)>()
+  for _ in 0..=rng.below(max_size) { values.push((rng.below(9), rng.below(5), rng.below(3))) }
+  values
+}
