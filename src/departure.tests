@@ -1,5 +1,5 @@
 import random
-import ./synthetic { Fault, Plan }
+import ./synthetic { Fault, Plan, hand_made, random_values }
 
 // Each stage takes from 80% to 130% of its usual time.
 fn varied(seed: Int) -> Plan {
@@ -82,4 +82,111 @@ test "the run that's found is the first that a search of every stretch finds" (
   }
 
   expect start_of_run(steps) == starts.min()
+}
+
+// Judges a batch against five good ones that are just like the reference.
+fn judge_against(usual: [(Int, Int, Int)], judged: [(Int, Int, Int)]) -> Departure? {
+  members = List.filled_by(5, i => hand_made("good-{i}", usual))
+  first_lasting(Band(hand_made("ref", usual), members), hand_made("judged", judged))
+}
+
+test "of two departures that begin together, the longer is named" {
+  (level_until, vacuum_until, named) = each((3, 4, Sensor.vacuum), (4, 3, Sensor.level))
+  judged = List.filled_by(6, at => {
+    (
+      if 1 <= at <= level_until { 60 } else { 50 },
+      if 1 <= at <= vacuum_until { 70 } else { 80 },
+      70,
+    )
+  })
+
+  expect judge_against(List.filled(6, (50, 80, 70)), judged) is some(found)
+    and (found.sensor, found.second, found.until_second) == (named, 150, 600)
+}
+
+test "a point that matches several of the reference's is judged by the widest of their ranges" {
+  // The batch's first point matches the reference's first three, in whatever order their vacuums
+  // are.
+  hurried = each([74, 80, 86], [80, 86, 74], [86, 74, 80]).map(vacuum => (0, vacuum, 70))
+  usual = hurried + [(30, 80, 70), (60, 80, 70), (90, 80, 70)]
+  found = judge_against(usual, [0, 30, 60, 90].map(level => (level, 50, 70)))
+  expect found?.second == 0 and found?.normal == Range { low: 73, high: 87 }
+}
+
+// Every lasting departure, found by trying each stretch of each sensor, on each side. It shares
+// only the path with the real code.
+fn plain_departures(band: Band, batch: Boiling) -> List<Departure> {
+  points = batch.profile.points
+  path = warping.best_path(points, band.reference.profile.points)
+  var all = List<Departure>()
+  for sensor in Sensor.all {
+    values = points.map(point => {
+      Amount(
+        [point.conditions.level, point.conditions.vacuum, point.conditions.concentration][Int(
+          sensor
+        )]
+      )
+    })
+
+    normals = List.filled_by(points.size, at => {
+      ranges = path.filter(pair => pair.batch == at).map(pair => {
+        there = band.points[pair.reference]
+        [there.level, there.vacuum, there.concentration][Int(sensor)]
+      })
+
+      Range {
+        low: ranges.map(range => range.low).min() else panic("every point is matched"),
+        high: ranges.map(range => range.high).max() else panic("every point is matched"),
+      }
+    })
+
+    for side in Side.all {
+      is_out = List.filled_by(points.size, at => match side {
+        :above => values[at] > normals[at].high
+        :below => values[at] < normals[at].low
+      })
+
+      for from in 0..points.size {
+        for to in from + 2..points.size {
+          (second, until_second) = (points[from].second, points[to].second)
+          if is_out[from..to + 1].has(false) or until_second - second < 300 { continue }
+          all.push(Departure {
+            sensor,
+            side,
+            second,
+            until_second,
+            value: values[from],
+            normal: normals[from],
+          })
+        }
+      }
+    }
+  }
+
+  all
+}
+
+test "the departure that's named is the first, and then the longest, of all that there are" (
+  seed: Int,
+) {
+  var rng = random.new(seed)
+  usual = random_values(edit rng, 10)
+  band = Band(hand_made("ref", usual), List.filled_by(5, i => hand_made("good-{i}", usual)))
+  for _ in 0..20 {
+    // Each sensor is a little off throughout, so that many of the batches depart.
+    (level, vacuum, concentration) = (rng.below(9) - 4, rng.below(5) - 2, rng.below(3) - 1)
+    judged =
+      random_values(edit rng, 8).map(((a, b, c)) => (a + level, b + vacuum, c + concentration))
+    batch = hand_made("judged", judged)
+    all = plain_departures(band, batch)
+    if first_lasting(band, batch) is some(found) {
+      expect all.has(found)
+      expect all.all(other => found.second <= other.second)
+      expect all.all(
+        other => found.second < other.second or found.until_second >= other.until_second
+      )
+    } else {
+      expect all.is_empty()
+    }
+  }
 }
