@@ -36,6 +36,13 @@ pub fn stage_times(alignment: Alignment, stages: Stages) -> List<StageTime> {
   claim result.sum(time => time.lost_seconds)
     == alignment.end().batch_second - alignment.end().reference_second
   claim every time in result { time.seconds >= 0 }
+  claim every at, time in result { time.name == stages[at].name }
+
+  // Each stage starts where the one before it ended.
+  claim result[0].starts_at_second == 0
+  claim every at in 1..result.size {
+    result[at].starts_at_second == result[at - 1].starts_at_second + result[at - 1].seconds
+  }
 
   var times = List<StageTime>(), start = 0
   for at, stage in stages {
@@ -75,8 +82,19 @@ pub fn stage_times(alignment: Alignment, stages: Stages) -> List<StageTime> {
 
 // The stage that lost the most time, if any lost some. A tie goes to the earlier one.
 pub fn longest_overrun(times: [StageTime]) -> Text? {
+  claim (result is none) == every time in times { time.lost_seconds <= 0 }
+  claim if result is some(name) {
+    any at in 0..times.size { times[at].name == name and is_first_of_the_worst(times, at) }
+  }
+
   worst = try times.min_by(time => -time.lost_seconds)
   if worst.lost_seconds > 0 { worst.name } else { none }
+}
+
+spec fn is_first_of_the_worst(times: [StageTime], at: Int) -> Bool {
+  0 <= at < times.size
+    and (every time in times { time.lost_seconds <= times[at].lost_seconds })
+    and (every earlier in 0..at { times[earlier].lost_seconds < times[at].lost_seconds })
 }
 
 // A stage that took no time has no second of its own, and the batch's end is in the last that did.

@@ -77,3 +77,25 @@ test "a stage has its first second, and the last one has the batch's end" {
   expect [0, 599, 600, 8400].map(second => stage_at(times, second))
     == ["charge", "charge", "concentrate", "discharge"]
 }
+
+// Stages named "0", "1" and so on, which each took 100 seconds in the reference.
+fn lasting(seconds: [Int]) -> List<StageTime> {
+  List.filled_by(seconds.size, at => StageTime {
+    name: "{at}",
+    starts_at_second: seconds[..at].sum(),
+    seconds: seconds[at],
+    reference_seconds: 100,
+    lost_seconds: seconds[at] - 100,
+  })
+}
+
+test "a tie for the longest overrun goes to the earlier stage" {
+  expect longest_overrun(lasting([110, 150, 20, 150])) == "1"
+  expect longest_overrun(lasting([100, 101])) == "1"
+  expect longest_overrun(lasting([100, 20])) is none
+}
+
+test "no second is in a stage that took no time" {
+  times = lasting([0, 10, 0, 10, 0])
+  expect [0, 9, 10, 20].map(second => stage_at(times, second)) == ["1", "1", "3", "3"]
+}
