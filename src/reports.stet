@@ -1,6 +1,5 @@
 // The routes that look at a product's batches together.
 import error
-import format
 import json { Json }
 import server/http { Request, SignedIn }
 import server/verbs { Verbs }
@@ -11,7 +10,7 @@ import ./callers { Supervisor }
 import ./normal
 import ./paging { PageWanted, Period }
 import ./state { database, State }
-import ./time_lost { Loss }
+import ./time_lost { Loss, PanLoss, Tally }
 
 pub fn add_routes(edit router: http.Router<Text>) {
   router.read("GET /products/:product/batches", list_batches)
@@ -41,7 +40,6 @@ fn list_batches(
 // Each batch in a report is aligned afresh, so this bounds one request's work.
 const max_report_batches = 5_000
 
-data PanLoss is Json { pan: Text, loss: format.Flat<Loss> }
 data TimeLost is Json { reference: Text, all_pans: Loss, pans: List<PanLoss> }
 
 fn show_time_lost(_: Supervisor, request: Request, product: Str, period: Period) -> TimeLost {
@@ -49,6 +47,12 @@ fn show_time_lost(_: Supervisor, request: Request, product: Str, period: Period)
 }
 
 fn add_up_time_lost(state: State, product: Str, period: Period, max_batches: Int) -> TimeLost {
+  claim if succeeds {
+    time_lost.add_up_to(result.pans.map(row => row.loss.value), result.all_pans)
+  }
+
+  claim if succeeds { time_lost.is_worst_first(result.pans) }
+
   (from, to) = period.keys(product)
   base = baseline.of_product(state, product)
   found =
@@ -61,16 +65,12 @@ fn add_up_time_lost(state: State, product: Str, period: Period, max_batches: Int
     )
   }
 
-  var all_pans = Loss(base.stages), by_pan = Map<Text, Loss>()
+  var tally = Tally(base.stages)
   for (id, batch) in found {
-    times = base.stage_times(baseline.load(state, id))
-    all_pans.add(times)
-    by_pan.get_or_insert_by(batch.pan, () => Loss(base.stages)).add(times)
+    tally.add(batch.pan, base.stage_times(baseline.load(state, id)))
   }
 
-  pans = by_pan.map((pan, loss) => PanLoss { pan, loss: format.Flat(loss) })
-  worst_first = pans.sorted_by(row => (-row.loss.value.lost_seconds, row.pan[..]))
-  TimeLost { reference: base.reference.id, all_pans, pans: worst_first }
+  TimeLost { reference: base.reference.id, all_pans: tally.all_pans, pans: tally.worst_first() }
 }
 
 data BandView is Json { reference: Text, batches: List<Text>, points: List<BandPoint> }
