@@ -63,6 +63,7 @@ data Start is Json { product: Name, started_at: Moment }
 fn start(pan: Pan, request: Request, id: Str, new: Start) -> Response {
   _ = error.check_field("id", Name.of(id), "must be 1 to 64 letters, digits, - or _")
   database.write(request, pan.caller, (state, tx) => {
+    callers.require_role(tx, callers.pan_role)
     batch = Batch { pan: tx.user_id, product: new.product, started_at: new.started_at }
     if state.batches.get(id) is some(known) {
       if not known.has_same_start(batch) {
@@ -81,6 +82,7 @@ data Finish is Json { seconds: Second }
 
 fn finish(pan: Pan, request: Request, id: Str, given: Finish) -> Response {
   database.write(request, pan.caller, (state, tx) => {
+    callers.require_role(tx, callers.pan_role)
     var batch = own_batch(state, id, tx.user_id)
     if batch.ending is some(ending) {
       if ending.seconds == given.seconds { return http.json_of(200, view(id, batch)) }
@@ -110,7 +112,8 @@ fn finish(pan: Pan, request: Request, id: Str, given: Finish) -> Response {
 
 // A later grade replaces an earlier one, as after a retest.
 fn set_grade(lab: Lab, request: Request, id: Str, grade: Grade) -> Response {
-  database.write(request, lab.caller, (state, _) => {
+  database.write(request, lab.caller, (state, tx) => {
+    callers.require_role(tx, callers.lab_role)
     var batch = finished_batch(state, id)
     batch.grade = grade
     state.batches.put(id, batch)

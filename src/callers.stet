@@ -3,6 +3,7 @@ import error
 import server/auth
 import server/config
 import server/http { SignedIn }
+import server/saved_state { Tx }
 import server/verbs
 
 // These aren't ranks. A supervisor can't grade a batch, and the lab can't post readings.
@@ -46,4 +47,10 @@ pub InRole<wanted> is verbs.Caller<Text> {
     if by.role != wanted { fail error.forbidden() }
     InRole { caller: by }
   }
+}
+
+// A route has already refused other roles, but the proofs of `State.rules` only see what's tested
+// inside the change.
+pub fn require_role(tx: Tx, role: Int) {
+  if tx.role != role { fail error.forbidden() }
 }

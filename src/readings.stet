@@ -42,6 +42,7 @@ data Added is Json { added: Int }
 // Readings may come in any order, and more than once. Either all of them are taken, or none.
 fn add(pan: Pan, request: Request, id: Str, new: NewReadings) -> Response {
   database.write(request, pan.caller, (state, tx) => {
+    callers.require_role(tx, callers.pan_role)
     batch = batches.own_batch(state, id, tx.user_id)
     var added = 0
     for posted in new.readings {

@@ -15,7 +15,8 @@ pub fn add_routes(edit router: http.Router<Text>) {
 data Choice is Json { batch: Name, stages: Stages }
 
 fn choose(supervisor: Supervisor, request: Request, product: Str, chosen: Choice) -> Response {
-  database.write(request, supervisor.caller, (state, _) => {
+  database.write(request, supervisor.caller, (state, tx) => {
+    callers.require_role(tx, callers.supervisor_role)
     batch = state.batches.get(chosen.batch)
       else fail error.conflict("There's no such batch.", code: "unknown_batch")
     if batch.product != product {

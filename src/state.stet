@@ -77,6 +77,7 @@ pub State is store.Tables
 pub const database = saved_state.Database<State>.new()
 
 pub State is saved_state.Stored {
+  // Each rule guards every change as it's made, and is also proved for every route.
   fn rules(before: State, after: State, edit tx: Tx) {
     State { batches, readings, profiles, references } = after
 
@@ -86,35 +87,43 @@ pub State is saved_state.Stored {
       was.has_same_start(batch) and (was.ending == batch.ending or is_pan(tx, batch.pan))
     })
 
-    tx.guard_rule("only its own pan starts or finishes a batch", by_own_pan)
+    kept_by_own_pan = tx.keeps_rule("only its own pan starts or finishes a batch", by_own_pan)
+    proved require kept_by_own_pan
 
     graded_by_lab = batches.all_changes(before.batches, (_, old_batch, new_batch) => {
       old_batch?.grade == new_batch?.grade or tx.role == callers.lab_role
     })
 
-    tx.guard_rule("only the lab grades a batch", graded_by_lab)
+    kept_graded_by_lab = tx.keeps_rule("only the lab grades a batch", graded_by_lab)
+    proved require kept_graded_by_lab
 
     readings_stay = readings.all_old_rows(before.readings, _ => false)
-    tx.guard_rule("a reading is never changed or removed", readings_stay)
+    kept_readings_stay = tx.keeps_rule("a reading is never changed or removed", readings_stay)
+    proved require kept_readings_stay
 
     posted_while_boiling = readings.all_changes(before.readings, ((id, _), _, _) => {
       batches.get(id) is some(batch) and is_pan(tx, batch.pan) and batch.ending is none
     })
 
-    tx.guard_rule("only its own pan adds to a batch, while it's boiling", posted_while_boiling)
+    kept_posted_while_boiling =
+      tx.keeps_rule("only its own pan adds to a batch, while it's boiling", posted_while_boiling)
+    proved require kept_posted_while_boiling
 
     endings_stay = batches.all_changes(before.batches, (_, old_batch, new_batch) => {
       old_batch?.ending is none or old_batch?.ending == new_batch?.ending
     })
 
     profiles_stay = profiles.all_old_rows(before.profiles, _ => false)
-    tx.guard_rule("a finished batch stays as it ended", endings_stay and profiles_stay)
+    kept_as_ended =
+      tx.keeps_rule("a finished batch stays as it ended", endings_stay and profiles_stay)
+    proved require kept_as_ended
 
     lengths_agree = profiles.all_changes(before.profiles, (id, _, profile) => {
       profile?.seconds == batches.get(id)?.ending?.seconds
     })
 
-    tx.guard_rule("a profile is as long as its batch", lengths_agree)
+    kept_lengths_agree = tx.keeps_rule("a profile is as long as its batch", lengths_agree)
+    proved require kept_lengths_agree
 
     well_chosen = references.all_changes(before.references, (product, _, chosen) => {
       tx.role == callers.supervisor_role
@@ -126,7 +135,11 @@ pub State is saved_state.Stored {
         and stages.fit_within(reference.stages, ending.seconds)
     })
 
-    tx.guard_rule("a supervisor picks a passed batch of the product as its reference", well_chosen)
+    kept_well_chosen = tx.keeps_rule(
+      "a supervisor picks a passed batch of the product as its reference",
+      well_chosen,
+    )
+    proved require kept_well_chosen
   }
 }
 
