@@ -19,6 +19,7 @@ pub spec fn was_passed(state: State, id: Str) -> Bool {
 pub fn load(state: State, id: Str) -> Boiling {
   claim result.id == id and state.profiles.row(id) == some(result.profile)
   claim state.batches.row(id) is some(stored) and result.grade == stored.grade
+  claim if state.is_valid() { state.length_of(id) == result.profile.seconds }
 
   batch = state.batches.get(id) else panic("the batch exists")
   profile = state.profiles.get(id) else panic("a finished batch has a profile")
@@ -48,6 +49,7 @@ pub fn Baseline.align(self, batch: Boiling) -> Alignment {
 
 pub fn Baseline.stage_times(self, batch: Boiling) -> List<StageTime> {
   claim result.sum(time => time.seconds) == batch.profile.seconds
+  claim result.sum(time => time.lost_seconds) == batch.profile.seconds - @reference.profile.seconds
   claim every time in result { time.seconds >= 0 }
 
   stages.stage_times(@align(batch), @stages)

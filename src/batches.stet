@@ -82,6 +82,8 @@ data Finish is Json { seconds: Second }
 
 fn finish(pan: Pan, request: Request, id: Str, given: Finish) -> Response {
   database.write(request, pan.caller, (state, tx) => {
+    claim if succeeds { state.length_of(id) == given.seconds }
+
     callers.require_role(tx, callers.pan_role)
     var batch = own_batch(state, id, tx.user_id)
     if batch.ending is some(ending) {

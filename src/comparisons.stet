@@ -23,6 +23,13 @@ data AlignmentView is Json { reference: Text, matches: List<Match> }
 
 fn show_alignment(_: Supervisor, request: Request, id: Str) -> AlignmentView {
   database.read(request, state => {
+    claim if succeeds { alignment.never_runs_backward(result.matches) }
+    claim if succeeds and state.is_valid() {
+      result.matches.first() == Match { batch_second: 0, reference_second: 0 }
+        and result.matches.last()?.batch_second == state.length_of(id)
+        and result.matches.last()?.reference_second == state.length_of(result.reference)
+    }
+
     (batch, base) = with_baseline(state, id)
     AlignmentView { reference: base.reference.id, matches: base.align(batch).matches }
   })
@@ -40,6 +47,16 @@ StagesView is Json { writes_null = true }
 
 fn show_stages(_: Supervisor, request: Request, id: Str) -> StagesView {
   database.read(request, state => {
+    claim if succeeds {
+      (every stage in result.stages { stage.seconds >= 0 })
+        and result.stages.sum(stage => stage.seconds) == result.seconds
+        and result.stages.sum(stage => stage.lost_seconds) == result.lost_seconds
+    }
+
+    claim if succeeds and state.is_valid() {
+      state.length_of(id) is some(length) and result.seconds == length
+    }
+
     (batch, base) = with_baseline(state, id)
     times = base.stage_times(batch)
     StagesView {

@@ -125,6 +125,13 @@ pub State is saved_state.Stored {
     kept_lengths_agree = tx.keeps_rule("a profile is as long as its batch", lengths_agree)
     proved require kept_lengths_agree
 
+    has_profile = batches.all_changes(before.batches, (id, old_batch, new_batch) => {
+      old_batch?.ending == new_batch?.ending or profiles.has(id)
+    })
+
+    kept_has_profile = tx.keeps_rule("a batch gets its profile as it finishes", has_profile)
+    proved require kept_has_profile
+
     well_chosen = references.all_changes(before.references, (product, _, chosen) => {
       tx.role == callers.supervisor_role
         and chosen is some(reference)
@@ -140,7 +147,30 @@ pub State is saved_state.Stored {
       well_chosen,
     )
     proved require kept_well_chosen
+
+    if not tx.skips_proof {
+      proved require if before.is_valid() { after.is_valid() }
+    }
   }
 }
+
+// The length that its pan gave, if the batch has finished.
+pub spec fn State.length_of(self, id: Str) -> Second? { @batches.row(id)?.ending?.seconds }
+
+// A new store is valid, and every change keeps it so.
+pub spec fn State.is_valid(self) -> Bool {
+  // The finished batches, and no others, have a profile, which is as long as the batch.
+  (every id: Text { @profiles.row(id)?.seconds == @length_of(id) })
+    // A product's reference is one of its finished batches.
+    and every product: Text {
+      if @references.row(product) is some(reference) {
+        @batches.row(reference.batch) is some(batch)
+          and batch.product == product
+          and batch.ending is not none
+      }
+    }
+}
+
+pub proof fn new_state_is_valid() { claim State {}.is_valid() }
 
 fn is_pan(tx: Tx, pan: Str) -> Bool { tx.role == callers.pan_role and tx.user_id == pan }

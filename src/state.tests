@@ -17,6 +17,11 @@ fn profile(seconds: Second) -> Profile {
   Profile { seconds, points: [Reading { second: 0, conditions: steady }] }
 }
 
+fn finish(edit state: State, id: Str, seconds: Second) {
+  state.batches.put(id, finished(seconds))
+  state.profiles.put(id, profile(seconds))
+}
+
 // Returns whether the rules let this caller make the change.
 fn allows(who: Str, role: Int, change: fn(edit State)) -> Bool {
   var before = State {}
@@ -37,7 +42,7 @@ test "only its own pan writes a batch's history" {
   is_own = who == "pan-1" and role == pan_role
   expect allows(who, role, state => state.batches.put("new", boiling())) == is_own
   expect allows(who, role, state => state.readings.put(("open", 1), steady)) == is_own
-  expect allows(who, role, state => state.batches.put("open", finished(9))) == is_own
+  expect allows(who, role, state => finish(edit state, "open", 9)) == is_own
 }
 
 test "only the lab grades a batch" {
@@ -70,6 +75,8 @@ test "history isn't rewritten" {
   expect not allows_pan(state => state.batches.remove("open"))
   expect not allows_pan(state => state.batches.put("open", Batch { ..boiling(), product: "brown" }))
   expect not allows_pan(state => state.batches.put("done", finished(61)))
+  expect not allows_pan(state => state.batches.put("done", boiling()))
+  expect not allows_pan(state => finish(edit state, "done", 61))
   expect not allows_pan(state => state.profiles.remove("done"))
 }
 
@@ -81,4 +88,11 @@ test "a profile is as long as its batch" {
   })
 
   expect is_allowed == (seconds == 9)
+}
+
+test "a batch finishes just when it gets a profile" {
+  id = each("open", "new")
+  expect allows_pan(state => finish(edit state, id, 9))
+  expect not allows_pan(state => state.batches.put(id, finished(9)))
+  expect not allows_pan(state => state.profiles.put(id, profile(9)))
 }
