@@ -115,6 +115,8 @@ fn finish(pan: Pan, request: Request, id: Str, given: Finish) -> Response {
 // A later grade replaces an earlier one, as after a retest.
 fn set_grade(lab: Lab, request: Request, id: Str, grade: Grade) -> Response {
   database.write(request, lab.caller, (state, tx) => {
+    claim if succeeds { state.batches.row(id)?.grade == grade }
+
     callers.require_role(tx, callers.lab_role)
     var batch = finished_batch(state, id)
     batch.grade = grade

@@ -1,6 +1,9 @@
 import tasks
-import server/scenarios { anonymous, kill }
-import ./refinery { caller, finish_batch, grade_batch, post_levels, start_batch, with_server }
+import server/scenarios { anonymous, kill, power_loss }
+import ./refinery {
+  caller, choose_reference, finish_batch, grade_batch, post_levels, start_batch, with_server,
+}
+import ./stages { Stage }
 
 with scenarios
 
@@ -77,5 +80,38 @@ test "only the lab grades a batch, once it has finished, and it may grade it aga
     expect grade_batch("b1", true).json_at("grade.passed") == "true"
     expect grade_batch("b1", false).status() == 200
     expect caller("sue").get("/batches/b1").json_at("grade") == `{"label":"A","passed":false}`
+  })
+}
+
+test "whatever fails, a batch is either still boiling or finished with its history" {
+  with_server(() => {
+    _ = start_batch("pan-1", "b1")
+    _ = post_levels("pan-1", "b1", [(0, 1.0), (10, 2.0)])
+    reply = simulate(() => finish_batch("pan-1", "b1", 100))
+    power_loss()
+    scenarios.start([])
+    is_finished = caller("sue").get("/batches/b1").json_at("seconds") != "null"
+    if reply.end is :status(200) { expect is_finished }
+    expect post_levels("pan-1", "b1", [(60, 3.0)]).status() == if is_finished { 409 } else { 200 }
+
+    expect finish_batch("pan-1", "b1", 100).status() == 200
+    _ = grade_batch("b1", true)
+    _ = choose_reference("b1", [Stage { name: "all", starts_at_second: 0 }])
+    aligned = caller("sue").get("/batches/b1/alignment")
+    seconds = List.filled_by(
+      aligned.int_at("matches.size"),
+      at => aligned.int_at("matches.{at}.batch_second"),
+    )
+    expect seconds == [0, 10, 60, 100].filter(second => second != 60 or not is_finished)
+  })
+}
+
+test "a start to the microsecond can be repeated after a crash" {
+  with_server(() => {
+    at = "2027-02-01T07:00:00.123456+01:00"
+    expect start_batch("pan-1", "b1", at).status() == 201
+    kill()
+    scenarios.start([])
+    expect start_batch("pan-1", "b1", at).status() == 200
   })
 }

@@ -42,6 +42,12 @@ data Added is Json { added: Int }
 // Readings may come in any order, and more than once. Either all of them are taken, or none.
 fn add(pan: Pan, request: Request, id: Str, new: NewReadings) -> Response {
   database.write(request, pan.caller, (state, tx) => {
+    claim if succeeds {
+      every posted in new.readings {
+        state.readings.row((id, posted.second)) == posted.conditions()
+      }
+    }
+
     callers.require_role(tx, callers.pan_role)
     batch = batches.own_batch(state, id, tx.user_id)
     var added = 0
