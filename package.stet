@@ -8,3 +8,5 @@ limits src/main.stet
   may edit ($DATA or data) including $MORE_DATA
   // No change may be left out of the proofs of `State.rules`.
   nobody may use saved_state.Tx.skip_proof
+  // The claims about which batches shape a band are in this module.
+  only src/normal may use src/band.Band.new

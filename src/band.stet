@@ -31,6 +31,13 @@ pub type Band {
   pub readonly members: List<Text>,
   pub readonly points: List<BandPoint>,
 }
+  claim each_once(@members)
+
+pub spec fn each_once(ids: [Text]) -> Bool {
+  every later in 0..ids.size {
+    every earlier in 0..later { ids[earlier] != ids[later] }
+  }
+}
 
 // The reference counts, since every member is stretched to look like it.
 pub spec fn Band.includes(self, id: Str) -> Bool { @reference.id == id or @members.has(id) }
@@ -38,6 +45,7 @@ pub spec fn Band.includes(self, id: Str) -> Bool { @reference.id == id or @membe
 pub fn Band.new(reference: Boiling, members: [Boiling]) -> Band {
   require members.size >= min_members
   proved require reference.is_passed() and every member in members { member.is_passed() }
+  proved require each_once(members.map(member => member.id))
   claim result.reference == reference and result.members == members.map(member => member.id)
 
   histories = members.map(member => stretched(member.profile, reference.profile))

@@ -16,6 +16,10 @@ pub spec fn was_passed(state: State, id: Str) -> Bool {
   state.batches.row(id) is some(batch) and batch.grade is some(grade) and grade.passed
 }
 
+pub spec fn is_of(state: State, id: Str, product: Str) -> Bool {
+  state.batches.row(id) is some(batch) and batch.product == product
+}
+
 pub fn load(state: State, id: Str) -> Boiling {
   claim result.id == id and state.profiles.row(id) == some(result.profile)
   claim state.batches.row(id) is some(stored) and result.grade == stored.grade
@@ -32,6 +36,15 @@ pub data Baseline { product: Text, reference: Boiling, stages: Stages }
 pub fn of_product(state: State, product: Str) -> Baseline {
   claim if succeeds {
     result.reference.is_passed() and was_passed(state, result.reference.id)
+  }
+
+  claim if succeeds and state.is_valid() { is_of(state, result.reference.id, product) }
+  claim if succeeds {
+    result.product == product
+      and state.references.row(product) is some(saved)
+      and result.reference.id == saved.batch
+      and result.stages == saved.stages
+      and state.profiles.row(saved.batch) == result.reference.profile
   }
 
   chosen = state.references.get(product)

@@ -5,7 +5,7 @@ import json { Json }
 import server/http { Request }
 import server/verbs { Verbs }
 import ./band { Band }
-import ./baseline { Baseline, Boiling }
+import ./baseline { Baseline, Boiling, is_of, was_passed }
 import ./batches { BatchView }
 import ./callers { Supervisor }
 import ./departure { Departure }
@@ -38,6 +38,14 @@ Judgment is Json { writes_null = true }
 // Any finished batch can be judged, so a supervisor needn't wait for the lab.
 fn show(_: Supervisor, request: Request, id: Str) -> Judgment {
   database.read(request, state => {
+    claim if succeeds {
+      state.batches.row(id) is some(judged)
+        and result.reference != id
+        and every member in result.band_batches {
+          member != id and was_passed(state, member) and is_of(state, member, judged.product)
+        }
+    }
+
     stored = batches.finished_batch(state, id)
     base = baseline.of_product(state, stored.product)
     if base.reference.id == id {
@@ -74,6 +82,12 @@ fn list_poor_batches(
 ) -> PoorBatches {
   (from, to) = period.keys(product)
   database.read(request, state => {
+    claim if succeeds {
+      every member in result.band_batches {
+        was_passed(state, member) and is_of(state, member, product)
+      }
+    }
+
     base = baseline.of_product(state, product)
 
     // No failed batch is in any band, so one serves for them all.

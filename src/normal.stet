@@ -1,7 +1,7 @@
 // Chooses the stored batches that make up a band.
 import error
-import ./band { Band }
-import ./baseline { Baseline, was_passed }
+import ./band { Band, each_once }
+import ./baseline { Baseline, is_of, was_passed }
 import ./state { State }
 
 // Normal follows the latest good batches, since syrup and pans change over a season.
@@ -12,21 +12,21 @@ pub fn band_without(state: State, base: Baseline, judged: Str?) -> Band {
   proved require base.reference.is_passed()
   claim if succeeds { result.reference == base.reference }
   claim if succeeds {
-    every id in result.members { was_passed(state, id) }
+    every id in result.members { was_passed(state, id) and is_of(state, id, base.product) }
   }
 
   claim if succeeds {
     if judged is some(id) { not result.members.has(id) }
   }
 
-  latest = state.batches
-    .all_by(it => it.passed)
-    .under(base.product)
-    .reversed()
-    .limit(max_members + 1)
-    .keys()
-  var ids = latest.filter(id => judged != some(id[..]))
-  ids.truncate(max_members)
+  claim if succeeds { 5 <= result.members.size <= 100 }
+
+  // What shapes the band is those batches' own stored histories.
+  claim before Band.new(_, members) {
+    every member in members { state.profiles.row(member.id) == member.profile }
+  }
+
+  ids = choose_members(state, base.product, judged)
   if ids.size < band.min_members {
     fail error.conflict(
       "The band needs {band.min_members} passed batches, not counting one that it judges.",
@@ -35,4 +35,52 @@ pub fn band_without(state: State, base: Baseline, judged: Str?) -> Band {
   }
 
   Band(base.reference, ids.map(id => baseline.load(state, id)))
+}
+
+fn choose_members(state: State, product: Str, judged: Str?) -> List<Text> {
+  claim every id in result { was_passed(state, id) and is_of(state, id, product) }
+  claim if judged is some(id) { not result.has(id) }
+  claim each_once(result) and result.size <= 100
+
+  // No passed batch is left out in favor of an older one.
+  claim every other: Text {
+    if was_passed(state, other) and is_of(state, other, product) and judged != some(other[..]) {
+      result.has(other) or all_started_since(state, result, other)
+    }
+  }
+
+  latest = latest_passed(state, product, max_members + 1)
+  var ids = List<Text>()
+  for at, id in latest {
+    invariant each_once(ids) and ids.size <= 100
+    invariant every kept in ids { latest[..at].has(kept) and judged != some(kept[..]) }
+    invariant every seen in latest[..at] { judged == some(seen[..]) or ids.has(seen) }
+
+    if ids.size == max_members { break }
+
+    // An index lists a batch once for each key that it's given, and doesn't promise just one.
+    if judged != some(id[..]) { ids.push_unique(id) }
+  }
+
+  ids
+}
+
+fn latest_passed(state: State, product: Str, count: Size) -> List<Text> {
+  claim every id in result { was_passed(state, id) and is_of(state, id, product) }
+  claim every at, id in result { all_started_since(state, result[..at], id) }
+  claim every other: Text {
+    if was_passed(state, other) and is_of(state, other, product) {
+      result.has(other) or all_started_since(state, result, other)
+    }
+  }
+
+  state.batches.all_by(it => it.passed).under(product).reversed().limit(count).keys()
+}
+
+spec fn all_started_since(state: State, ids: [Text], other: Str) -> Bool {
+  every id in ids { start_of(state, id) >= start_of(state, other) }
+}
+
+spec fn start_of(state: State, id: Str) -> Moment {
+  state.batches.row(id)?.started_at else Moment.epoch()
 }

@@ -25,3 +25,22 @@ test "a band is the latest hundred passed batches, apart from the one that it ju
   expect band_without(stored, base, none).members == List.filled_by(100, i => "{102 - i}")
   expect band_without(stored, base, "102").members == List.filled_by(100, i => "{101 - i}")
 }
+
+test "batches that start together count once each, and other batches take none of the hundred places" {
+  var stored = with_passed_batches(100)
+  model = stored.batches.get("0") else panic("it was just added")
+  for i in 0..100 { stored.batches.put("{i}", model) }
+
+  later = Batch { ..model, started_at: Moment.from_seconds(1000) }
+  for (id, batch) in [
+    ("failed", Batch { ..later, grade: Grade { label: "A", passed: false } }),
+    ("ungraded", Batch { ..later, grade: none }),
+    ("other", Batch { ..later, product: "white-2" }),
+  ] {
+    stored.batches.insert(id, batch)
+    stored.profiles.insert(id, Plan { interval: 1200 }.profile())
+  }
+
+  members = band_without(stored, baseline.of_product(stored, "white"), none).members
+  expect members.sorted() == List.filled_by(100, i => "{i}").sorted()
+}

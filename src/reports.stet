@@ -4,7 +4,7 @@ import json { Json }
 import server/http { Request, SignedIn }
 import server/verbs { Verbs }
 import ./band { BandPoint }
-import ./baseline
+import ./baseline { is_of, was_passed }
 import ./batches { BatchView }
 import ./callers { Supervisor }
 import ./normal
@@ -77,6 +77,10 @@ data BandView is Json { reference: Text, batches: List<Text>, points: List<BandP
 
 fn show_band(_: Supervisor, request: Request, product: Str) -> BandView {
   database.read(request, state => {
+    claim if succeeds {
+      every id in result.batches { was_passed(state, id) and is_of(state, id, product) }
+    }
+
     usual = normal.band_without(state, baseline.of_product(state, product), none)
     BandView { reference: usual.reference.id, batches: usual.members, points: usual.points }
   })
