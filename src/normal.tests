@@ -1,23 +1,5 @@
-import ./state { Batch, Ending, Grade, Reference }
-import ./synthetic { Plan, usual_stages }
-
-// Batch "0" is the oldest and the reference.
-fn with_passed_batches(count: Int) -> State {
-  var stored = State {}
-  for i in 0..count {
-    stored.profiles.insert("{i}", Plan { seed: i, interval: 1200 }.profile())
-    stored.batches.insert("{i}", Batch {
-      pan: "pan-1",
-      product: "white",
-      started_at: Moment.from_seconds(i),
-      ending: Ending { seconds: 8400, longest_gap: 1200 },
-      grade: Grade { label: "A", passed: true },
-    })
-  }
-
-  stored.references.insert("white", Reference { batch: "0", stages: usual_stages() })
-  stored
-}
+import ./state { Batch, Grade }
+import ./synthetic { Plan, with_passed_batches }
 
 test "a band is the latest hundred passed batches, apart from the one that it judges" {
   stored = with_passed_batches(103)

@@ -9,7 +9,7 @@ import ./batches { BatchView }
 import ./callers { Supervisor }
 import ./normal
 import ./paging { PageWanted, Period }
-import ./state { database, State }
+import ./state { database, Batch, State }
 import ./time_lost { Loss, PanLoss, Tally }
 
 pub fn add_routes(edit router: http.Router<Text>) {
@@ -53,8 +53,46 @@ fn add_up_time_lost(state: State, product: Str, period: Period, max_batches: Int
 
   claim if succeeds { time_lost.is_worst_first(result.pans) }
 
+  // The total is how much longer the batches that were found took than the reference did.
+  claim if succeeds and state.is_valid() {
+    any finished_in(_, _, _, _) returned found {
+      result.all_pans.batches == found.size
+        and result.all_pans.lost_seconds
+          == found.sum(row => seconds_over(state, row.0, result.reference))
+    }
+  }
+
   (from, to) = period.keys(product)
   base = baseline.of_product(state, product)
+  found = finished_in(state, from, to, max_batches)
+  var tally = Tally(base.stages)
+  for at, (id, batch) in found {
+    invariant tally.all_pans.batches == at
+    invariant if state.is_valid() {
+      tally.all_pans.lost_seconds
+        == found[..at].sum(row => seconds_over(state, row.0, base.reference.id))
+    }
+
+    tally.add(batch.pan, base.stage_times(baseline.load(state, id)))
+  }
+
+  TimeLost { reference: base.reference.id, all_pans: tally.all_pans, pans: tally.worst_first() }
+}
+
+spec fn seconds_over(state: State, id: Str, reference: Str) -> Int {
+  (state.length_of(id) else 0) - (state.length_of(reference) else 0)
+}
+
+fn finished_in(
+  state: State,
+  from: (Text, Moment),
+  to: (Text, Moment),
+  max_batches: Int,
+) -> List<(Text, Batch)> {
+  claim if succeeds {
+    every (id, batch) in result { state.batches.row(id) == batch and batch.ending is not none }
+  }
+
   found =
     state.batches.all_by(it => it.finished).from(from).before(to).limit(max_batches + 1).to_list()
   if found.size > max_batches {
@@ -65,12 +103,7 @@ fn add_up_time_lost(state: State, product: Str, period: Period, max_batches: Int
     )
   }
 
-  var tally = Tally(base.stages)
-  for (id, batch) in found {
-    tally.add(batch.pan, base.stage_times(baseline.load(state, id)))
-  }
-
-  TimeLost { reference: base.reference.id, all_pans: tally.all_pans, pans: tally.worst_first() }
+  found
 }
 
 data BandView is Json { reference: Text, batches: List<Text>, points: List<BandPoint> }

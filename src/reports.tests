@@ -1,6 +1,6 @@
 import server/scenarios { Reply }
 import ./refinery { boil, caller, choose_reference, grade_batch, start_batch, with_server }
-import ./synthetic { Fault, Plan }
+import ./synthetic { Fault, Plan, with_passed_batches }
 
 with scenarios
 
@@ -85,4 +85,10 @@ test "the band follows the lab's grades, and nothing else changes it" {
     for id in ["failed", "ungraded"] { _ = grade_batch(id, false) }
     expect report("band").body == first.body
   })
+}
+
+test "a period with too many batches is refused, and not cut short" {
+  stored = with_passed_batches(4)
+  expect add_up_time_lost(stored, "white", Period {}, 4).all_pans.batches == 4
+  expect add_up_time_lost(stored, "white", Period {}, 3) fails error.Error { status: 422, .. }
 }

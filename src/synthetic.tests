@@ -4,7 +4,7 @@ import ./baseline { Boiling }
 import ./profiles { Profile }
 import ./sensors { Amount, Conditions, Reading, Sensor, Value }
 import ./stages { Stage, Stages }
-import ./state { Grade }
+import ./state { Batch, Ending, Grade, Reference, State }
 
 pub const stage_names: List<Text> = [
   "charge", "concentrate", "seed", "grow", "tighten", "discharge",
@@ -105,4 +105,22 @@ pub fn random_values(edit rng: random.Rng, max_size: Int) -> List<(Int, Int, Int
   var values = List<(Int, Int, Int)>()
   for _ in 0..=rng.below(max_size) { values.push((rng.below(9), rng.below(5), rng.below(3))) }
   values
+}
+
+// Batch "0" is the oldest and the reference.
+pub fn with_passed_batches(count: Int) -> State {
+  var stored = State {}
+  for i in 0..count {
+    stored.profiles.insert("{i}", Plan { seed: i, interval: 1200 }.profile())
+    stored.batches.insert("{i}", Batch {
+      pan: "pan-1",
+      product: "white",
+      started_at: Moment.from_seconds(i),
+      ending: Ending { seconds: 8400, longest_gap: 1200 },
+      grade: Grade { label: "A", passed: true },
+    })
+  }
+
+  stored.references.insert("white", Reference { batch: "0", stages: usual_stages() })
+  stored
 }
