@@ -17,3 +17,30 @@ test "no sequence of requests breaks a rule or gets a 500" (seed: request_search
   set_time_limit(120s)
   request_search.run(with_server, seed, set_up)
 }
+
+fn set_up_roles(name: Str) -> Customer {
+  Customer {
+    ..set_up(name),
+    refused: [
+      (caller("sue"), "PUT POST /batches/*"),
+      (
+        caller("lab"),
+        "GET /* except /healthz /batches/:id /batches/:id/readings /products/:product/batches",
+      ),
+      (caller("lab"), "PUT POST /* except /batches/:id/grade"),
+      (
+        caller("pan-1"),
+        "GET /* except /healthz /batches/:id /batches/:id/readings /products/:product/batches",
+      ),
+      (
+        caller("pan-1"),
+        "PUT POST /* except /batches/:id /batches/:id/readings /batches/:id/finish",
+      ),
+    ],
+  }
+}
+
+test "each route, including any new one, refuses the roles that it isn't for" with scenarios {
+  set_time_limit(5m)
+  access_test.run(with_server, set_up_roles, [:shared("/*")])
+}
