@@ -1,7 +1,12 @@
+import random
 import server/access_test { Customer }
 import server/request_search
-import server/scenarios
-import ./refinery { boil, caller, choose_reference, post_levels, start_batch, with_server }
+import server/scenarios { Reply, power_loss }
+import ./plain_server { Action, Kept, PlainServer, random_action }
+import ./refinery {
+  boil, caller, choose_reference, finish_batch, grade_batch, post_levels, start_batch, with_server,
+}
+import ./stages { Stage }
 import ./synthetic { Plan }
 
 fn set_up(name: Str) -> Customer {
@@ -43,4 +48,82 @@ fn set_up_roles(name: Str) -> Customer {
 test "each route, including any new one, refuses the roles that it isn't for" with scenarios {
   set_time_limit(5m)
   access_test.run(with_server, set_up_roles, [:shared("/*")])
+}
+
+fn send(action: Action) -> Reply {
+  match action {
+    :start(id, batch) => start_batch(batch.pan, id, "2027-02-0{batch.day}T00:00:00Z", batch.product)
+    :post(id, pan, levels) => post_levels(pan, id, levels.map(((at, level)) => (at, F64(level))))
+    :finish(id, pan, seconds) => finish_batch(pan, id, seconds)
+    :grade(id, passed) => grade_batch(id, passed)
+    :choose(id) => choose_reference(id, [Stage { name: "all", starts_at_second: 0 }])
+  }
+}
+
+fn sorted_texts(reply: Reply, list: Str, field: Str = "") -> List<Text> {
+  List.filled_by(reply.int_at("{list}.size"), at => reply.text_at("{list}.{at}{field}")).sorted()
+}
+
+fn expect_same_histories(plain: PlainServer) {
+  for id, batch in plain.batches {
+    stored = caller("sue").get("/batches/{id}/readings")
+    expect List.filled_by(stored.int_at("readings.size"), at => {
+      (stored.int_at("readings.{at}.second"), stored.json_at("readings.{at}.level"))
+    }) == batch.levels.map((second, level) => (second, "{level}.00")).sorted()
+  }
+}
+
+fn expect_same_reports(plain: PlainServer) {
+  lost = caller("sue").get("/products/white/time-lost?from=2027-02-02T00:00:00Z")
+  poor = caller("sue").get("/products/white/departures")
+  usual_seconds = plain.reference_seconds() else {
+    expect lost.status() == 409 and poor.status() == 409
+    return
+  }
+
+  counted =
+    plain.white(batch => batch.seconds is not none and batch.day >= 2).map(id => plain.batches[id])
+  expect lost.int_at("all_pans.batches") == counted.size
+  for at in 0..lost.int_at("pans.size") {
+    own = counted.filter(batch => batch.pan == lost.text_at("pans.{at}.pan"))
+    expect lost.int_at("pans.{at}.batches") == own.size
+    expect lost.int_at("pans.{at}.lost_seconds")
+      == own.sum(batch => (batch.seconds else panic("it has finished")) - usual_seconds)
+  }
+
+  passed = plain.white(batch => batch.passed == true)
+  if passed.size < 5 {
+    expect poor.text_at("error") == "too_few_passed"
+  } else {
+    expect sorted_texts(poor, "band_batches") == passed
+    expect sorted_texts(poor, "batches", ".batch.id") == plain.white(batch => batch.passed == false)
+  }
+}
+
+test "the server agrees with a plain version, through power failures" (seed: Int) with scenarios {
+  set_time_limit(120s)
+  var rng = random.new(seed), actions = List<Action>()
+  for i in 0..6 {
+    (id, pan) = ("good-{i}", "pan-{1 + i % 2}")
+    actions.push(:start(id, Kept { pan, product: "white", day: 1 + i % 3 }))
+    actions.push(:post(id, pan, [(0, 0), (10, 1)]))
+    actions.push(:finish(id, pan, 20 + i))
+    actions.push(:grade(id, true))
+  }
+
+  for _ in 0..60 { actions.push(random_action(edit rng)) }
+  with_server(() => {
+    var plain = PlainServer {}
+    for done, action in actions {
+      expect send(action).status() == plain.apply(action)
+      if done % 40 == 39 {
+        power_loss()
+        scenarios.start([])
+      }
+
+      if done % 4 == 3 { expect_same_reports(plain) }
+    }
+
+    expect_same_histories(plain)
+  })
 }
