@@ -18,6 +18,11 @@ import ./reports
 import ./state { database }
 
 fn add_routes(edit router: http.Router<Text>) {
+  // Every route but the health check needs a token.
+  claim before http.Router.adds(_, route, _) {
+    route.entry is :credential or route.text == "GET /healthz"
+  }
+
   batches.add_routes(edit router)
   readings.add_routes(edit router)
   references.add_routes(edit router)

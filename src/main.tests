@@ -1,7 +1,7 @@
 import random
 import server/access_test { Customer }
 import server/request_search
-import server/scenarios { Reply, power_loss }
+import server/scenarios { Reply, anonymous, power_loss }
 import ./plain_server { Action, Kept, PlainServer, random_action }
 import ./refinery {
   boil, caller, choose_reference, finish_batch, grade_batch, post_levels, start_batch, with_server,
@@ -48,6 +48,32 @@ fn set_up_roles(name: Str) -> Customer {
 test "each route, including any new one, refuses the roles that it isn't for" with scenarios {
   set_time_limit(5m)
   access_test.run(with_server, set_up_roles, [:shared("/*")])
+}
+
+test "any caller may read a batch, only a supervisor may compare, and a stranger gets nothing"
+    with scenarios {
+  with_server(() => {
+    _ = set_up("b")
+    for (path, is_for_all) in [
+      ("/batches/b-1", true),
+      ("/batches/b-1/readings", true),
+      ("/products/white/batches", true),
+      ("/batches/b-1/alignment", false),
+      ("/batches/b-1/stages", false),
+      ("/batches/b-1/departure", false),
+      ("/products/white/reference", false),
+      ("/products/white/band", false),
+      ("/products/white/time-lost", false),
+      ("/products/white/departures", false),
+    ] {
+      expect caller("sue").get(path).status() == 200
+      for name in ["lab", "pan-1", "pan-2"] {
+        expect caller(name).get(path).status() == if is_for_all { 200 } else { 403 }
+      }
+
+      expect anonymous().get(path).status() == 401 and caller("stranger").get(path).status() == 401
+    }
+  })
 }
 
 fn send(action: Action) -> Reply {
