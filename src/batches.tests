@@ -115,3 +115,21 @@ test "a start to the microsecond can be repeated after a crash" {
     expect start_batch("pan-1", "b1", at).status() == 200
   })
 }
+
+test "a batch has none of the readings of one whose id begins with its own" {
+  with_server(() => {
+    for id in ["b1", "b10"] { _ = start_batch("pan-1", id) }
+    _ = post_levels("pan-1", "b1", [(0, 1.0), (100, 2.0)])
+    _ = post_levels("pan-1", "b10", [(50, 3.0), (200, 4.0)])
+    expect caller("sue").get("/batches/b1/readings").int_at("readings.size") == 2
+    expect finish_batch("pan-1", "b1", 100).int_at("longest_gap_seconds") == 100
+  })
+}
+
+test "an id or a product has at most 64 bytes" {
+  (name, status) = each(("x".repeat(64), 201), ("x".repeat(65), 400))
+  with_server(() => {
+    expect start_batch("pan-1", name).status() == status
+    expect start_batch("pan-1", "b1", product: name).status() == status
+  })
+}

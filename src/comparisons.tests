@@ -73,3 +73,16 @@ test "nothing is compared without a passed reference, or before it has finished"
     expect read_as_supervisor("/batches/ref/stages").json_at("longest_overrun") == "null"
   })
 }
+
+test "each product is compared with its own reference, which can be replaced" {
+  with_server(() => {
+    for (id, product) in [("w", "white"), ("b1", "brown"), ("b2", "brown")] {
+      boil(id, Plan { interval: 600 }, true, product: product)
+      expect choose_reference(id, product: product).status() == 200
+    }
+
+    view = each("stages", "alignment")
+    expect read_as_supervisor("/batches/w/{view}").text_at("reference") == "w"
+    expect read_as_supervisor("/batches/b1/{view}").text_at("reference") == "b2"
+  })
+}

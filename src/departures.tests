@@ -79,3 +79,37 @@ test "a pan's wrong clock doesn't spoil the list" {
     expect poor_batches().int_at("batches.0.departure.second") == 3600
   })
 }
+
+test "a departure is in the stage where it began, by the batch's own clock" {
+  with_server(() => {
+    boil_good_batches(5)
+
+    // This one grows until second 9600, by when the reference has long finished.
+    boil(
+      "late",
+      Plan {
+        ..leaking(),
+        stage_seconds: [600, 1200, 600, 7200, 900, 300],
+        faults: [Fault { sensor: :vacuum, offset: -9.0, from: 8400, to: 10_200 }],
+      },
+      false,
+    )
+
+    found = departure_of("late")
+    expect found.int_at("departure.second") == 8400
+      and found.int_at("departure.until_second") > 9900
+    expect found.text_at("departure.stage") == "grow"
+  })
+}
+
+test "a period of poor batches includes its start and not its end" {
+  with_server(() => {
+    boil_good_batches(5, interval: 4200)
+    for day in 1..=3 {
+      boil("day-{day}", Plan { interval: 4200 }, false, at: "2027-02-0{day}T00:00:00Z")
+    }
+
+    listed = poor_batches("?from=2027-02-02T00:00:00Z&to=2027-02-03T00:00:00Z")
+    expect listed.int_at("batches.size") == 1 and listed.text_at("batches.0.batch.id") == "day-2"
+  })
+}

@@ -76,7 +76,12 @@ pub fn boil(
   if passed is some(result) { expect grade_batch(id, result).status() == 200 }
 }
 
-pub fn choose_reference(id: Str, stages: Stages = usual_stages(), by: Str = "sue") -> Reply {
+pub fn choose_reference(
+  id: Str,
+  stages: Stages = usual_stages(),
+  by: Str = "sue",
+  product: Str = "white",
+) -> Reply {
   body = json.object().put("batch", id).put("stages", stages).finish()
-  caller(by).put("/products/white/reference", body)
+  caller(by).put("/products/{product}/reference", body)
 }

@@ -38,6 +38,13 @@ pub fn stage_times(alignment: Alignment, stages: Stages) -> List<StageTime> {
   claim every time in result { time.seconds >= 0 }
   claim every at, time in result { time.name == stages[at].name }
 
+  // Time lost is measured against the length that was marked on the reference.
+  claim every at, time in result {
+    time.lost_seconds == time.seconds - time.reference_seconds
+      and stages[at].starts_at_second + time.reference_seconds
+        == (stages.get(at + 1)?.starts_at_second else alignment.end().reference_second)
+  }
+
   // Each stage starts where the one before it ended.
   claim result[0].starts_at_second == 0
   claim every at in 1..result.size {

@@ -49,6 +49,7 @@ test "time in a silence is shared out evenly" {
   ]
   times = stage_times(Alignment(only_ends(400), only_ends(100)), stages)
   expect times.map(time => (time.seconds, time.lost_seconds)) == [(100, 75), (300, 225)]
+  expect times.map(time => time.reference_seconds) == [25, 75]
   expect longest_overrun(times) == "b"
 }
 
