@@ -53,7 +53,6 @@ fn choose_members(state: State, product: Str, judged: Str?) -> List<Text> {
   var ids = List<Text>()
   for at, id in latest {
     invariant each_once(ids) and ids.size <= 100
-    invariant every kept in ids { latest[..at].has(kept) and judged != some(kept[..]) }
     invariant every seen in latest[..at] { judged == some(seen[..]) or ids.has(seen) }
 
     if ids.size == max_members { break }

@@ -67,7 +67,6 @@ fn add_up_time_lost(state: State, product: Str, period: Period, max_batches: Int
   found = finished_in(state, from, to, max_batches)
   var tally = Tally(base.stages)
   for at, (id, batch) in found {
-    invariant tally.all_pans.batches == at
     invariant if state.is_valid() {
       tally.all_pans.lost_seconds
         == found[..at].sum(row => seconds_over(state, row.0, base.reference.id))

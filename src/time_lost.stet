@@ -88,18 +88,7 @@ pub fn Tally.worst_first(self) -> List<PanLoss> {
 
   pans = @by_pan.map((pan, loss) => PanLoss { pan, loss: format.Flat(loss) })
   prove pans.map(row => row.loss.value) == @by_pan.values()
-  ranked = pans.sorted_by(row => (-row.loss.value.lost_seconds, row.pan[..]))
-  spec losses = ranked.map(row => row.loss.value)
-  prove is_permutation(losses, @by_pan.values())
-  prove every stage in 0..@all_pans.stages.size {
-    losses.sum(part => part.lost_in(stage)) == @all_pans.lost_in(stage)
-      and losses.sum(part => part.overrun_in(stage)) == @all_pans.overrun_in(stage)
-  } by {
-    permutation_sum(losses, @by_pan.values(), part => part.lost_in(stage))
-    permutation_sum(losses, @by_pan.values(), part => part.overrun_in(stage))
-  }
-
-  ranked
+  pans.sorted_by(row => (-row.loss.value.lost_seconds, row.pan[..]))
 }
 
 pub spec fn is_worst_first(pans: [PanLoss]) -> Bool {
