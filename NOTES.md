@@ -34,15 +34,20 @@
 - Only a finished batch is graded or compared. A later grade replaces an earlier one, at once.
 - A reference is a passed batch of its product, with 1 to 50 stages. If the lab later fails it, the
   product's comparisons are refused until it's passed again or replaced.
-- For comparing, a history is averaged over 500 equal spans of time. A span with no readings is left
-  out. A batch with a long gap is still compared, so `longest_gap_seconds` says how far to trust it.
+- For comparing, a history is averaged over at most 500 equal spans of whole seconds. A span with no
+  readings is left out. A batch with a long gap is still compared, so `longest_gap_seconds` says how
+  far to trust it.
 - The tolerances are 2 for level, 1 for vacuum and 0.5 for concentration. In matching moments, a
   sensor's difference is counted in tolerances, up to five.
 - The band is made of the product's 100 passed batches that started last, leaving out the one being
   judged, and needs at least five. At each point it drops the highest and lowest twentieth of their
   values, rounded up, and adds one tolerance on each side. A value on its edge is normal.
+- Where several points of a band's batch match one of the reference's, it gives their average. Where
+  one point of a judged batch matches several, it's judged by a range that spans all of theirs.
 - The reference itself is never judged. Any other finished batch can be, whatever its grade.
 - A departure is lasting if one sensor stays out on one side for five minutes and three points. Of two
   that begin together, the longer is named.
+- A tie for the longest overrun goes to the earlier stage. Pans that lost the same time are listed in
+  order of their names.
 - A period has the batches that started at or after `from` and before `to`. Time lost counts all the
   finished ones, whatever their grades, and refuses a period with over 5,000.

@@ -63,24 +63,48 @@ has the finer rules, such as what counts as normal and as lasting.
 **Proved**
 - An alignment runs from the start of both batches to the end of both, and never goes backward in
   either one's time.
-- Stage durations are never negative, and add up exactly to the length saved with the batch's
-  thinned history.
-- A band's reference, and every batch in it, is one whose stored grade is a pass.
-- A batch is never judged against a band that it's in, or that has it as its reference.
+- A batch's stages follow one another, none has a negative duration, and they add up exactly to the
+  length that its pan gave. Every finished batch has a thinned history of that length.
+- The longest overrun is the stage that lost the most time, and the earlier one in a tie.
+- A band's reference, and every batch in it, is of its product and has a pass as its stored grade.
+  It's made from the stored histories of 5 to 100 batches, each counted once. No passed batch but the
+  one being judged is left out in favor of an older one. That it takes all 100 when it can is only
+  tested.
+- When one batch's departure is asked for, that batch is never in the band, nor its reference.
+- In a report of time lost, the pans add up to the total, and so they do in each stage. The stages add
+  up to each pan's loss, and to the total. The worst pan is first. The total is how much longer the
+  batches that were found took than the reference. Finding a period's batches, and which pan each is
+  charged to, are only tested.
+- Only the lab grades, and only a supervisor picks a reference. Only a batch's own pan starts it, adds
+  readings and finishes it. Every route but /healthz needs a token.
+- The readings or grade of a request that succeeds are stored. No route changes or removes a reading,
+  and a finished batch takes no more. Rounding a reading to two places is only tested.
 
-**Checked on every change to the data**
-- The length saved with a thinned history is the one that the pan gave.
-- Only the lab grades. Only a batch's own pan starts it, adds readings and finishes it.
-- No reading is changed or removed, and a finished batch takes no more.
+**Where the proofs stop**
+- They end at the records that go into a reply, and don't cover its JSON.
+- They take the libraries' word for who a caller is, and for what the store reads and saves.
+- Those about a batch's length, and the reference's product, hold for data that only this service has
+  written. They start from an empty store, and nothing checks old rows at startup.
+- They don't say that a valid request is accepted. The tests do.
+
+**Checked as it runs**
+- The rules on who may write what, on history, and on a finished batch's length are also checked on
+  every change to the data. A change that breaks one saves nothing.
+- In the list of poor batches, each is checked not to have passed just before it's judged. Given that
+  check, it's proved not to be in the band, nor its reference.
 
 **Only tested**
 - The alignment is the closest match, compared with a search of every path on small inputs.
+- The band's edges, and which departure is the first lasting one, are compared with plain versions on
+  small random histories.
 - On made-up boilings, stage starts and faults are found to within two minutes. Their sensors are
   noisy but well calibrated, and offsets between pans make it less exact. It hasn't seen a real
   pan's data.
-- The band's edges, which departure is the first lasting one, the reports' totals, who may read what,
-  and the JSON of the replies.
-- Accepted readings survive crashes and disk faults, and callers can act at the same time.
+- How readings are thinned, and the stage in which a departure is shown.
+- Which writes are accepted, and which batches a report has, are compared with a plain version of the
+  server on random requests.
+- Which token has which role, and which roles may read what.
+- Accepted readings and finishes survive crashes and disk faults, and callers can act at the same time.
 
 test/week.py runs the demo and the longest allowed batch through the built program. slow/season.py
 times the largest reports: time lost over 5,000 batches takes about 5 s, and one departure 0.1 s.
