@@ -1,7 +1,7 @@
 import tasks
 import server/scenarios { Reply }
 import ./refinery { boil, caller, choose_reference, grade_batch, with_server }
-import ./synthetic { Fault, Plan }
+import ./synthetic { Fault, Outage, Plan }
 
 with scenarios
 
@@ -111,5 +111,15 @@ test "a period of poor batches includes its start and not its end" {
 
     listed = poor_batches("?from=2027-02-02T00:00:00Z&to=2027-02-03T00:00:00Z")
     expect listed.int_at("batches.size") == 1 and listed.text_at("batches.0.batch.id") == "day-2"
+  })
+}
+
+test "an outage in the batch that's chosen as reference doesn't make a good batch depart" {
+  with_server(() => {
+    boil_good_batches(6)
+    boil("patchy", Plan { interval: 120, outage: Outage { from: 3000, to: 6000 } }, true)
+    chosen = choose_reference("patchy")
+    expect departure_of("good-1").json_at("departure") == "null"
+    expect chosen.text_at("error") == "reference_has_silence"
   })
 }

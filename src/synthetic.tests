@@ -26,11 +26,15 @@ const corners = [
 // One sensor is off by this much, from one second up to another.
 pub data Fault { sensor: Sensor, offset: F64, from: Int, to: Int }
 
+// The pan sends no readings from one second up to another.
+pub data Outage { from: Int = 0, to: Int = 0 }
+
 pub data Plan {
   seed: Int = 0,
   stage_seconds: [Int; 6] = usual_seconds,
   interval: Int = 30,
   faults: List<Fault> = [],
+  outage: Outage = Outage {},
 }
 
 pub fn usual_stages() -> Stages {
@@ -43,6 +47,7 @@ pub fn Plan.seconds(self) -> Int { @stage_seconds.sum() }
 pub fn Plan.readings(self) -> List<Reading> {
   var rng = random.new(@seed), readings = List<Reading>()
   for second in 0..=@seconds() by @interval {
+    if @outage.from <= second < @outage.to { continue }
     values = Sensor.all.map(sensor => {
       noisy = @true_value(sensor, second) + rng.normal() * F64(sensor.tolerance) / 10.0
       Amount.from_float(noisy, :half_even) else panic("it's finite")
