@@ -1,0 +1,53 @@
+// An outage leaves less to go on, but it mustn't make an answer wrong.
+import error
+import random
+import ./alignment { Alignment }
+import ./band { Band }
+import ./baseline
+import ./departure
+import ./stages
+import ./synthetic { Outage, Plan, usual_seconds, usual_stages, with_passed_batches }
+
+// A usual boiling, with its own noise and its own rate of readings.
+fn usual(edit rng: random.Rng) -> Plan {
+  Plan { seed: rng.below(1_000_000), interval: [20, 30, 60][rng.below(3)] }
+}
+
+// The outage may take in the batch's start or its end, but it leaves some readings.
+fn with_outage(edit rng: random.Rng) -> Plan {
+  plan = usual(edit rng)
+  seconds = rng.below([400, 2500, 8000][rng.below(3)])
+  from = (rng.below(plan.seconds()) - seconds / 2).clamp(0, plan.seconds() + 1 - seconds)
+  Plan { ..plan, outage: Outage { from, to: from + seconds } }
+}
+
+// Five of its batches are whole.
+fn good_band(edit rng: random.Rng, reference: Plan, with_outages: Int = 0) -> Band {
+  members = List.filled_by(5 + with_outages, i => {
+    plan = if i < 5 { usual(edit rng) } else { with_outage(edit rng) }
+    plan.boiling("good-{i}", true)
+  })
+
+  Band(reference.boiling("ref", true), members)
+}
+
+// A gap of up to five minutes is put up with, and can move a stage's start by that much.
+fn expect_usual_stages(batch: Plan, reference: Plan) {
+  times = stages.stage_times(Alignment(batch.profile(), reference.profile()), usual_stages())
+  for at, time in times {
+    expect (time.starts_at_second - usual_seconds[..at].sum()).abs() <= 300
+  }
+}
+
+test "any reference that's used finds nothing wrong with a usual batch" (seed: Int) {
+  var rng = random.new(seed), stored = with_passed_batches(1)
+  (reference, batch) = (with_outage(edit rng), usual(edit rng))
+  stored.profiles.put("0", reference.profile())
+  _ = baseline.of_product(stored, "white") catch error.Error { status: 409, .. } {
+    expect reference.outage.to - reference.outage.from > 180
+    return
+  }
+
+  expect_usual_stages(batch, reference)
+  expect departure.first_lasting(good_band(edit rng, reference), batch.boiling("b", false)) is none
+}
