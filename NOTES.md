@@ -34,6 +34,9 @@
 - Only a finished batch is graded or compared. A later grade replaces an earlier one, at once.
 - A reference is a passed batch of its product, with 1 to 50 stages. If the lab later fails it, the
   product's comparisons are refused until it's passed again or replaced.
+- A silence is a gap between a history's points, or at either end, of over five minutes and over three
+  times the reference's median gap. A batch with one can't be the reference. If one was chosen under an
+  earlier release, the product's comparisons are refused until it's replaced.
 - For comparing, a history is averaged over at most 500 equal spans of whole seconds. A span with no
   readings is left out. A batch with a long gap is still compared, so `longest_gap_seconds` says how
   far to trust it.

@@ -53,6 +53,9 @@ pub fn of_product(state: State, product: Str) -> Baseline {
   // The lab may have failed the reference since it was chosen.
   reference = load(state, chosen.batch)
   if not reference.is_passed() { fail references.not_passed() }
+
+  // Earlier releases let a supervisor choose one with a silence.
+  references.require_no_silence(reference.profile)
   Baseline { product, reference, stages: chosen.stages }
 }
 

@@ -47,3 +47,13 @@ pub fn longest_gap(readings: [Reading], seconds: Second) -> Int {
 
   max(longest, seconds - previous)
 }
+
+// With this as the reference, a longer gap between points is a silence. One of five minutes is too
+// short to make a lasting departure, and pans that report seldom aren't silent between reports.
+pub fn Profile.allowed_gap(self) -> Int {
+  gaps = List.filled_by(@points.size - 1, at => @points[at + 1].second - @points[at].second)
+  usual = if gaps.is_empty() { 0 } else { gaps.sorted()[(gaps.size - 1) / 2] }
+  max(300, 3 * usual)
+}
+
+pub fn Profile.has_silence(self) -> Bool { longest_gap(@points, @seconds) > @allowed_gap() }

@@ -26,3 +26,20 @@ test "any readings make a profile" (drawn: List<Reading>, first: Reading) {
 expect longest_gap([reading(50, 0), reading(60, 0)], 70) == 50
 expect longest_gap([reading(5, 0), reading(60, 0)], 70) == 55
 expect longest_gap([reading(5, 0), reading(10, 0)], 70) == 60
+
+fn has_silence(points: [Second], seconds: Second) -> Bool {
+  Profile { seconds, points: points.map(second => reading(second, 0)) }.has_silence()
+}
+
+test "a silence is over five minutes, at either end or in the middle" {
+  gap = each(300, 301)
+  expect has_silence([gap, gap + 10, gap + 20], gap + 20) == (gap == 301)
+  expect has_silence([0, 10, 10 + gap], 10 + gap) == (gap == 301)
+  expect has_silence([0, 10, 20], 20 + gap) == (gap == 301)
+  expect has_silence([0], gap) == (gap == 301)
+}
+
+test "a pan that reports seldom is silent after three times its usual gap" {
+  expect not has_silence([0, 600, 1200, 3000], 3000)
+  expect has_silence([0, 600, 1200, 3001], 3001)
+}

@@ -4,6 +4,7 @@ import json { Json }
 import server/http { Request, Response }
 import server/verbs { Verbs }
 import ./callers { Supervisor }
+import ./profiles { Profile }
 import ./stages { Stages }
 import ./state { database, Name, Reference }
 
@@ -32,6 +33,7 @@ fn choose(supervisor: Supervisor, request: Request, product: Str, chosen: Choice
       )
     }
 
+    require_no_silence(state.profiles.get(chosen.batch) else panic("it has finished"))
     state.references.put(product, Reference { batch: chosen.batch, stages: chosen.stages })
     http.json_of(200, chosen)
   })
@@ -42,6 +44,16 @@ pub fn not_passed() -> error.Error {
     "The reference has to be a batch that the lab passed.",
     code: "reference_not_passed",
   )
+}
+
+// Other batches would have nothing to be matched with in a silence.
+pub fn require_no_silence(reference: Profile) {
+  if reference.has_silence() {
+    fail error.conflict(
+      "The reference can't go over {reference.allowed_gap()} seconds without a reading.",
+      code: "reference_has_silence",
+    )
+  }
 }
 
 fn show(_: Supervisor, request: Request, product: Str) -> Reference {
