@@ -1,7 +1,7 @@
 import server/scenarios { Reply, kill, start }
 import ./refinery { boil, caller, choose_reference, grade_batch, start_batch, with_server }
 import ./stages { Stage }
-import ./synthetic { Plan }
+import ./synthetic { Outage, Plan }
 
 with scenarios
 
@@ -84,5 +84,17 @@ test "each product is compared with its own reference, which can be replaced" {
     view = each("stages", "alignment")
     expect read_as_supervisor("/batches/w/{view}").text_at("reference") == "w"
     expect read_as_supervisor("/batches/b1/{view}").text_at("reference") == "b2"
+  })
+}
+
+test "an outage doesn't move time from one stage to another" {
+  outage =
+    each(Outage { from: 1500, to: 2700 }, Outage { to: 3000 }, Outage { from: 6000, to: 9000 })
+  with_server(() => {
+    boil("ref", Plan {}, true)
+    boil("same", Plan { seed: 1, outage }, none)
+    _ = choose_reference("ref")
+    reply = read_as_supervisor("/batches/same/stages")
+    for i in 0..6 { expect reply.int_at("stages.{i}.lost_seconds").abs() <= 120 }
   })
 }

@@ -123,3 +123,15 @@ test "an outage in the batch that's chosen as reference doesn't make a good batc
     expect chosen.text_at("error") == "reference_has_silence"
   })
 }
+
+test "passed batches whose sensors went silent don't hide a leak" {
+  with_server(() => {
+    boil_good_batches(5)
+    boil("leak", leaking(), false)
+    for id in ["cut-off", "twin"] {
+      boil(id, Plan { interval: 120, outage: Outage { from: 300, to: 9000 } }, true)
+    }
+
+    expect poor_batches().int_at("batches.0.departure.second") == 3600
+  })
+}
