@@ -5,8 +5,9 @@ import ./alignment { Alignment }
 import ./band { Band }
 import ./baseline
 import ./departure
+import ./sensors { Sensor }
 import ./stages
-import ./synthetic { Outage, Plan, usual_seconds, usual_stages, with_passed_batches }
+import ./synthetic { Fault, Outage, Plan, usual_seconds, usual_stages, with_passed_batches }
 
 // A usual boiling, with its own noise and its own rate of readings.
 fn usual(edit rng: random.Rng) -> Plan {
@@ -50,4 +51,38 @@ test "any reference that's used finds nothing wrong with a usual batch" (seed: I
 
   expect_usual_stages(batch, reference)
   expect departure.first_lasting(good_band(edit rng, reference), batch.boiling("b", false)) is none
+}
+
+test "whatever its outage, a usual batch starts each stage on time and doesn't depart" (seed: Int) {
+  var rng = random.new(seed)
+  (reference, batch) = (usual(edit rng), with_outage(edit rng))
+  expect_usual_stages(batch, reference)
+  band = good_band(edit rng, reference, with_outages: 4)
+  expect departure.first_lasting(band, batch.boiling("b", false)) is none
+}
+
+test "whatever their outages, usual batches make a narrow band" (seed: Int) {
+  var rng = random.new(seed)
+  reference = usual(edit rng)
+  for point in good_band(edit rng, reference, with_outages: 4).points {
+    // Conditions change so quickly in the first and last stages that a short gap shows there.
+    if not (900 <= point.reference_second <= 7800) { continue }
+    for sensor in Sensor.all {
+      expect point.range(sensor).high - point.range(sensor).low <= sensor.tolerance * 6
+    }
+  }
+}
+
+test "whatever the outages, a leak is found if its batch had readings then" (seed: Int) {
+  var rng = random.new(seed)
+  (reference, batch) = (usual(edit rng), with_outage(edit rng))
+  band = good_band(edit rng, reference, with_outages: 4)
+  for from in 2400..=6000 by 1200 {
+    leak = Fault { sensor: :vacuum, offset: -6.0, from, to: from + 900 }
+    if batch.outage.from < leak.to and leak.from < batch.outage.to { continue }
+    judged = Plan { ..batch, faults: [leak] }.boiling("b", false)
+    expect departure.first_lasting(band, judged) is some(found)
+      and (found.sensor, found.side) == (:vacuum, :below)
+      and (found.second - from).abs() <= 120
+  }
 }
