@@ -38,13 +38,15 @@
   times the reference's median gap. A batch with one can't be the reference. If one was chosen under an
   earlier release, the product's comparisons are refused until it's replaced.
 - For comparing, a history is averaged over at most 500 equal spans of whole seconds. A span with no
-  readings is left out. A batch with a long gap is still compared, so `longest_gap_seconds` says how
-  far to trust it.
+  readings is left out.
+- A batch with a silence is still compared, but nothing is matched or judged during it. The stages in
+  it share its time in the reference's proportions, so `longest_gap_seconds` says how far to trust them.
 - The tolerances are 2 for level, 1 for vacuum and 0.5 for concentration. In matching moments, a
   sensor's difference is counted in tolerances, up to five.
 - The band is made of the product's 100 passed batches that started last, leaving out the one being
-  judged, and needs at least five. At each point it drops the highest and lowest twentieth of their
-  values, rounded up, and adds one tolerance on each side. A value on its edge is normal.
+  judged. A batch gives no value where it was silent, and the band is refused unless every point has
+  five. At each point it drops the highest and lowest twentieth of the values, rounded up, and adds
+  one tolerance on each side. A value on its edge is normal.
 - Where several points of a band's batch match one of the reference's, it gives their average. Where
   one point of a judged batch matches several, it's judged by a range that spans all of theirs.
 - The reference itself is never judged. Any other finished batch can be, whatever its grade.

@@ -95,6 +95,8 @@ has the finer rules, such as what counts as normal and as lasting.
 
 **Only tested**
 - The alignment is the closest match, compared with a search of every path on small inputs.
+- A gap in a batch's readings doesn't widen the band, make a departure or hide one elsewhere, and a
+  reference with a long gap is refused. That's tried with random outages in made-up boilings.
 - The band's edges, and which departure is the first lasting one, are compared with plain versions on
   small random histories.
 - On made-up boilings, stage starts and faults are found to within two minutes. Their sensors are

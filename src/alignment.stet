@@ -1,8 +1,8 @@
 // How a batch's clock maps to the reference's.
 import json { Json }
+import ./matching
 import ./profiles { Profile }
 import ./sensors { Second }
-import ./warping
 
 // A moment of the batch, and the moment of the reference that it's like.
 pub data Match is Json { batch_second: Second, reference_second: Second }
@@ -27,7 +27,7 @@ pub fn Alignment.new(batch: Profile, reference: Profile) -> Alignment {
   start = Match { batch_second: 0, reference_second: 0 }
   end = Match { batch_second: batch.seconds, reference_second: reference.seconds }
   var matches: List<Match> = [start]
-  path = warping.best_path(batch.points, reference.points)
+  path = matching.pairs(batch, reference)
   for at, pair in path {
     invariant every one in matches {
       0 <= one.batch_second <= batch.points[path[max(at - 1, 0)].batch].second

@@ -1,9 +1,10 @@
 // The normal band: what each sensor shows in good batches, at each point of the reference.
+import error
 import json { Json }
 import ./baseline { Boiling }
+import ./matching
 import ./profiles { Profile }
 import ./sensors { Amount, Conditions, Sensor }
-import ./warping
 
 // With fewer batches than this, a band says little about what's normal.
 pub const min_members = 5
@@ -46,13 +47,23 @@ pub fn Band.new(reference: Boiling, members: [Boiling]) -> Band {
   require members.size >= min_members
   proved require reference.is_passed() and every member in members { member.is_passed() }
   proved require each_once(members.map(member => member.id))
-  claim result.reference == reference and result.members == members.map(member => member.id)
+  claim if succeeds {
+    result.reference == reference and result.members == members.map(member => member.id)
+  }
 
   histories = members.map(member => stretched(member.profile, reference.profile))
   points = List.filled_by(reference.profile.points.size, at => {
-    seen = histories.map(history => history[at])
+    reference_second = reference.profile.points[at].second
+    seen = histories.filter_map(history => history[at])
+    if seen.size < min_members {
+      fail error.conflict(
+        "The band needs {min_members} passed batches that weren't silent at the reference's second {reference_second}.",
+        code: "too_few_passed",
+      )
+    }
+
     BandPoint {
-      reference_second: reference.profile.points[at].second,
+      reference_second,
       level: normal_range(seen, :level),
       vacuum: normal_range(seen, :vacuum),
       concentration: normal_range(seen, :concentration),
@@ -62,12 +73,15 @@ pub fn Band.new(reference: Boiling, members: [Boiling]) -> Band {
   Band { reference, members: members.map(member => member.id), points }
 }
 
-// The batch's average conditions at each point of the reference.
-fn stretched(batch: Profile, reference: Profile) -> List<Conditions> {
-  path = warping.best_path(batch.points, reference.points)
-  path.chunks_by(pair => pair.reference).map(pairs => {
-    profiles.average(pairs.map(pair => batch.points[pair.batch])).conditions
-  })
+// The batch's average conditions at each point of the reference, or none where it was silent.
+fn stretched(batch: Profile, reference: Profile) -> List<Conditions?> {
+  var history = List.filled_by<Conditions?>(reference.points.size, _ => none)
+  for pairs in matching.pairs(batch, reference).chunks_by(pair => pair.reference) {
+    history[pairs[0].reference] =
+      profiles.average(pairs.map(pair => batch.points[pair.batch])).conditions
+  }
+
+  history
 }
 
 // The highest and lowest twentieth are left out, and always at least one of each, so that a glitch

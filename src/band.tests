@@ -1,5 +1,6 @@
 import random
-import ./synthetic { Plan, hand_made, random_values }
+import ./synthetic { Outage, Plan, hand_made, random_values }
+import ./warping
 
 fn at_levels(levels: [Int]) -> List<Conditions> {
   levels.map(level => Conditions { level: Amount(level), vacuum: 80, concentration: 70 })
@@ -87,4 +88,12 @@ test "a band is what a plain version makes of the same batches" (seed: Int) {
       vacuum: plain_range(reference, members, at, :vacuum),
       concentration: plain_range(reference, members, at, :concentration),
     })
+}
+
+test "a member gives nothing where it was silent, and five others have to" {
+  reference = Plan {}.boiling("ref", true)
+  whole = List.filled_by(5, i => Plan { seed: i }.boiling("{i}", true))
+  patchy = [Plan { seed: 9, outage: Outage { from: 3000, to: 6000 } }.boiling("patchy", true)]
+  expect Band(reference, whole + patchy).points[110..190] == Band(reference, whole).points[110..190]
+  expect Band(reference, whole[1..] + patchy) fails error.Error { status: 409, .. }
 }

@@ -2,8 +2,8 @@
 import json { Json }
 import ./band { Band, Range }
 import ./baseline { Boiling }
+import ./matching
 import ./sensors { Amount, Sensor }
-import ./warping
 
 // A departure lasts if it spans this long. It also needs a few points, or two stray readings on
 // either side of a silence would count.
@@ -28,7 +28,7 @@ pub fn first_lasting(band: Band, batch: Boiling) -> Departure? {
 
   points = batch.profile.points
   matched =
-    warping.best_path(points, band.reference.profile.points).chunks_by(pair => pair.batch).list()
+    matching.pairs(batch.profile, band.reference.profile).chunks_by(pair => pair.batch).list()
   departures = Sensor.all.filter_map(sensor => {
     samples = List.filled_by(points.size, at => Sample {
       second: points[at].second,

@@ -1,5 +1,6 @@
 import random
 import ./synthetic { Fault, Plan, hand_made, random_values }
+import ./warping
 
 // Each stage takes from 80% to 130% of its usual time.
 fn varied(seed: Int) -> Plan {

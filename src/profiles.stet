@@ -37,22 +37,27 @@ fn mean(readings: [Reading], sensor: Sensor) -> Value {
   readings.sum(reading => Amount(reading.conditions.value(sensor))).div(readings.size, :half_even)
 }
 
-// The longest time without a reading, counting the two ends of the batch.
-pub fn longest_gap(readings: [Reading], seconds: Second) -> Int {
-  var longest = 0, previous = 0
+// The time without a reading before each one, and then after the last.
+pub fn gaps(readings: [Reading], seconds: Second) -> List<Int> {
+  var all = List<Int>(), previous = 0
   for reading in readings {
-    longest = max(longest, reading.second - previous)
+    all.push(reading.second - previous)
     previous = reading.second
   }
 
-  max(longest, seconds - previous)
+  all.push(seconds - previous)
+  all
+}
+
+pub fn longest_gap(readings: [Reading], seconds: Second) -> Int {
+  gaps(readings, seconds).max() else panic("there's a gap after the last reading")
 }
 
 // With this as the reference, a longer gap between points is a silence. One of five minutes is too
 // short to make a lasting departure, and pans that report seldom aren't silent between reports.
 pub fn Profile.allowed_gap(self) -> Int {
-  gaps = List.filled_by(@points.size - 1, at => @points[at + 1].second - @points[at].second)
-  usual = if gaps.is_empty() { 0 } else { gaps.sorted()[(gaps.size - 1) / 2] }
+  between = gaps(@points, @seconds)[1..@points.size].sorted()
+  usual = if between.is_empty() { 0 } else { between[(between.size - 1) / 2] }
   max(300, 3 * usual)
 }
 

@@ -89,6 +89,35 @@ fn cheapest_arrivals(batch: [Reading], reference: [Reading]) -> List<Step> {
   arrivals
 }
 
+// A position in the reference for each of the batch's points, never going back, so that they differ
+// least in total. Unlike a path, this may skip any part of the reference.
+pub fn best_places(batch: [Reading], reference: [Reading]) -> List<Int> {
+  require not reference.is_empty()
+
+  // For each point and place, the cheapest total of the points so far that puts it there.
+  columns = reference.map(point => scaled(point.conditions))
+  var rows = List<List<Int>>(), totals = List.filled(columns.size, 0)
+  for point in batch {
+    here = scaled(point.conditions)
+    var best = totals[0]
+    for column, there in columns {
+      best = min(best, totals[column])
+      totals[column] = best + distance(here, there)
+    }
+
+    rows.push(totals)
+  }
+
+  var places = List<Int>(), place = reference.size - 1
+  for row in reverse rows {
+    place = row[..place + 1].find_min_by(total => total) else panic("the first place is open")
+    places.push(place)
+  }
+
+  places.reverse()
+  places
+}
+
 // Conditions in hundredths of each sensor's tolerance, which makes the sensors comparable.
 type Scaled = [i32; 3]
 
