@@ -67,6 +67,7 @@ pub fn Baseline.stage_times(self, batch: Boiling) -> List<StageTime> {
   claim result.sum(time => time.seconds) == batch.profile.seconds
   claim result.sum(time => time.lost_seconds) == batch.profile.seconds - @reference.profile.seconds
   claim every time in result { time.seconds >= 0 }
+  claim stages.follow_one_another(result)
 
   stages.stage_times(@align(batch), @stages)
 }

@@ -51,6 +51,8 @@ fn show_stages(_: Supervisor, request: Request, id: Str) -> StagesView {
       (every stage in result.stages { stage.seconds >= 0 })
         and result.stages.sum(stage => stage.seconds) == result.seconds
         and result.stages.sum(stage => stage.lost_seconds) == result.lost_seconds
+        and stages.follow_one_another(result.stages)
+        and result.longest_overrun == stages.longest_overrun(result.stages)
     }
 
     claim if succeeds and state.is_valid() {

@@ -20,6 +20,7 @@ pub fn band_without(state: State, base: Baseline, judged: Str?) -> Band {
   }
 
   claim if succeeds { 5 <= result.members.size <= 100 }
+  claim if succeeds { are_latest(state, base.product, judged, result.members) }
 
   // What shapes the band is those batches' own stored histories.
   claim before Band.new(_, members) {
@@ -41,13 +42,7 @@ fn choose_members(state: State, product: Str, judged: Str?) -> List<Text> {
   claim every id in result { was_passed(state, id) and is_of(state, id, product) }
   claim if judged is some(id) { not result.has(id) }
   claim each_once(result) and result.size <= 100
-
-  // No passed batch is left out in favor of an older one.
-  claim every other: Text {
-    if was_passed(state, other) and is_of(state, other, product) and judged != some(other[..]) {
-      result.has(other) or all_started_since(state, result, other)
-    }
-  }
+  claim are_latest(state, product, judged, result)
 
   latest = latest_passed(state, product, max_members + 1)
   var ids = List<Text>()
@@ -74,6 +69,15 @@ fn latest_passed(state: State, product: Str, count: Size) -> List<Text> {
   }
 
   state.batches.all_by(it => it.passed).under(product).reversed().limit(count).keys()
+}
+
+// No passed batch but the judged one is left out in favor of an older one.
+spec fn are_latest(state: State, product: Str, judged: Str?, ids: [Text]) -> Bool {
+  every other: Text {
+    if was_passed(state, other) and is_of(state, other, product) and judged != some(other[..]) {
+      ids.has(other) or all_started_since(state, ids, other)
+    }
+  }
 }
 
 spec fn all_started_since(state: State, ids: [Text], other: Str) -> Bool {

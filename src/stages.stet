@@ -45,11 +45,7 @@ pub fn stage_times(alignment: Alignment, stages: Stages) -> List<StageTime> {
         == (stages.get(at + 1)?.starts_at_second else alignment.end().reference_second)
   }
 
-  // Each stage starts where the one before it ended.
-  claim result[0].starts_at_second == 0
-  claim every at in 1..result.size {
-    result[at].starts_at_second == result[at - 1].starts_at_second + result[at - 1].seconds
-  }
+  claim follow_one_another(result)
 
   var times = List<StageTime>(), start = 0
   for at, stage in stages {
@@ -85,6 +81,13 @@ pub fn stage_times(alignment: Alignment, stages: Stages) -> List<StageTime> {
   }
 
   times
+}
+
+// Each stage starts where the one before it ended.
+pub spec fn follow_one_another(times: [StageTime]) -> Bool {
+  times.size > 0 and times[0].starts_at_second == 0 and every at in 1..times.size {
+    times[at].starts_at_second == times[at - 1].starts_at_second + times[at - 1].seconds
+  }
 }
 
 // The stage that lost the most time, if any lost some. A tie goes to the earlier one.
