@@ -10,11 +10,24 @@
   minutes and the tolerances that were chosen here.
 - **Is it acceptable that a fault can pass for a change of speed?** Where one sensor alone shows a
   stage's progress, as concentration does before seeding, an offset in it is aligned away. It then
-  shows as time lost or gained, or not at all.
+  shows as time lost or gained, or not at all. Where two sensors show it, the wrong one can be named:
+  a level that's 8 too high for 50 minutes of growing is reported as a low concentration. Limits on
+  how much faster or slower a stage can run would help, and a process engineer would have to set them.
+- **Which stage is charged with a wait between two?** The sensors look the same at the end of one and
+  the start of the next, so the whole wait may go to either. Pans could post their own stage changes.
+- **Do any pans go silent in every batch, or report less often than every five minutes?** If every
+  batch has a silence, none can be the reference. If a product's pans report at very different rates,
+  a reference from a frequent one can leave too few values for a band, and one from a pan that reports
+  every ten minutes can make the others' good batches depart.
+- **Should a reply say how much of a batch couldn't be judged?** A fault during a silence isn't seen,
+  and the departure is then null. A stray minute on the two sides of one can count as lasting.
+- **Should a start in the future be refused?** Any date is taken. A pan whose clock is years ahead
+  keeps its passed batches among the band's latest 100, where they crowd out newer ones.
 - **Should an old batch be judged by the normal of its own day?** Every comparison uses today's
   reference and band, so a past answer can change.
 - **Should a supervisor be able to withdraw a batch?** Nothing is ever deleted. A batch that was
-  abandoned halfway, or finished with a wrong length, counts in the time lost once it's finished.
+  abandoned halfway, or finished with a wrong length, counts in the time lost once it's finished. One
+  that was abandoned shows as time gained, which flatters its pan.
 
 ## Rules that must always hold
 1. An alignment never runs backward in time.

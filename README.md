@@ -94,14 +94,15 @@ has the finer rules, such as what counts as normal and as lasting.
   check, it's proved not to be in the band, nor its reference.
 
 **Only tested**
-- The alignment is the closest match, compared with a search of every path on small inputs.
+- The alignment is the closest match, compared with a search of every path on small inputs. The
+  proofs above would hold for a poor match too.
 - A gap in a batch's readings doesn't widen the band, make a departure or hide one elsewhere, and a
   reference with a long gap is refused. That's tried with random outages in made-up boilings.
 - The band's edges, and which departure is the first lasting one, are compared with plain versions on
   small random histories.
-- On made-up boilings, stage starts and faults are found to within two minutes. Their sensors are
-  noisy but well calibrated, and offsets between pans make it less exact. It hasn't seen a real
-  pan's data.
+- On made-up boilings, stage starts and faults of about half an hour are found to within two minutes.
+  A sensor that's off for much longer can move time between stages, enough to name the wrong overrun,
+  or can have its fault blamed on another sensor. It hasn't seen a real pan's data.
 - How readings are thinned, and the stage in which a departure is shown.
 - Which writes are accepted, and which batches a report has, are compared with a plain version of the
   server on random requests.
@@ -109,4 +110,4 @@ has the finer rules, such as what counts as normal and as lasting.
 - Accepted readings and finishes survive crashes and disk faults, and callers can act at the same time.
 
 test/week.py runs the demo and the longest allowed batch through the built program. slow/season.py
-times the largest reports: time lost over 5,000 batches takes about 5 s, and one departure 0.1 s.
+times the largest reports: time lost over 5,000 batches takes 5 to 8 s, and one departure 0.2 s.
