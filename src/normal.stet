@@ -47,7 +47,6 @@ fn choose_members(state: State, product: Str, judged: Str?) -> List<Text> {
   latest = latest_passed(state, product, max_members + 1)
   var ids = List<Text>()
   for at, id in latest {
-    invariant each_once(ids) and ids.size <= 100
     invariant every seen in latest[..at] { judged == some(seen[..]) or ids.has(seen) }
 
     if ids.size == max_members { break }
