@@ -1,30 +1,10 @@
 # Notes
 
 ## Open questions
-- **Who says where the stages are?** SPEC.md names no stages. A supervisor marks them on the
-  reference batch, and the alignment carries the marks over to every other batch.
-- **Is there one reference?** Different sugars boil differently, so each batch names a product, and
-  each product has its own reference and band. All pans share them.
-- **What is a poor batch?** One that the lab failed. The lab says so itself, beside its grade.
-- **How long is "lasting", and how wide is "normal"?** A process engineer should confirm the five
-  minutes and the tolerances that were chosen here.
-- **Is it acceptable that a fault can pass for a change of speed?** Where one sensor alone shows a
-  stage's progress, as concentration does before seeding, an offset in it is aligned away. It then
-  shows as time lost or gained, or not at all. Where two sensors show it, the wrong one can be named:
-  a level that's 8 too high for 50 minutes of growing is reported as a low concentration. Limits on
-  how much faster or slower a stage can run would help, and a process engineer would have to set them.
-- **Which stage is charged with a wait between two?** The sensors look the same at the end of one and
-  the start of the next, so the whole wait may go to either. Pans could post their own stage changes.
-- **Do any pans go silent in every batch, or report less often than every five minutes?** If every
-  batch has a silence, none can be the reference. If a product's pans report at very different rates,
-  a reference from a frequent one can leave too few values for a band, and one from a pan that reports
-  every ten minutes can make the others' good batches depart.
 - **Should a reply say how much of a batch couldn't be judged?** A fault during a silence isn't seen,
-  and the departure is then null. A stray minute on the two sides of one can count as lasting.
+  and the departure is then null.
 - **Should a start in the future be refused?** Any date is taken. A pan whose clock is years ahead
   keeps its passed batches among the band's latest 100, where they crowd out newer ones.
-- **Should an old batch be judged by the normal of its own day?** Every comparison uses today's
-  reference and band, so a past answer can change.
 - **Should a supervisor be able to withdraw a batch?** Nothing is ever deleted. A batch that was
   abandoned halfway, or finished with a wrong length, counts in the time lost once it's finished. One
   that was abandoned shows as time gained, which flatters its pan.
@@ -44,7 +24,11 @@
   readings to finish, and can't end before its last one.
 - A post has up to 10,000 readings, in any order, and is taken whole or not at all. Other values for a
   second that's already stored are refused. Values are from -10 to 110, and rounded to two places.
-- Only a finished batch is graded or compared. A later grade replaces an earlier one, at once.
+- Only a finished batch is graded or compared. A later grade replaces an earlier one, at once. A poor
+  batch is one that the lab failed.
+- Each product has one reference and one band, which all pans share. A supervisor marks the stages on
+  the reference, and the alignment carries the marks over to every other batch.
+- Every batch is judged by today's reference and band, so a past answer can change.
 - A reference is a passed batch of its product, with 1 to 50 stages. If the lab later fails it, the
   product's comparisons are refused until it's passed again or replaced.
 - A silence is a gap between a history's points, or at either end, of over five minutes and over three
@@ -63,8 +47,8 @@
 - Where several points of a band's batch match one of the reference's, it gives their average. Where
   one point of a judged batch matches several, it's judged by a range that spans all of theirs.
 - The reference itself is never judged. Any other finished batch can be, whatever its grade.
-- A departure is lasting if one sensor stays out on one side for five minutes and three points. Of two
-  that begin together, the longer is named.
+- A departure is lasting if one sensor stays out on one side for five minutes and three points, even
+  if they span a silence. Of two that begin together, the longer is named.
 - A tie for the longest overrun goes to the earlier stage. Pans that lost the same time are listed in
   order of their names.
 - A period has the batches that started at or after `from` and before `to`. Time lost counts all the

@@ -58,6 +58,16 @@ A period is `?from=…&to=…` in RFC 3339, and either end can be left out. Page
 batches gained, and `overrun_seconds` isn't. An error is `{"error":"code","message":"…"}`. NOTES.md
 has the finer rules, such as what counts as normal and as lasting.
 
+## Limits
+
+- A wait between two stages may be charged to either, since the sensors look the same at the end of
+  one and the start of the next.
+- A stage may run at any speed. So a fault in the only sensor that shows a stage's progress, as
+  concentration does before seeding, may pass for a change of speed. It then shows as time lost or
+  gained, or not at all.
+- Pans are expected to report at least once a minute. Mixing much slower reports with those can get a
+  band refused, or make good batches depart. A batch with a silence can't be the reference.
+
 ## How sure it is
 
 **Proved**
