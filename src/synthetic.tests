@@ -35,6 +35,9 @@ pub data Plan {
   interval: Int = 30,
   faults: List<Fault> = [],
   outage: Outage = Outage {},
+
+  // The noise's deviation, in tolerances.
+  noise: F64 = 0.1,
 }
 
 pub fn usual_stages() -> Stages {
@@ -43,13 +46,12 @@ pub fn usual_stages() -> Stages {
 
 pub fn Plan.seconds(self) -> Int { @stage_seconds.sum() }
 
-// The noise's deviation is a tenth of each sensor's tolerance.
 pub fn Plan.readings(self) -> List<Reading> {
   var rng = random.new(@seed), readings = List<Reading>()
   for second in 0..=@seconds() by @interval {
     if @outage.from <= second < @outage.to { continue }
     values = Sensor.all.map(sensor => {
-      noisy = @true_value(sensor, second) + rng.normal() * F64(sensor.tolerance) / 10.0
+      noisy = @true_value(sensor, second) + rng.normal() * F64(sensor.tolerance) * @noise
       Amount.from_float(noisy, :half_even) else panic("it's finite")
     })
 
