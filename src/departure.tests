@@ -1,5 +1,7 @@
 import random
-import ./synthetic { Fault, Plan, hand_made, random_values }
+import ./alignment { Alignment }
+import ./stages
+import ./synthetic { Fault, Plan, hand_made, random_values, usual_stages }
 import ./warping
 
 // Each stage takes from 80% to 130% of its usual time.
@@ -27,6 +29,44 @@ test "a fault is found on its own sensor, when it began" {
     and departure.sensor == sensor
     and departure.side == side
     and (departure.second - 3600).abs() <= 120
+}
+
+// All three sensors show the progress of growing, so any two of them can settle the match.
+test "one sensor that's far off while growing is named, and doesn't move the match" (seed: Int) {
+  var rng = random.new(seed), plan = varied(rng.below(1_000_000))
+  (sensor, side) = (Sensor.all[rng.below(3)], Side.all[rng.below(2)])
+  (grow_start, grow_seconds) = (plan.stage_seconds[..3].sum(), plan.stage_seconds[3])
+  seconds = 600 + rng.below(grow_seconds - 600)
+  from = grow_start + rng.below(grow_seconds - seconds)
+  offset = F64(sensor.tolerance) * (3.0 + rng.float() * [2.0, 7.0][rng.below(2)])
+  plan.faults.push(Fault {
+    sensor,
+    offset: if side is :above { offset } else { -offset },
+    from,
+    to: from + seconds,
+  })
+
+  expect judge(plan) is some(found)
+    and (found.sensor, found.side) == (sensor, side)
+    and (found.second - from).abs() <= 120
+    and (found.until_second - (from + seconds)).abs() <= 120
+
+  aligned = Alignment(plan.profile(), Plan {}.profile())
+  for at, time in stages.stage_times(aligned, usual_stages()) {
+    expect (time.starts_at_second - plan.stage_seconds[..at].sum()).abs() <= 120
+  }
+}
+
+test "a batch whose sensors are all half a tolerance off doesn't depart" {
+  offsets = [each(-0.5, 0.5), each(-0.5, 0.5), each(-0.5, 0.5)]
+  faults = Sensor.all.map(sensor => Fault {
+    sensor,
+    offset: offsets[Int(sensor)] * F64(sensor.tolerance),
+    from: 0,
+    to: sensors.max_seconds,
+  })
+
+  expect judge(Plan { ..varied(each(0..4)), faults }) is none
 }
 
 test "a brief fault is passed over, and the earlier of two lasting ones is named" {

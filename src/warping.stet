@@ -145,3 +145,11 @@ fn distance(a: Scaled, b: Scaled) -> Int {
 
   total
 }
+
+// However far off the third sensor is, a moment at which two agree is a closer match than one at
+// which all three are a tolerance off.
+pub proof fn two_that_agree_win(here: Scaled, agreeing: Scaled, other: Scaled, third: Int) {
+  require every sensor in 0..3 { sensor == third or here[sensor] == agreeing[sensor] }
+  require every sensor in 0..3 { (Int(here[sensor]) - other[sensor]).abs() >= 100 }
+  claim distance(here, agreeing) < distance(here, other)
+}
