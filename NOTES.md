@@ -39,7 +39,7 @@
 - A batch with a silence is still compared, but nothing is matched or judged during it. The stages in
   it share its time in the reference's proportions, so `longest_gap_seconds` says how far to trust them.
 - The tolerances are 2 for level, 1 for vacuum and 0.5 for concentration. In matching moments, a
-  sensor's difference is counted in tolerances, up to five.
+  sensor's difference is counted in tolerances: in full up to 1.5, and at a fifth from there up to 5.
 - The band is made of the product's 100 passed batches that started last, leaving out the one being
   judged. A batch gives no value where it was silent, and the band is refused unless every point has
   five. At each point it drops the highest and lowest twentieth of the values, rounded up, and adds

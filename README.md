@@ -60,6 +60,10 @@ has the finer rules, such as what counts as normal and as lasting.
 
 ## Limits
 
+- One sensor that's far off doesn't pull the match away from two that agree, because it never counts
+  for more than 2.2 tolerances. Far off is three tolerances or more: 6 in level, 3 in vacuum or 1.5 in
+  concentration. The other two have to show the stage's progress, as they do in growing. A smaller
+  fault may go unseen or be blamed on another sensor, and so may two sensors that are off together.
 - A wait between two stages may be charged to either, since the sensors look the same at the end of
   one and the start of the next.
 - A stage may run at any speed. So a fault in the only sensor that shows a stage's progress, as
@@ -73,6 +77,8 @@ has the finer rules, such as what counts as normal and as lasting.
 **Proved**
 - An alignment runs from the start of both batches to the end of both, and never goes backward in
   either one's time.
+- In matching, a moment at which two sensors agree exactly counts as closer than one at which all three
+  are a tolerance off, however far off the third is. That the right sensor is then named is only tested.
 - A batch's stages follow one another, none has a negative duration, and they add up exactly to the
   length that its pan gave. Every finished batch has a thinned history of that length.
 - The longest overrun is the stage that lost the most time, and the earlier one in a tie.
@@ -111,8 +117,8 @@ has the finer rules, such as what counts as normal and as lasting.
 - The band's edges, and which departure is the first lasting one, are compared with plain versions on
   small random histories.
 - On made-up boilings, stage starts and faults of about half an hour are found to within two minutes.
-  A sensor that's off for much longer can move time between stages, enough to name the wrong overrun,
-  or can have its fault blamed on another sensor. It hasn't seen a real pan's data.
+  So is one sensor that's far off for any ten minutes or more of growing. It hasn't seen a real pan's
+  data.
 - How readings are thinned, and the stage in which a departure is shown.
 - Which writes are accepted, and which batches a report has, are compared with a plain version of the
   server on random requests.

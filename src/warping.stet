@@ -133,14 +133,19 @@ fn in_tolerances(conditions: Conditions, sensor: Sensor) -> i32 {
   i32(conditions.value(sensor).units * 100 / sensor.tolerance.units)
 }
 
-// A sensor counts for five tolerances at most. Without that cap, one that had gone wrong would drag
-// the path to wherever its values look normal, and hide the very departure that we're looking for.
+// A sensor's difference counts in full only while it's small. Otherwise one that had gone wrong
+// would drag the path to wherever its values look normal, and the others would get the blame. It
+// still counts a little beyond that, so that a batch whose sensors are all off finds its place.
+const small_difference = 150
 const max_difference = 500
+
+// What each difference counts for. Looking it up is quicker than working it out.
+const weights = List.filled_by(max_difference + 1, d => 4 * min(d, small_difference) + d)
 
 fn distance(a: Scaled, b: Scaled) -> Int {
   var total = 0
   for sensor in 0..3 {
-    total += min((Int(a[sensor]) - b[sensor]).abs(), max_difference)
+    total += weights[min((Int(a[sensor]) - b[sensor]).abs(), max_difference)]
   }
 
   total

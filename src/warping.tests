@@ -28,7 +28,12 @@ fn readings(history: History) -> List<Reading> {
 }
 
 fn plain_distance(a: (Near, Near, Near), b: (Near, Near, Near)) -> Int {
-  [(a.0 - b.0) * 50, (a.1 - b.1) * 100, (a.2 - b.2) * 200].sum(d => min(d.abs(), 500))
+  [(a.0 - b.0) * 50, (a.1 - b.1) * 100, (a.2 - b.2) * 200].sum(d => plain_weight(d.abs()))
+}
+
+// Each hundredth of a tolerance counts five up to 150, then one up to 500, and then nothing.
+fn plain_weight(difference: Int) -> Int {
+  if difference <= 150 { 5 * difference } else { 5 * 150 + min(difference, 500) - 150 }
 }
 
 // Tries every path from this pair to the end.
