@@ -71,6 +71,8 @@ has the finer rules, such as what counts as normal and as lasting.
   gained, or not at all.
 - Pans are expected to report at least once a minute. Mixing much slower reports with those can get a
   band refused, or make good batches depart. A batch with a silence can't be the reference.
+- If a long silence ends just as the pan begins to empty, the next reading can look like an earlier
+  stage's. That gave wrong stage starts for about 1 in 3,000 made-up outages.
 
 ## How sure it is
 

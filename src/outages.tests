@@ -81,8 +81,13 @@ test "whatever the outages, a leak is found if its batch had readings then" (see
     leak = Fault { sensor: :vacuum, offset: -6.0, from, to: from + 900 }
     if batch.outage.from < leak.to and leak.from < batch.outage.to { continue }
     judged = Plan { ..batch, faults: [leak] }.boiling("b", false)
+
+    // A departure can span a silence, so a leak that follows one at once may be dated from its
+    // start.
+    follows_outage = batch.outage.to <= from < batch.outage.to + batch.interval
+    starts: List<Int> = if follows_outage { [from, batch.outage.from] } else { [from] }
     expect departure.first_lasting(band, judged) is some(found)
       and (found.sensor, found.side) == (:vacuum, :below)
-      and (found.second - from).abs() <= 120
+      and starts.any(start => (found.second - start).abs() <= 120)
   }
 }
