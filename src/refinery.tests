@@ -51,6 +51,12 @@ pub fn grade_batch(id: Str, passed: Bool, by: Str = "lab") -> Reply {
     .put("/batches/{id}/grade", json.object().put("label", "A").put("passed", passed).finish())
 }
 
+pub fn withdraw(id: Str, reason: Str = "steam failed", by: Str = "sue") -> Reply {
+  caller(by).put("/batches/{id}/withdrawal", json.object().put("reason", reason).finish())
+}
+
+pub fn restore(id: Str, by: Str = "sue") -> Reply { caller(by).delete("/batches/{id}/withdrawal") }
+
 data Posted is Json { second: Int, level: F64, vacuum: F64, concentration: F64 }
 
 // Runs a whole batch through the server, and grades it unless `passed` is none.
@@ -61,6 +67,7 @@ pub fn boil(
   pan: Str = "pan-1",
   at: Str = "2027-02-01T06:00:00Z",
   product: Str = "white",
+  abandoned_at: Int? = none,
 ) {
   readings = plan.readings().map(one => Posted {
     second: one.second,
@@ -72,7 +79,7 @@ pub fn boil(
   expect start_batch(pan, id, at, product).status() == 201
   body = json.object().put("readings", readings).finish()
   expect caller(pan).post("/batches/{id}/readings", body).status() == 200
-  expect finish_batch(pan, id, plan.seconds()).status() == 200
+  expect finish_batch(pan, id, abandoned_at else plan.seconds()).status() == 200
   if passed is some(result) { expect grade_batch(id, result).status() == 200 }
 }
 
