@@ -1,10 +1,12 @@
+import json
 import random
 import server/access_test { Customer }
 import server/request_search
 import server/scenarios { Reply, anonymous, power_loss }
 import ./plain_server { Action, Kept, PlainServer, random_action }
 import ./refinery {
-  boil, caller, choose_reference, finish_batch, grade_batch, post_levels, start_batch, with_server,
+  boil, caller, choose_reference, finish_batch, grade_batch, post_levels, restore, start_batch,
+  with_server, withdraw,
 }
 import ./stages { Stage }
 import ./synthetic { Plan }
@@ -83,6 +85,8 @@ fn send(action: Action) -> Reply {
     :finish(id, pan, seconds) => finish_batch(pan, id, seconds)
     :grade(id, passed) => grade_batch(id, passed)
     :choose(id) => choose_reference(id, [Stage { name: "all", starts_at_second: 0 }])
+    :withdraw(id, by, reason) => withdraw(id, reason, by)
+    :restore(id, by) => restore(id, by)
   }
 }
 
@@ -96,6 +100,21 @@ fn expect_same_histories(plain: PlainServer) {
     expect List.filled_by(stored.int_at("readings.size"), at => {
       (stored.int_at("readings.{at}.second"), stored.json_at("readings.{at}.level"))
     }) == batch.levels.map((second, level) => (second, "{level}.00")).sorted()
+  }
+}
+
+// A product's list has its withdrawn batches too.
+fn expect_same_list(plain: PlainServer) {
+  listed = caller("sue").get("/products/white/batches")
+  expect listed.int_at("batches.size")
+    == plain.batches.count((_, batch) => batch.product == "white")
+  for at in 0..listed.int_at("batches.size") {
+    batch = plain.batches[listed.text_at("batches.{at}.id")]
+    withdrawn = batch.withdrawn.map(
+      ((by, reason)) => json.object().put("by", by).put("reason", reason).finish()
+    )
+    expect listed.json_at("batches.{at}.withdrawn") == (withdrawn else "null")
+    expect listed.json_at("batches.{at}.seconds") == json.encode(batch.seconds)
   }
 }
 
@@ -137,7 +156,7 @@ test "the server agrees with a plain version, through power failures" (seed: Int
     actions.push(:grade(id, true))
   }
 
-  for _ in 0..60 { actions.push(random_action(edit rng)) }
+  for _ in 0..80 { actions.push(random_action(edit rng)) }
   with_server(() => {
     var plain = PlainServer {}
     for done, action in actions {
@@ -147,7 +166,10 @@ test "the server agrees with a plain version, through power failures" (seed: Int
         scenarios.start([])
       }
 
-      if done % 4 == 3 { expect_same_reports(plain) }
+      if done % 4 == 3 {
+        expect_same_reports(plain)
+        expect_same_list(plain)
+      }
     }
 
     expect_same_histories(plain)

@@ -9,6 +9,9 @@ pub data Kept {
   levels: Map<Int, Int> = Map(),
   seconds: Int? = none,
   passed: Bool? = none,
+
+  // Who withdrew it, and why.
+  withdrawn: (Text, Text)? = none,
 }
 
 // Only the product "white" gets a reference.
@@ -20,18 +23,23 @@ pub type Action =
   | finish(id: Text, pan: Text, seconds: Int)
   | grade(id: Text, passed: Bool)
   | choose(id: Text)
+  | withdraw(id: Text, by: Text, reason: Text)
+  | restore(id: Text, by: Text)
 
 // It draws from few values, so that actions often meet.
 pub fn random_action(edit rng: random.Rng) -> Action {
   id = ["a", "a", "b", "b", "good-0", "good-1"][rng.below(6)]
   pan = if rng.below(4) == 0 { "pan-1" } else { "pan-2" }
   product = if rng.below(4) == 0 { "brown" } else { "white" }
-  match rng.below(9) {
+  by = ["sue", "sue", "sam", "sam", "lab", pan][rng.below(6)]
+  match rng.below(12) {
     0 | 1 => :start(id, Kept { pan, product, day: 1 + rng.below(3) })
     2 | 3 | 4 => :post(id, pan, [(rng.below(4) * 10, rng.below(2)), (rng.below(4) * 10, 0)])
     5 => :finish(id, pan, 20 + rng.below(3) * 10)
     6 | 7 => :grade(id, rng.below(3) > 0)
-    else => :choose(id)
+    8 => :choose(id)
+    9 | 10 => :withdraw(id, by, "reason {rng.below(2)}")
+    else => :restore(id, by)
   }
 }
 
@@ -72,14 +80,28 @@ pub fn PlainServer.apply(edit self, action: Action) -> Int {
       if not @white(batch => batch.passed == true).has(id) { return 409 }
       @reference = id
     }
+    :withdraw(id, by, reason) => {
+      if by != "sue" and by != "sam" { return 403 }
+      edit batch = @batches.get(id) else return 404
+      if @reference == id { return 409 }
+      batch.withdrawn = (by, reason)
+    }
+    :restore(id, by) => {
+      if by != "sue" and by != "sam" { return 403 }
+      edit batch = @batches.get(id) else return 404
+      batch.withdrawn = none
+    }
   }
 
   200
 }
 
-// The ids of the white batches that meet a condition, in order.
+// The ids of the white batches that aren't withdrawn and meet a condition, in order.
 pub fn PlainServer.white(self, is_wanted: fn(Kept) -> Bool) -> List<Text> {
-  @batches.keys().filter(id => @batches[id].product == "white" and is_wanted(@batches[id])).sorted()
+  @batches.keys()
+    .filter(id => @batches[id].product == "white" and @batches[id].withdrawn is none)
+    .filter(id => is_wanted(@batches[id]))
+    .sorted()
 }
 
 // It's none while comparisons are refused.

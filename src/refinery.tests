@@ -13,7 +13,7 @@ pub fn with_server(scene: fn()) {
   settings = [
     "PAN_TOKENS={listed(["pan-1", "pan-2"])}",
     "LAB_TOKENS={listed(["lab"])}",
-    "SUPERVISOR_TOKENS={listed(["sue"])}",
+    "SUPERVISOR_TOKENS={listed(["sue", "sam"])}",
   ]
 
   scenarios.run(main.main, settings: settings, scene)
