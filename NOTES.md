@@ -5,9 +5,6 @@
   and the departure is then null.
 - **Should a start in the future be refused?** Any date is taken. A pan whose clock is years ahead
   keeps its passed batches among the band's latest 100, where they crowd out newer ones.
-- **Should a supervisor be able to withdraw a batch?** Nothing is ever deleted. A batch that was
-  abandoned halfway, or finished with a wrong length, counts in the time lost once it's finished. One
-  that was abandoned shows as time gained, which flatters its pan.
 
 ## Rules that must always hold
 1. An alignment never runs backward in time.
@@ -16,6 +13,8 @@
 4. A batch is never judged against a band that includes itself.
 5. Only the lab grades a batch, and only a batch's own pan writes its history.
 6. A reading that was accepted is never lost or changed, and a finished batch takes no more.
+7. A withdrawn batch never shapes a band, is never a reference, and never counts in time lost.
+8. Only a supervisor withdraws or restores a batch, and neither changes its readings, length or grade.
 
 ## Other rules
 - The pan chooses a batch's id, which is unique across pans. Ids and products are 1 to 64 letters,
@@ -31,6 +30,12 @@
 - Every batch is judged by today's reference and band, so a past answer can change.
 - A reference is a passed batch of its product, with 1 to 50 stages. If the lab later fails it, the
   product's comparisons are refused until it's passed again or replaced.
+- A batch can be withdrawn while it's boiling too, with a reason of 1 to 200 bytes. A later withdrawal
+  replaces an earlier one. Its pan and the lab can still write to it, which doesn't restore it.
+- A withdrawn batch is left out of time lost and its limit, the poor batches and every band, where the
+  next latest takes its place. It's still in its product's list, and can be read and compared by its id.
+- Withdrawing a product's reference gets 409 `is_reference`, even if the lab has since failed it.
+  Choosing a withdrawn batch as reference gets 409 `withdrawn`, whatever its grade.
 - A silence is a gap between a history's points, or at either end, of over five minutes and over three
   times the reference's median gap. A batch with one can't be the reference. If one was chosen under an
   earlier release, the product's comparisons are refused until it's replaced.
@@ -52,4 +57,4 @@
 - A tie for the longest overrun goes to the earlier stage. Pans that lost the same time are listed in
   order of their names.
 - A period has the batches that started at or after `from` and before `to`. Time lost counts all the
-  finished ones, whatever their grades, and refuses a period with over 5,000.
+  finished ones that aren't withdrawn, whatever their grades, and refuses a period with over 5,000.

@@ -36,13 +36,15 @@ pan-2 has lost 40 minutes while growing crystals, and the one poor batch had a v
 | Pan | `POST /batches/:id/finish` | `{"seconds":8400}`, the batch's length |
 | Lab | `PUT /batches/:id/grade` | `{"label":"A","passed":true}` |
 | Supervisor | `PUT /products/:product/reference` | `{"batch":"w1","stages":[{"name":"charge","starts_at_second":0},{"name":"grow","starts_at_second":2400}]}` |
+| Supervisor | `PUT /batches/:id/withdrawal` | `{"reason":"steam failed"}`, to leave it out of time lost, the poor batches and the band |
+| Supervisor | `DELETE /batches/:id/withdrawal` | None. It restores the batch |
 
 Each of those can be repeated safely. A `second` counts from the batch's start. Level is in percent,
 vacuum in kPa below the atmosphere, and concentration in Brix.
 
 | Who | `GET` | Shows |
 |-|-|-|
-| Any caller | `/batches/:id` | Its pan, length, grade and longest gap between readings |
+| Any caller | `/batches/:id` | Its pan, length, grade, longest gap between readings, and who has `withdrawn` it and why |
 | Any caller | `/batches/:id/readings` | Its history, in pages |
 | Any caller | `/products/:product/batches` | A period's batches, newest first, in pages |
 | Supervisor | `/products/:product/reference` | The reference and its stages |
@@ -85,9 +87,12 @@ has the finer rules, such as what counts as normal and as lasting.
   length that its pan gave. Every finished batch has a thinned history of that length.
 - The longest overrun is the stage that lost the most time, and the earlier one in a tie.
 - A band's reference, and every batch in it, is of its product and has a pass as its stored grade.
-  It's made from the stored histories of 5 to 100 batches, each counted once. No passed batch but the
-  one being judged is left out in favor of an older one. That it takes all 100 when it can is only
-  tested.
+  It's made from the stored histories of 5 to 100 batches, each counted once. No passed batch is left out
+  in favor of an older one, unless it's withdrawn or being judged. That it takes all 100 when it can is
+  only tested.
+- A withdrawn batch is never a reference, in a band or counted in time lost. Only a supervisor
+  withdraws or restores one, and that changes no reading, length or grade. Leaving it out of the poor
+  batches is only tested.
 - When one batch's departure is asked for, that batch is never in the band, nor its reference.
 - In a report of time lost, the pans add up to the total, and so they do in each stage. The stages add
   up to each pan's loss, and to the total. The worst pan is first. The total is how much longer the
@@ -101,8 +106,8 @@ has the finer rules, such as what counts as normal and as lasting.
 **Where the proofs stop**
 - They end at the records that go into a reply, and don't cover its JSON.
 - They take the libraries' word for who a caller is, and for what the store reads and saves.
-- Those about a batch's length, and the reference's product, hold for data that only this service has
-  written. They start from an empty store, and nothing checks old rows at startup.
+- Those about a batch's length, and that the reference is of its product and isn't withdrawn, hold for
+  data that only this service has written. They start from an empty store, and nothing checks old rows at startup.
 - They don't say that a valid request is accepted. The tests do.
 
 **Checked as it runs**

@@ -20,6 +20,14 @@ pub spec fn is_of(state: State, id: Str, product: Str) -> Bool {
   state.batches.row(id) is some(batch) and batch.product == product
 }
 
+pub spec fn is_withdrawn(state: State, id: Str) -> Bool {
+  state.batches.row(id) is some(batch) and batch.withdrawn is not none
+}
+
+pub spec fn may_shape_band(state: State, id: Str, product: Str) -> Bool {
+  was_passed(state, id) and is_of(state, id, product) and not is_withdrawn(state, id)
+}
+
 pub fn load(state: State, id: Str) -> Boiling {
   claim result.id == id and state.profiles.row(id) == some(result.profile)
   claim state.batches.row(id) is some(stored) and result.grade == stored.grade
@@ -38,7 +46,7 @@ pub fn of_product(state: State, product: Str) -> Baseline {
     result.reference.is_passed() and was_passed(state, result.reference.id)
   }
 
-  claim if succeeds and state.is_valid() { is_of(state, result.reference.id, product) }
+  claim if succeeds and state.is_valid() { may_shape_band(state, result.reference.id, product) }
   claim if succeeds {
     result.product == product
       and state.references.row(product) is some(saved)

@@ -3,15 +3,17 @@ import error
 import json { Json }
 import server/http { Request, Response, SignedIn }
 import server/verbs { Verbs }
-import ./callers { Lab, Pan }
+import ./callers { Lab, Pan, Supervisor }
 import ./profiles { Profile }
 import ./sensors { Reading, Second }
-import ./state { database, Batch, Ending, Grade, Name, State }
+import ./state { database, Batch, Ending, Grade, Name, Reason, State, Withdrawal }
 
 pub fn add_routes(edit router: http.Router<Text>) {
   router.write("PUT /batches/:id", start)
   router.write("POST /batches/:id/finish", finish)
   router.write("PUT /batches/:id/grade", set_grade)
+  router.write("PUT /batches/:id/withdrawal", set_withdrawal)
+  router.write("DELETE /batches/:id/withdrawal", clear_withdrawal)
   router.read("GET /batches/:id", show)
 }
 
@@ -38,6 +40,7 @@ pub data BatchView {
   seconds: Int?,
   longest_gap_seconds: Int?,
   grade: Grade?,
+  withdrawn: Withdrawal?,
 }
 
 pub BatchView is Json { writes_null = true }
@@ -51,6 +54,7 @@ pub fn view(id: Str, batch: Batch) -> BatchView {
     seconds: batch.ending?.seconds,
     longest_gap_seconds: batch.ending?.longest_gap,
     grade: batch.grade,
+    withdrawn: batch.withdrawn,
   }
 }
 
@@ -120,6 +124,39 @@ fn set_grade(lab: Lab, request: Request, id: Str, grade: Grade) -> Response {
     callers.require_role(tx, callers.lab_role)
     var batch = finished_batch(state, id)
     batch.grade = grade
+    state.batches.put(id, batch)
+    http.json_of(200, view(id, batch))
+  })
+}
+
+data Why is Json { reason: Reason }
+
+// A later withdrawal replaces an earlier one.
+fn set_withdrawal(supervisor: Supervisor, request: Request, id: Str, why: Why) -> Response {
+  database.write(request, supervisor.caller, (state, tx) => {
+    claim if succeeds { state.batches.row(id)?.withdrawn?.reason == why.reason }
+
+    callers.require_role(tx, callers.supervisor_role)
+    var batch = error.found(state.batches.get(id))
+    if state.is_reference(id, batch.product) {
+      fail error.conflict("Choose another reference first.", code: "is_reference")
+    }
+
+    batch.withdrawn = Withdrawal { by: tx.user_id, reason: why.reason }
+    state.batches.put(id, batch)
+    http.json_of(200, view(id, batch))
+  })
+}
+
+fn clear_withdrawal(supervisor: Supervisor, request: Request, id: Str) -> Response {
+  database.write(request, supervisor.caller, (state, tx) => {
+    claim if succeeds {
+      state.batches.row(id) is some(stored) and stored.withdrawn is none
+    }
+
+    callers.require_role(tx, callers.supervisor_role)
+    var batch = error.found(state.batches.get(id))
+    batch.withdrawn = none
     state.batches.put(id, batch)
     http.json_of(200, view(id, batch))
   })

@@ -1,7 +1,8 @@
 import tasks
 import server/scenarios { anonymous, kill, power_loss }
 import ./refinery {
-  caller, choose_reference, finish_batch, grade_batch, post_levels, start_batch, with_server,
+  caller, choose_reference, finish_batch, grade_batch, post_levels, restore, start_batch,
+  with_server, withdraw,
 }
 import ./stages { Stage }
 
@@ -131,5 +132,57 @@ test "an id or a product has at most 64 bytes" {
   with_server(() => {
     expect start_batch("pan-1", name).status() == status
     expect start_batch("pan-1", "b1", product: name).status() == status
+  })
+}
+
+test "only a supervisor withdraws or restores a batch, and a refusal changes nothing" {
+  with_server(() => {
+    _ = start_batch("pan-2", "b1")
+    if each(false, true) { expect withdraw("b1", "é".repeat(100)).status() == 200 }
+    before = caller("sue").get("/batches/b1")
+    for name in ["pan-2", "lab"] {
+      expect withdraw("b1", by: name).status() == 403 and restore("b1", by: name).status() == 403
+    }
+
+    for reason in ["", "x" + "é".repeat(100)] { expect withdraw("b1", reason).status() == 400 }
+    expect caller("sue").put("/batches/b1/withdrawal", `{"reason":"x","by":"sam"}`).status() == 400
+    expect withdraw("b2").status() == 404 and restore("b2").status() == 404
+    expect caller("sue").get("/batches/b1").body == before.body
+  })
+}
+
+test "a later withdrawal replaces an earlier one, and the pan and the lab don't undo it" {
+  with_server(() => {
+    expect start_batch("pan-1", "b1").json_at("withdrawn") == "null"
+    _ = withdraw("b1")
+    _ = withdraw("b1", "x", by: "sam")
+    expect post_levels("pan-1", "b1", [(0, 1.0), (10, 2.0)]).int_at("added") == 2
+    for reply in [
+      start_batch("pan-1", "b1"),
+      finish_batch("pan-1", "b1", 10),
+      grade_batch("b1", false),
+    ] {
+      expect reply.status() == 200 and reply.json_at("withdrawn") == `{"by":"sam","reason":"x"}`
+    }
+
+    expect choose_reference("b1").text_at("error") == "withdrawn"
+  })
+}
+
+test "if a batch is withdrawn and chosen as reference at once, one of the two is refused" {
+  with_server(() => {
+    _ = start_batch("pan-1", "b1")
+    _ = post_levels("pan-1", "b1", [(0, 1.0), (10, 2.0)])
+    _ = finish_batch("pan-1", "b1", 10)
+    _ = grade_batch("b1", true)
+    (withdrawn, chosen) = simulate(
+      only: [],
+      () => tasks.all(
+        () => withdraw("b1", by: "sam"),
+        () => choose_reference("b1", [Stage { name: "all", starts_at_second: 0 }]),
+      ),
+    )
+
+    expect [(200, 409), (409, 200)].has((withdrawn.status(), chosen.status()))
   })
 }

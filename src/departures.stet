@@ -5,7 +5,7 @@ import json { Json }
 import server/http { Request }
 import server/verbs { Verbs }
 import ./band { Band }
-import ./baseline { Baseline, Boiling, is_of, was_passed }
+import ./baseline { Baseline, Boiling, may_shape_band }
 import ./batches { BatchView }
 import ./callers { Supervisor }
 import ./departure { Departure }
@@ -42,7 +42,7 @@ fn show(_: Supervisor, request: Request, id: Str) -> Judgment {
       state.batches.row(id) is some(judged)
         and result.reference != id
         and every member in result.band_batches {
-          member != id and was_passed(state, member) and is_of(state, member, judged.product)
+          member != id and may_shape_band(state, member, judged.product)
         }
     }
 
@@ -83,9 +83,7 @@ fn list_poor_batches(
   (from, to) = period.keys(product)
   database.read(request, state => {
     claim if succeeds {
-      every member in result.band_batches {
-        was_passed(state, member) and is_of(state, member, product)
-      }
+      every member in result.band_batches { may_shape_band(state, member, product) }
     }
 
     base = baseline.of_product(state, product)

@@ -16,6 +16,8 @@ fn set_up(name: Str) -> Customer {
   _ = choose_reference("{name}-0")
   _ = start_batch("pan-1", "{name}-open")
   _ = post_levels("pan-1", "{name}-open", [(0, 1.0), (30, 2.0)])
+  _ = withdraw("{name}-open")
+  _ = caller("sue").get("/batches/{name}-6/departure")
   Customer { people: [caller("sue"), caller("lab"), caller("pan-1"), caller("pan-2")] }
 }
 
@@ -29,19 +31,19 @@ fn set_up_roles(name: Str) -> Customer {
   Customer {
     ..set_up(name),
     refused: [
-      (caller("sue"), "PUT POST /batches/*"),
+      (caller("sue"), "PUT POST DELETE /batches/* except /batches/:id/withdrawal"),
       (
         caller("lab"),
         "GET /* except /healthz /batches/:id /batches/:id/readings /products/:product/batches",
       ),
-      (caller("lab"), "PUT POST /* except /batches/:id/grade"),
+      (caller("lab"), "PUT POST DELETE /* except /batches/:id/grade"),
       (
         caller("pan-1"),
         "GET /* except /healthz /batches/:id /batches/:id/readings /products/:product/batches",
       ),
       (
         caller("pan-1"),
-        "PUT POST /* except /batches/:id /batches/:id/readings /batches/:id/finish",
+        "PUT POST DELETE /* except /batches/:id /batches/:id/readings /batches/:id/finish",
       ),
     ],
   }

@@ -1,7 +1,7 @@
 // Chooses the stored batches that make up a band.
 import error
 import ./band { Band, each_once }
-import ./baseline { Baseline, is_of, was_passed }
+import ./baseline { Baseline, may_shape_band }
 import ./state { State }
 
 // Normal follows the latest good batches, since syrup and pans change over a season.
@@ -12,7 +12,7 @@ pub fn band_without(state: State, base: Baseline, judged: Str?) -> Band {
   proved require base.reference.is_passed()
   claim if succeeds { result.reference == base.reference }
   claim if succeeds {
-    every id in result.members { was_passed(state, id) and is_of(state, id, base.product) }
+    every id in result.members { may_shape_band(state, id, base.product) }
   }
 
   claim if succeeds {
@@ -39,7 +39,7 @@ pub fn band_without(state: State, base: Baseline, judged: Str?) -> Band {
 }
 
 fn choose_members(state: State, product: Str, judged: Str?) -> List<Text> {
-  claim every id in result { was_passed(state, id) and is_of(state, id, product) }
+  claim every id in result { may_shape_band(state, id, product) }
   claim if judged is some(id) { not result.has(id) }
   claim each_once(result) and result.size <= 100
   claim are_latest(state, product, judged, result)
@@ -59,10 +59,10 @@ fn choose_members(state: State, product: Str, judged: Str?) -> List<Text> {
 }
 
 fn latest_passed(state: State, product: Str, count: Size) -> List<Text> {
-  claim every id in result { was_passed(state, id) and is_of(state, id, product) }
+  claim every id in result { may_shape_band(state, id, product) }
   claim every at, id in result { all_started_since(state, result[..at], id) }
   claim every other: Text {
-    if was_passed(state, other) and is_of(state, other, product) {
+    if may_shape_band(state, other, product) {
       result.has(other) or all_started_since(state, result, other)
     }
   }
@@ -70,10 +70,10 @@ fn latest_passed(state: State, product: Str, count: Size) -> List<Text> {
   state.batches.all_by(it => it.passed).under(product).reversed().limit(count).keys()
 }
 
-// No passed batch but the judged one is left out in favor of an older one.
+// No batch that may shape the band, but the judged one, is left out in favor of an older one.
 spec fn are_latest(state: State, product: Str, judged: Str?, ids: [Text]) -> Bool {
   every other: Text {
-    if was_passed(state, other) and is_of(state, other, product) and judged != some(other[..]) {
+    if may_shape_band(state, other, product) and judged != some(other[..]) {
       ids.has(other) or all_started_since(state, ids, other)
     }
   }

@@ -1,5 +1,5 @@
 import ./state { Batch, Grade }
-import ./synthetic { Plan, with_passed_batches }
+import ./synthetic { Plan, with_passed_batches, withdraw_stored }
 
 test "a band is the latest hundred passed batches, apart from the one that it judges" {
   stored = with_passed_batches(103)
@@ -25,4 +25,13 @@ test "batches that start together count once each, and other batches take none o
 
   members = band_without(stored, baseline.of_product(stored, "white"), none).members
   expect members.sorted() == List.filled_by(100, i => "{i}").sorted()
+}
+
+test "the next latest passed batch takes the place of one that's withdrawn" {
+  var stored = with_passed_batches(104)
+  for id in ["103", "102"] { withdraw_stored(edit stored, id) }
+  base = baseline.of_product(stored, "white")
+  expect band_without(stored, base, each(none, some("103"))).members
+    == List.filled_by(100, i => "{101 - i}")
+  expect band_without(stored, base, "101").members == List.filled_by(100, i => "{100 - i}")
 }

@@ -24,6 +24,10 @@ fn choose(supervisor: Supervisor, request: Request, product: Str, chosen: Choice
       fail error.conflict("The batch is of another product.", code: "other_product")
     }
 
+    if batch.withdrawn is not none {
+      fail error.conflict("The batch has been withdrawn.", code: "withdrawn")
+    }
+
     if not batch.is_passed() { fail not_passed() }
     ending = batch.ending else panic("a graded batch has finished")
     if not stages.fit_within(chosen.stages, ending.seconds) {

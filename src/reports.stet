@@ -4,7 +4,7 @@ import json { Json }
 import server/http { Request, SignedIn }
 import server/verbs { Verbs }
 import ./band { BandPoint }
-import ./baseline { is_of, was_passed }
+import ./baseline { may_shape_band }
 import ./batches { BatchView }
 import ./callers { Supervisor }
 import ./normal
@@ -89,7 +89,9 @@ fn finished_in(
   max_batches: Int,
 ) -> List<(Text, Batch)> {
   claim if succeeds {
-    every (id, batch) in result { state.batches.row(id) == batch and batch.ending is not none }
+    every (id, batch) in result {
+      state.batches.row(id) == batch and batch.ending is not none and batch.withdrawn is none
+    }
   }
 
   found =
@@ -110,7 +112,7 @@ data BandView is Json { reference: Text, batches: List<Text>, points: List<BandP
 fn show_band(_: Supervisor, request: Request, product: Str) -> BandView {
   database.read(request, state => {
     claim if succeeds {
-      every id in result.batches { was_passed(state, id) and is_of(state, id, product) }
+      every id in result.batches { may_shape_band(state, id, product) }
     }
 
     usual = normal.band_without(state, baseline.of_product(state, product), none)

@@ -1,6 +1,6 @@
 import server/scenarios { Reply }
 import ./refinery { boil, caller, choose_reference, grade_batch, start_batch, with_server }
-import ./synthetic { Fault, Plan, with_passed_batches }
+import ./synthetic { Fault, Plan, with_passed_batches, withdraw_stored }
 
 with scenarios
 
@@ -91,4 +91,10 @@ test "a period with too many batches is refused, and not cut short" {
   stored = with_passed_batches(4)
   expect add_up_time_lost(stored, "white", Period {}, 4).all_pans.batches == 4
   expect add_up_time_lost(stored, "white", Period {}, 3) fails error.Error { status: 422, .. }
+}
+
+test "a withdrawn batch doesn't count toward a period's limit" {
+  var stored = with_passed_batches(4)
+  withdraw_stored(edit stored, "1")
+  expect add_up_time_lost(stored, "white", Period {}, 3).all_pans.batches == 3
 }

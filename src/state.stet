@@ -23,6 +23,11 @@ pub type GradeLabel = Text where 1 <= it.size <= 64
 // The label is the lab's own, such as "A2". Only `passed` has a meaning here.
 pub data Grade is Json { label: GradeLabel, passed: Bool }
 
+pub type Reason = Text where 1 <= it.size <= 200
+
+// `by` is the supervisor's name.
+pub data Withdrawal is Json { by: Text, reason: Reason }
+
 // A batch has no ending while it's boiling.
 pub data Batch {
   pan: Text,
@@ -30,6 +35,7 @@ pub data Batch {
   started_at: Moment,
   ending: Ending? = none,
   grade: Grade? = none,
+  withdrawn: Withdrawal? = none,
 } where @grade is none or @ending is not none
 
 pub fn Batch.has_same_start(self, other: Batch) -> Bool {
@@ -38,7 +44,7 @@ pub fn Batch.has_same_start(self, other: Batch) -> Bool {
 
 pub fn Batch.is_passed(self) -> Bool { @grade is some(grade) and grade.passed }
 
-// Each is by product and start.
+// Each is by product and start. A withdrawn batch is only in `started`.
 pub data BatchIndexes {
   started: store.Index<(Text, Moment)>,
   finished: store.Index<(Text, Moment)>,
@@ -50,6 +56,7 @@ BatchIndexes is store.Indexes<Text, Batch> {
   fn add_keys(edit self, _id: Text, batch: Batch) {
     key = (batch.product, batch.started_at)
     @started.add(key)
+    if batch.withdrawn is not none { return }
     if batch.ending is not none { @finished.add(key) }
     if batch.grade is some(grade) {
       if grade.passed { @passed.add(key) } else { @failed.add(key) }
@@ -97,6 +104,19 @@ pub State is saved_state.Stored {
     kept_graded_by_lab = tx.keeps_rule("only the lab grades a batch", graded_by_lab)
     proved require kept_graded_by_lab
 
+    // The other rules keep a supervisor from changing a batch's readings, length or grade.
+    withdrawn_by_supervisor = batches.all_changes(before.batches, (_, old_batch, new_batch) => {
+      if old_batch?.withdrawn == new_batch?.withdrawn { return true }
+      tx.role == callers.supervisor_role
+        and (new_batch?.withdrawn?.by else tx.user_id) == tx.user_id
+    })
+
+    kept_withdrawn_by_supervisor = tx.keeps_rule(
+      "only a supervisor withdraws or restores a batch, in their own name",
+      withdrawn_by_supervisor,
+    )
+    proved require kept_withdrawn_by_supervisor
+
     readings_stay = readings.all_old_rows(before.readings, _ => false)
     kept_readings_stay = tx.keeps_rule("a reading is never changed or removed", readings_stay)
     proved require kept_readings_stay
@@ -138,6 +158,7 @@ pub State is saved_state.Stored {
         and batches.get(reference.batch) is some(batch)
         and batch.product == product
         and batch.is_passed()
+        and batch.withdrawn is none
         and batch.ending is some(ending)
         and stages.fit_within(reference.stages, ending.seconds)
     })
@@ -148,10 +169,24 @@ pub State is saved_state.Stored {
     )
     proved require kept_well_chosen
 
+    references_stay = batches.all_changes(before.batches, (id, old_batch, new_batch) => {
+      batch = new_batch else return true
+      batch.withdrawn is none
+        or old_batch?.withdrawn is not none
+        or not after.is_reference(id, batch.product)
+    })
+
+    kept_references_stay = tx.keeps_rule("a reference isn't withdrawn", references_stay)
+    proved require kept_references_stay
+
     if not tx.skips_proof {
       proved require if before.is_valid() { after.is_valid() }
     }
   }
+}
+
+pub fn State.is_reference(self, id: Str, product: Str) -> Bool {
+  @references.get(product) is some(reference) and reference.batch == id
 }
 
 // The length that its pan gave, if the batch has finished.
@@ -161,12 +196,13 @@ pub spec fn State.length_of(self, id: Str) -> Second? { @batches.row(id)?.ending
 pub spec fn State.is_valid(self) -> Bool {
   // The finished batches, and no others, have a profile, which is as long as the batch.
   (every id: Text { @profiles.row(id)?.seconds == @length_of(id) })
-    // A product's reference is one of its finished batches.
+    // A product's reference is one of its finished batches, and isn't withdrawn.
     and every product: Text {
       if @references.row(product) is some(reference) {
         @batches.row(reference.batch) is some(batch)
           and batch.product == product
           and batch.ending is not none
+          and batch.withdrawn is none
       }
     }
 }

@@ -29,6 +29,10 @@ fn allows(who: Str, role: Int, change: fn(edit State)) -> Bool {
   before.readings.insert(("open", 0), steady)
   before.batches.insert("done", finished(60))
   before.profiles.insert("done", profile(60))
+  allows_from(before, who, role, change)
+}
+
+fn allows_from(before: State, who: Str, role: Int, change: fn(edit State)) -> Bool {
   var after = copy before, tx = saved_state.fake_tx(who, Moment.epoch(), role)
   change(edit after)
   saved_state.run_rules(before, after, edit tx)
@@ -49,6 +53,49 @@ test "only the lab grades a batch" {
   role = each(pan_role, lab_role, supervisor_role)
   graded = Batch { ..finished(60), grade: Grade { label: "A", passed: true } }
   expect allows("pan-1", role, state => state.batches.put("done", graded)) == (role == lab_role)
+}
+
+const by_sue = Withdrawal { by: "sue", reason: "steam failed" }
+
+test "only a supervisor withdraws or restores a batch, in their own name" {
+  (who, role) = (each("sue", "pan-1"), each(pan_role, lab_role, supervisor_role))
+  withdrawn = Batch { ..boiling(), withdrawn: by_sue }
+  expect allows(who, role, state => state.batches.put("open", withdrawn))
+    == (who == "sue" and role == supervisor_role)
+  expect not allows(who, role, state => state.batches.put("new", withdrawn))
+
+  var before = State {}
+  before.batches.insert("open", withdrawn)
+  expect allows_from(before, who, role, state => state.batches.put("open", boiling()))
+    == (role == supervisor_role)
+}
+
+test "a withdrawal changes no reading, length or grade" {
+  change = each(0..4)
+  is_allowed = allows("sue", supervisor_role, state => {
+    var batch = Batch { ..finished(if change == 1 { 61 } else { 60 }), withdrawn: by_sue }
+    if change == 2 { batch.grade = Grade { label: "A", passed: false } }
+    if change == 3 { state.readings.put(("done", 0), steady) }
+    state.batches.put("done", batch)
+  })
+
+  expect is_allowed == (change == 0)
+}
+
+test "a batch is never both withdrawn and a reference, whichever comes first" {
+  passed = Batch { ..finished(60), grade: Grade { label: "A", passed: true } }
+  withdrawn = Batch { ..passed, withdrawn: by_sue }
+  chosen = Reference { batch: "b", stages: [Stage { name: "a", starts_at_second: 0 }] }
+  var with_reference = State {}, with_withdrawal = State {}
+  with_reference.batches.insert("b", passed)
+  with_reference.references.insert("white", chosen)
+  with_withdrawal.batches.insert("b", withdrawn)
+  for before in [with_reference, with_withdrawal] {
+    expect not allows_from(before, "sue", supervisor_role, state => {
+      state.batches.put("b", withdrawn)
+      state.references.put("white", chosen)
+    })
+  }
 }
 
 test "a supervisor picks a passed batch of the product as its reference" {

@@ -4,7 +4,7 @@ import ./baseline { Boiling }
 import ./profiles { Profile }
 import ./sensors { Amount, Conditions, Reading, Sensor, Value }
 import ./stages { Stage, Stages }
-import ./state { Batch, Ending, Grade, Reference, State }
+import ./state { Batch, Ending, Grade, Reference, State, Withdrawal }
 
 pub const stage_names: List<Text> = [
   "charge", "concentrate", "seed", "grow", "tighten", "discharge",
@@ -130,4 +130,9 @@ pub fn with_passed_batches(count: Int) -> State {
 
   stored.references.insert("white", Reference { batch: "0", stages: usual_stages() })
   stored
+}
+
+pub fn withdraw_stored(edit stored: State, id: Str) {
+  withdrawn = Withdrawal { by: "sue", reason: "steam failed" }
+  expect stored.batches.update(id, batch => { batch.withdrawn = withdrawn })
 }
