@@ -112,3 +112,26 @@ test "a withdrawn batch is in no band, and isn't a reference" {
     }
   })
 }
+
+test "a batch that nobody watched says how long it went unjudged" {
+  with_good_batches(() => {
+    quiet = [Outage { from: 3001, to: 6000 }]
+    patchy = [
+      Outage { from: 3001, to: 3300 },
+      Outage { from: 4201, to: 4530 },
+      Outage { from: 7801, to: 8400 },
+    ]
+
+    boil("quiet", Plan { ..usual(), more_outages: quiet }, false, at: on_day(9))
+    boil("patchy", Plan { ..usual(), more_outages: patchy }, false, at: on_day(10))
+    boil("watched", usual(), false, at: on_day(11))
+    poor = ask("/products/white/departures")
+    for at, (id, seconds) in [("watched", 0), ("patchy", 930), ("quiet", 3000)] {
+      own = ask("/batches/{id}/departure")
+      expect own.json_at("departure") == "null" and own.int_at("unjudged_seconds") == seconds
+      expect poor.text_at("batches.{at}.batch.id") == id
+        and poor.json_at("batches.{at}.departure") == "null"
+        and poor.int_at("batches.{at}.unjudged_seconds") == seconds
+    }
+  })
+}

@@ -35,6 +35,7 @@ pub data Plan {
   interval: Int = 30,
   faults: List<Fault> = [],
   outage: Outage = Outage {},
+  more_outages: List<Outage> = [],
 
   // The noise's deviation, in tolerances.
   noise: F64 = 0.1,
@@ -49,7 +50,7 @@ pub fn Plan.seconds(self) -> Int { @stage_seconds.sum() }
 pub fn Plan.readings(self) -> List<Reading> {
   var rng = random.new(@seed), readings = List<Reading>()
   for second in 0..=@seconds() by @interval {
-    if @outage.from <= second < @outage.to { continue }
+    if ([@outage] + @more_outages).any(one => one.from <= second < one.to) { continue }
     values = Sensor.all.map(sensor => {
       noisy = @true_value(sensor, second) + rng.normal() * F64(sensor.tolerance) * @noise
       Amount.from_float(noisy, :half_even) else panic("it's finite")
