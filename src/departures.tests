@@ -1,3 +1,4 @@
+import random
 import tasks
 import server/scenarios { Reply }
 import ./refinery { boil, caller, choose_reference, grade_batch, with_server }
@@ -133,5 +134,31 @@ test "passed batches whose sensors went silent don't hide a leak" {
     }
 
     expect poor_batches().int_at("batches.0.departure.second") == 3600
+  })
+}
+
+test "whatever its outages, a batch's unjudged time is all of its silences" (seed: Int) {
+  set_time_limit(120s)
+  var rng = random.new(seed)
+  (reference_interval, allowed) = [(60, 300), (120, 360), (600, 1800)][rng.below(3)]
+
+  // Outages may overlap or take in either end, and their gaps are often just about a silence.
+  more_outages = List.filled_by(rng.below(5), _ => {
+    from = [0, 8400 - allowed, rng.below(140) * 60][rng.below(3)]
+    Outage { from, to: from + [allowed - 60, allowed, 60 + rng.below(1500)][rng.below(3)] }
+  })
+
+  plan = Plan { ..leaking(), interval: 60, more_outages }
+  seen = [0] + plan.readings().map(one => Int(one.second)) + [plan.seconds()]
+  var silent = 0
+  for at in 1..seen.size {
+    if seen[at] - seen[at - 1] > allowed { silent += seen[at] - seen[at - 1] }
+  }
+
+  with_server(() => {
+    boil_good_batches(5, reference_interval)
+    boil("poor", plan, false)
+    expect departure_of("poor").int_at("unjudged_seconds") == silent
+    expect poor_batches().int_at("batches.0.unjudged_seconds") == silent
   })
 }
