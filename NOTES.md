@@ -1,8 +1,6 @@
 # Notes
 
 ## Open questions
-- **Should a reply say how much of a batch couldn't be judged?** A fault during a silence isn't seen,
-  and the departure is then null.
 - **Should a start in the future be refused?** Any date is taken. A pan whose clock is years ahead
   keeps its passed batches among the band's latest 100, where they crowd out newer ones.
 
@@ -43,6 +41,8 @@
   readings is left out.
 - A batch with a silence is still compared, but nothing is matched or judged during it. The stages in
   it share its time in the reference's proportions, so `longest_gap_seconds` says how far to trust them.
+- `unjudged_seconds` is the total length of a batch's silences, each from the point before it to the
+  point after. The points are the averaged ones, so it can differ a little from the readings' own gaps.
 - The tolerances are 2 for level, 1 for vacuum and 0.5 for concentration. In matching moments, a
   sensor's difference is counted in tolerances: in full up to 1.5, and at a fifth from there up to 5.
 - The band is made of the product's 100 passed batches that started last, leaving out the one being

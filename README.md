@@ -51,9 +51,9 @@ vacuum in kPa below the atmosphere, and concentration in Brix.
 | Supervisor | `/products/:product/band` | The normal band, and the batches that it's made of |
 | Supervisor | `/batches/:id/alignment` | Its seconds, matched to the reference's |
 | Supervisor | `/batches/:id/stages` | Each stage's duration and time lost, and the longest overrun |
-| Supervisor | `/batches/:id/departure` | Its first lasting departure, or null |
+| Supervisor | `/batches/:id/departure` | Its first lasting departure or null, and `unjudged_seconds`, for which it was silent |
 | Supervisor | `/products/:product/time-lost` | A period's time lost by stage and pan, worst pan first |
-| Supervisor | `/products/:product/departures` | A period's failed batches with their departures, in pages |
+| Supervisor | `/products/:product/departures` | A period's failed batches with the same two, in pages |
 
 A period is `?from=…&to=…` in RFC 3339, and either end can be left out. Pages take `limit` (up to
 1,000) and `cursor`, which is the previous page's `next`. `lost_seconds` is net of the time that quick
@@ -120,7 +120,8 @@ has the finer rules, such as what counts as normal and as lasting.
 - The alignment is the closest match, compared with a search of every path on small inputs. The
   proofs above would hold for a poor match too.
 - A gap in a batch's readings doesn't widen the band, make a departure or hide one elsewhere, and a
-  reference with a long gap is refused. That's tried with random outages in made-up boilings.
+  reference with a long gap is refused. `unjudged_seconds` adds up the silences. Those are tried with
+  random outages in made-up boilings.
 - The band's edges, and which departure is the first lasting one, are compared with plain versions on
   small random histories.
 - On made-up boilings, stage starts and faults of about half an hour are found to within two minutes.

@@ -32,7 +32,13 @@ fn judge(base: Baseline, usual: Band, batch: Boiling, started_at: Moment) -> Dep
   }
 }
 
-data Judgment { reference: Text, band_batches: List<Text>, departure: DepartureView? }
+data Judgment {
+  reference: Text,
+  band_batches: List<Text>,
+  departure: DepartureView?,
+  unjudged_seconds: Int,
+}
+
 Judgment is Json { writes_null = true }
 
 // Any finished batch can be judged, so a supervisor needn't wait for the lab.
@@ -53,15 +59,17 @@ fn show(_: Supervisor, request: Request, id: Str) -> Judgment {
     }
 
     usual = normal.band_without(state, base, id)
+    batch = baseline.load(state, id)
     Judgment {
       reference: base.reference.id,
       band_batches: usual.members,
-      departure: judge(base, usual, baseline.load(state, id), stored.started_at),
+      departure: judge(base, usual, batch, stored.started_at),
+      unjudged_seconds: batch.profile.silent_seconds(base.reference.profile),
     }
   })
 }
 
-data PoorBatch { batch: BatchView, departure: DepartureView? }
+data PoorBatch { batch: BatchView, departure: DepartureView?, unjudged_seconds: Int }
 PoorBatch is Json { writes_null = true }
 
 data PoorBatches {
@@ -100,6 +108,7 @@ fn list_poor_batches(
       poor.push(PoorBatch {
         batch: batches.view(id, stored),
         departure: judge(base, usual, batch, stored.started_at),
+        unjudged_seconds: batch.profile.silent_seconds(base.reference.profile),
       })
     }
 

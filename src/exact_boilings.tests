@@ -32,6 +32,7 @@ test "a level that's too high while growing isn't blamed on concentration" {
     boil("high", Plan { ..usual(), faults: [fault] }, false, at: on_day(7))
     expect departure_of("high", ["sensor", "side", "stage", "second", "until_second", "value"])
       == ["level", "above", "grow", "3000", "5970", "45.75"]
+    expect ask("/batches/high/departure").int_at("unjudged_seconds") == 0
   })
 }
 

@@ -62,3 +62,9 @@ pub fn Profile.allowed_gap(self) -> Int {
 }
 
 pub fn Profile.has_silence(self) -> Bool { longest_gap(@points, @seconds) > @allowed_gap() }
+
+// The total length of this batch's silences.
+pub fn Profile.silent_seconds(self, reference: Profile) -> Int {
+  allowed = reference.allowed_gap()
+  gaps(@points, @seconds).filter(gap => gap > allowed).sum()
+}
