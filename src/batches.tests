@@ -1,5 +1,5 @@
 import tasks
-import server/scenarios { anonymous, kill, power_loss }
+import server/scenarios { anonymous, kill, move_clock, power_loss }
 import ./refinery {
   caller, choose_reference, finish_batch, grade_batch, post_levels, restore, start_batch,
   with_server, withdraw,
@@ -184,5 +184,30 @@ test "if a batch is withdrawn and chosen as reference at once, one of the two is
     )
 
     expect [(200, 409), (409, 200)].has((withdrawn.status(), chosen.status()))
+  })
+}
+
+// A scene begins on 2027-03-01, just after 09:00.
+test "a start over 24 hours ahead is refused, and stores nothing" {
+  with_server(() => {
+    for at in ["2037-03-01T09:00:00Z", "2027-03-02T10:00:00Z", "2027-03-01T11:00:00-23:00"] {
+      refused = start_batch("pan-1", "b1", at)
+      expect refused.status() == 409 and refused.text_at("error") == "starts_in_future"
+      expect caller("sue").get("/batches/b1").status() == 404
+    }
+
+    expect start_batch("pan-1", "b1", "2027-03-02T08:00:00Z").status() == 201
+  })
+}
+
+test "a start that's stored can be repeated, and its batch finished, however far ahead it is" {
+  with_server(() => {
+    at = "2027-03-01T09:00:00Z"
+    expect start_batch("pan-1", "b1", at).status() == 201
+    move_clock(-48h)
+    expect start_batch("pan-1", "b1", at).status() == 200
+    expect start_batch("pan-2", "b1", at).text_at("error") == "id_taken"
+    _ = post_levels("pan-1", "b1", [(0, 1.0), (10, 2.0)])
+    expect finish_batch("pan-1", "b1", 10).status() == 200 and withdraw("b1").status() == 200
   })
 }
