@@ -97,6 +97,12 @@ pub State is saved_state.Stored {
     kept_by_own_pan = tx.keeps_rule("only its own pan starts or finishes a batch", by_own_pan)
     proved require kept_by_own_pan
 
+    // Batches that are already stored may be further ahead, and can still be written to.
+    starts_soon =
+      batches.all_new_values(before.batches, batch => batch.started_at, at => at <= tx.now + 24h)
+    kept_starts_soon = tx.keeps_rule("no batch starts over 24 hours ahead", starts_soon)
+    proved require kept_starts_soon
+
     graded_by_lab = batches.all_changes(before.batches, (_, old_batch, new_batch) => {
       old_batch?.grade == new_batch?.grade or tx.role == callers.lab_role
     })

@@ -49,6 +49,12 @@ test "only its own pan writes a batch's history" {
   expect allows(who, role, state => finish(edit state, "open", 9)) == is_own
 }
 
+test "no batch starts over 24 hours ahead" {
+  (ahead, is_allowed) = each((-48h, true), (24h, true), (24h + 1ms, false))
+  batch = Batch { ..boiling(), started_at: Moment.epoch() + ahead }
+  expect allows_pan(state => state.batches.put("new", batch)) == is_allowed
+}
+
 test "only the lab grades a batch" {
   role = each(pan_role, lab_role, supervisor_role)
   graded = Batch { ..finished(60), grade: Grade { label: "A", passed: true } }
