@@ -1,8 +1,7 @@
 # Notes
 
 ## Open questions
-- **Should a start in the future be refused?** Any date is taken. A pan whose clock is years ahead
-  keeps its passed batches among the band's latest 100, where they crowd out newer ones.
+None.
 
 ## Rules that must always hold
 1. An alignment never runs backward in time.
@@ -17,6 +16,9 @@
 ## Other rules
 - The pan chooses a batch's id, which is unique across pans. Ids and products are 1 to 64 letters,
   digits, `-` or `_`.
+- A new batch can't start over 24 hours ahead of the service's clock (409 `starts_in_future`). A start
+  that's already stored can always be repeated. One that an earlier release took from further ahead
+  stays in the band until a supervisor withdraws it.
 - A batch lasts at most 24 hours, with at most one reading for each whole second. It needs two
   readings to finish, and can't end before its last one.
 - A post has up to 10,000 readings, in any order, and is taken whole or not at all. Other values for a

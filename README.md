@@ -100,6 +100,7 @@ has the finer rules, such as what counts as normal and as lasting.
   charged to, are only tested.
 - Only the lab grades, and only a supervisor picks a reference. Only a batch's own pan starts it, adds
   readings and finishes it. Every route but /healthz needs a token.
+- No new batch is stored with a start over 24 hours ahead of the service's clock.
 - The readings or grade of a request that succeeds are stored. No route changes or removes a reading,
   and a finished batch takes no more. Rounding a reading to two places is only tested.
 
@@ -111,8 +112,8 @@ has the finer rules, such as what counts as normal and as lasting.
 - They don't say that a valid request is accepted. The tests do.
 
 **Checked as it runs**
-- The rules on who may write what, on history, and on a finished batch's length are also checked on
-  every change to the data. A change that breaks one saves nothing.
+- The rules on who may write what, on history, on starts, on references and on a finished batch's length
+  are also checked on every change to the data. A change that breaks one saves nothing.
 - In the list of poor batches, each is checked not to have passed just before it's judged. Given that
   check, it's proved not to be in the band, nor its reference.
 

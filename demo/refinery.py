@@ -1,5 +1,6 @@
 #!/usr/bin/env python3
 """Plays two pans, the lab and a supervisor against a running server, with made-up boilings."""
+import datetime
 import json
 import os
 import random
@@ -60,6 +61,11 @@ def choose_reference(batch, stages=STAGES):
     call("sue", "PUT", "/products/white/reference", {"batch": batch, "stages": marks})
 
 
+def days_ago(days):
+    """Returns 06:00 on that day. A start that's far ahead of the server's clock would be refused."""
+    return f"{datetime.datetime.now(datetime.timezone.utc).date() - datetime.timedelta(days)}T06:00:00Z"
+
+
 def boil_a_week():
     """pan-2 grows crystals slowly, and springs a leak 70 minutes into its last batch."""
     for day in range(1, 9):
@@ -67,7 +73,7 @@ def boil_a_week():
         stages = {**STAGES, "grow": 4800 + (day - 1) * (30 if pan == "pan-1" else 150)}
         leak = range(4200, 5700) if day == 8 else range(0)
         readings = history(day, stages, leak=leak)
-        boil(f"w{day}", pan, f"2027-01-0{day}T06:00:00Z", readings, sum(stages.values()), passed=not leak)
+        boil(f"w{day}", pan, days_ago(9 - day), readings, sum(stages.values()), passed=not leak)
     choose_reference("w1")
 
 

@@ -77,6 +77,13 @@ fn start(pan: Pan, request: Request, id: Str, new: Start) -> Response {
       return http.json_of(200, view(id, known))
     }
 
+    if batch.started_at > tx.now + 24h {
+      fail error.conflict(
+        "The start is over 24 hours ahead of the service's clock.",
+        code: "starts_in_future",
+      )
+    }
+
     state.batches.insert(id, batch)
     http.json_of(201, view(id, batch))
   })

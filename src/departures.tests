@@ -1,8 +1,8 @@
 import random
 import tasks
 import server/scenarios { Reply }
-import ./refinery { boil, caller, choose_reference, grade_batch, with_server }
-import ./synthetic { Fault, Outage, Plan }
+import ./refinery { boil, caller, choose_reference, grade_batch, with_clock_at, with_server }
+import ./synthetic { Fault, Outage, Plan, with_passed_batches }
 
 with scenarios
 
@@ -73,12 +73,30 @@ test "a batch that's regraded during a report is either in the band or judged, n
 }
 
 test "a pan's wrong clock doesn't spoil the list" {
-  at = each("9999-12-31T23:59:59Z", "9999-12-31T23:59:59-23:00", "0000-01-01T00:00:00+23:00")
+  at = each("2199-12-31T23:59:59Z", "2199-12-31T23:59:59-23:00", "0000-01-01T00:00:00+23:00")
   with_server(() => {
     boil_good_batches(5)
-    boil("leak", leaking(), false, at: at)
+    with_clock_at("2199-12-31T23:00:00Z", () => boil("leak", leaking(), false, at: at))
     expect poor_batches().int_at("batches.0.departure.second") == 3600
   })
+}
+
+test "a start in the year 9999, which an earlier release may have stored, can be listed" {
+  at = json.decode<Moment>(each(`"9999-12-31T23:59:59Z"`, `"9999-12-31T23:59:59-23:00"`))
+  (from, to) = Period {}.keys("white")
+  expect from.1 <= at < to.1
+
+  stored = with_passed_batches(5)
+  base = baseline.of_product(stored, "white")
+  leak = Fault { sensor: :vacuum, offset: -6.0, from: 3600, to: 6001 }
+  batch = Plan { interval: 1200, faults: [leak] }.boiling("leak", false)
+  listed = PoorBatch {
+    batch: batches.view("leak", Batch { pan: "pan-1", product: "white", started_at: at }),
+    departure: judge(base, normal.band_without(stored, base, "leak"), batch, at),
+    unjudged_seconds: 0,
+  }
+
+  expect json.parse(json.encode(listed)).at("departure").at("second").int() == 3600
 }
 
 test "a departure is in the stage where it began, by the batch's own clock" {

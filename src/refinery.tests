@@ -1,6 +1,7 @@
 // The server and its callers, for the scenario tests.
 import json { Json }
-import server/scenarios { Reply, TestClient, as_user }
+import time
+import server/scenarios { Reply, TestClient, as_user, move_clock }
 import ./main
 import ./stages { Stages }
 import ./synthetic { Plan, usual_stages }
@@ -31,6 +32,15 @@ pub fn start_batch(
 ) -> Reply {
   body = json.object().put("product", product).put("started_at", at).finish()
   caller(pan).put("/batches/{id}", body)
+}
+
+// Earlier releases took any start, so a store may have batches from far in the future. A scene's
+// clock can't go much past the year 2200.
+pub fn with_clock_at(date: Str, scene: fn()) {
+  ahead = (time.parse(date) else panic("the date is valid")) - Clock.now()
+  move_clock(ahead)
+  scene()
+  move_clock(-ahead)
 }
 
 // Posts readings that differ only in their second and level.

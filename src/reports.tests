@@ -1,5 +1,7 @@
 import server/scenarios { Reply }
-import ./refinery { boil, caller, choose_reference, grade_batch, start_batch, with_server }
+import ./refinery {
+  boil, caller, choose_reference, grade_batch, start_batch, with_clock_at, with_server,
+}
 import ./synthetic { Fault, Plan, with_passed_batches, withdraw_stored }
 
 with scenarios
@@ -53,7 +55,8 @@ test "a period includes its start and not its end" {
 test "batches are listed newest first, however odd their dates" {
   with_server(() => {
     _ = start_batch("pan-1", "now")
-    expect start_batch("pan-1", "future", "9999-12-31T23:59:59Z").status() == 201
+    far = "2199-12-31T23:59:59Z"
+    with_clock_at(far, () => { expect start_batch("pan-1", "future", far).status() == 201 })
     expect start_batch("pan-1", "past", "0001-01-01T00:00:00Z").status() == 201
     first = report("batches?limit=2")
     expect first.text_at("batches.0.id") == "future" and first.text_at("batches.1.id") == "now"

@@ -5,7 +5,7 @@ import sys
 
 sys.path.insert(0, os.path.join(os.path.dirname(os.path.abspath(__file__)), "..", "demo"))
 import server
-from refinery import STAGES, boil, boil_a_week, call, history
+from refinery import STAGES, boil, boil_a_week, call, days_ago, history
 
 with server.running():
     boil_a_week()
@@ -24,9 +24,13 @@ with server.running():
     day = {**STAGES, "grow": 86_400 - 3600}
     readings = history(0, day, interval=1)
     readings.append({**readings[-1], "second": 86_400})
-    boil("longest", "pan-1", "2027-01-09T00:00:00Z", readings, 86_400, passed=False)
+    boil("longest", "pan-1", days_ago(0), readings, 86_400, passed=False)
     times = call("sue", "GET", "/batches/longest/stages")
     assert sum(stage["seconds"] for stage in times["stages"]) == 86_400, times
     assert times["longest_overrun"] == "grow", times
+    assert call("sue", "GET", "/batches/longest/departure")["unjudged_seconds"] == 0
     assert len(call("sue", "GET", "/batches/longest/readings?limit=1000")["readings"]) == 1000
     call("pan-1", "POST", "/batches/longest/readings", {"readings": readings[:10_001]}, expect=[400])
+
+    refused = call("pan-1", "PUT", "/batches/early", {"product": "white", "started_at": days_ago(-2)}, expect=[409])
+    assert refused["error"] == "starts_in_future", refused
