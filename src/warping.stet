@@ -158,6 +158,5 @@ pub proof fn two_that_agree_win(here: Scaled, agreeing: Scaled, other: Scaled, t
   require every sensor in 0..3 { (Int(here[sensor]) - other[sensor]).abs() >= 100 }
   claim distance(here, agreeing) < distance(here, other)
 
-  prove weights[0] == 0 and weights.all(weight => weight <= 1100)
   prove every d in 100..=max_difference { weights[d] >= 500 }
 }
