@@ -1,7 +1,8 @@
 # Notes
 
 ## Open questions
-None.
+- **Do good batches differ by more than a tolerance while charging?** If so, some can be shown with a
+  false departure there, since two sensors that agree outweigh the third. README.md has the limit.
 
 ## Rules that must always hold
 1. An alignment never runs backward in time.
