@@ -1,8 +1,7 @@
 # Notes
 
 ## Open questions
-- **Do good batches differ by more than a tolerance while charging?** If so, some can be shown with a
-  false departure there, since two sensors that agree outweigh the third. README.md has the limit.
+None.
 
 ## Rules that must always hold
 1. An alignment never runs backward in time.
@@ -13,6 +12,12 @@
 6. A reading that was accepted is never lost or changed, and a finished batch takes no more.
 7. A withdrawn batch never shapes a band, is never a reference, and never counts in time lost.
 8. Only a supervisor withdraws or restores a batch, and neither changes its readings, length or grade.
+9. `/boiling` lists every unfinished batch that isn't withdrawn exactly once, whatever is wrong with it
+   or with any other batch or product.
+10. A boiling batch's stages so far add up exactly to its latest reading's second, none is negative,
+    and their losses add up to its `lost_seconds`.
+11. A boiling batch is judged only against a band that rules 3, 4 and 7 allow, and watching it changes
+    nothing that's stored.
 
 ## Other rules
 - The pan chooses a batch's id, which is unique across pans. Ids and products are 1 to 64 letters,
@@ -24,8 +29,8 @@
   readings to finish, and can't end before its last one.
 - A post has up to 10,000 readings, in any order, and is taken whole or not at all. Other values for a
   second that's already stored are refused. Values are from -10 to 110, and rounded to two places.
-- Only a finished batch is graded or compared. A later grade replaces an earlier one, at once. A poor
-  batch is one that the lab failed.
+- Only a finished batch is graded, or has an alignment, stages and a departure (409 `still_boiling`).
+  A later grade replaces an earlier one, at once. A poor batch is one that the lab failed.
 - Each product has one reference and one band, which all pans share. A supervisor marks the stages on
   the reference, and the alignment carries the marks over to every other batch.
 - Every batch is judged by today's reference and band, so a past answer can change.
@@ -61,3 +66,15 @@
   order of their names.
 - A period has the batches that started at or after `from` and before `to`. Time lost counts all the
   finished ones that aren't withdrawn, whatever their grades, and refuses a period with over 5,000.
+- A boiling batch's progress treats it as if it ended at its latest reading, and the reference as if it
+  ended at `reference_second`. What counts as a silence, and the band, still come from the whole reference.
+- Progress is refused with 404, then 409 `finished`, then 409 `too_few_readings` for fewer than two, and
+  then as a departure is for the product's reference or band. A withdrawn batch still has progress.
+- Progress has the stages that start at or before `reference_second`, and the last one's
+  `reference_seconds` stops there. `expected_end` supposes that no more time is lost or gained.
+- `out_now` has each lasting departure that goes on to the batch's latest point. The earliest is first,
+  and ties go level, vacuum, concentration, even though `departure` names the longer of two.
+- `quiet_seconds` is the whole seconds, by the service's clock, since the batch's start plus its latest
+  reading's second, or since its start if it has none. It's never below 0. When a post arrived doesn't count.
+- `/boiling` is in order of start, newest first, and takes no period. An entry's `problem` is the code
+  with which its progress would be refused.

@@ -66,10 +66,10 @@ has the finer rules, such as what counts as normal and as lasting.
   for more than 2.2 tolerances. Far off is three tolerances or more: 6 in level, 3 in vacuum or 1.5 in
   concentration. The other two have to show the stage's progress, as they do in growing. A smaller
   fault may go unseen or be blamed on another sensor, and so may two sensors that are off together.
-- That rule can give a good batch a false departure in charging, where conditions change fastest, if its
-  sensors read over a tolerance from the reference's. With made-up batches up to 1 tolerance apart,
-  almost none departed. At 1.5 it was 3%, and at 2 it was 17%, where a match without the rule gave 1%
-  and 9%.
+- Pans' sensors are expected to read within a tolerance of one another. Beyond that, the rule above can
+  give a good batch a false departure in charging, where conditions change fastest. With made-up batches
+  up to 1 tolerance apart, almost none departed. At 1.5 it was 3%, and at 2 it was 17%, where a match
+  without the rule gave 1% and 9%.
 - A wait between two stages may be charged to either, since the sensors look the same at the end of
   one and the start of the next.
 - A stage may run at any speed. So a fault in the only sensor that shows a stage's progress, as
