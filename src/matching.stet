@@ -2,6 +2,7 @@
 // Otherwise the readings on either side of a silence would be stretched across it, as if the pan
 // had stood still and then jumped.
 import ./profiles { Profile }
+import ./sensors { Second }
 import ./warping { Pair }
 
 // Each of the batch's points is in a pair, but some of the reference's may be in none.
@@ -17,6 +18,15 @@ pub fn pairs(batch: Profile, reference: Profile) -> List<Pair> {
   kept = outside_silences(batch, reference)
   warping.best_path(batch.points, kept.map(at => reference.points[at]))
     .map(pair => Pair { ..pair, reference: kept[pair.reference] })
+}
+
+// How far along the reference an unfinished batch has come, which is the second of one of its
+// points.
+pub fn reached(batch: Profile, reference: Profile) -> Second {
+  claim reference.points[0].second <= result <= reference.seconds
+
+  kept = outside_silences(batch, reference).map(at => reference.points[at])
+  kept[warping.best_end(batch.points, kept)].second
 }
 
 // The positions of the reference's points that don't fall in one of the batch's silences.

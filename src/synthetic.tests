@@ -65,6 +65,12 @@ pub fn Plan.readings(self) -> List<Reading> {
 
 pub fn Plan.profile(self) -> Profile { Profile.of_readings(@readings(), @seconds()) }
 
+// The batch while it boils, with its readings up to this second.
+pub fn Plan.profile_at(self, second: Int) -> Profile {
+  readings = @readings().filter(one => one.second <= second)
+  Profile.of_readings(readings, readings[readings.size - 1].second)
+}
+
 pub fn Plan.boiling(self, id: Str, passed: Bool) -> Boiling {
   Boiling { id, grade: Grade { label: "A", passed }, profile: @profile() }
 }

@@ -118,6 +118,40 @@ pub fn best_places(batch: [Reading], reference: [Reading]) -> List<Int> {
   places
 }
 
+// Where in the reference the cheapest path for an unfinished batch ends, or the earliest such
+// place. If pairs cost what they do in `best_path`, stopping short would be cheap just for having
+// fewer of them, and a pan that reports seldom or has a faulty sensor would seem to have stalled.
+// So a path may skip as much of the reference as the time between two of the batch's points, and a
+// pair costs only what it differs by beyond that point's closest match.
+pub fn best_end(batch: [Reading], reference: [Reading]) -> Int {
+  require not reference.is_empty()
+  claim 0 <= result < reference.size
+
+  // The cheapest totals of the points so far, by where they end. Every path starts at the first
+  // place.
+  columns = reference.map(point => scaled(point.conditions))
+  var totals = List.filled_by(columns.size, column => if column == 0 { 0 } else { unreached })
+  for row, point in batch {
+    here = scaled(point.conditions)
+    distances = columns.map(there => distance(here, there))
+    closest = distances.min() else panic("the reference has a point")
+    elapsed = point.second - if row == 0 { 0 } else { batch[row - 1].second }
+    above = copy totals
+    var from = 0
+    for column, there in reference {
+      while from < column - 1 and there.second - reference[from].second > elapsed { from += 1 }
+      var best = above[from..column + 1].min() else panic("a path can stay in its place")
+      if column > 0 { best = min(best, totals[column - 1]) }
+      totals[column] = best + distances[column] - closest
+    }
+  }
+
+  totals.find_min_by(total => total) else panic("the reference has a point")
+}
+
+// It's more than any path costs.
+const unreached = 1 << 60
+
 // Conditions in hundredths of each sensor's tolerance, which makes the sensors comparable.
 type Scaled = [i32; 3]
 

@@ -71,3 +71,34 @@ test "no other places are cheaper" (batch: History, reference: History) {
   expect List.filled_by(batch.size, at => plain_distance(batch[at], reference[places[at]])).sum()
     == plain_places_cost(batch, reference, 0, 0)
 }
+
+fn spaced(history: History, interval: Int) -> List<Reading> {
+  points = readings(history)
+  List.filled_by(points.size, at => Reading { ..points[at], second: at * interval })
+}
+
+// Tries every way on from this pair, and returns the least cost with its earliest end. Each of the
+// batch's points may move on by up to `reach` places.
+fn plain_end(batch: History, reference: History, reach: Int, i: Int, j: Int) -> (Int, Int) {
+  var ways = List<(Int, Int)>()
+  if i == batch.size - 1 { ways.push((0, j)) }
+  for next in j..reference.size {
+    if next == j + 1 { ways.push(plain_end(batch, reference, reach, i, next)) }
+    if i + 1 < batch.size and next <= j + reach {
+      ways.push(plain_end(batch, reference, reach, i + 1, next))
+    }
+  }
+
+  (cost, end) = ways.min() else panic("there's a way on")
+  closest =
+    reference.map(there => plain_distance(batch[i], there)).min() else panic("it has a point")
+  (cost + plain_distance(batch[i], reference[j]) - closest, end)
+}
+
+test "no other end is cheaper, or as cheap and earlier" (batch: History, reference: History) {
+  for (interval, reach) in [(10, 1), (59, 1), (60, 2), (100, 3)] {
+    // The first point is at one of the first two places, since a path can always move on by one.
+    starts = List.filled_by(min(2, reference.size), j => plain_end(batch, reference, reach, 0, j))
+    expect best_end(spaced(batch, interval), spaced(reference, 30)) == starts.min()?.1
+  }
+}

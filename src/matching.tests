@@ -1,0 +1,108 @@
+import random
+import ./sensors { Sensor }
+import ./synthetic { Fault, Outage, Plan, hand_made, usual_seconds }
+
+// The second of the usual boiling that this one of the plan's is like.
+fn true_place(plan: Plan, second: Int) -> Int {
+  var stage = 0, into = second
+  while into > plan.stage_seconds[stage] {
+    into -= plan.stage_seconds[stage]
+    stage += 1
+  }
+
+  usual_seconds[..stage].sum() + into * usual_seconds[stage] / plan.stage_seconds[stage]
+}
+
+// How far out the batch is placed, with its readings up to this second.
+fn error_at(plan: Plan, second: Int, reference: Profile) -> Int {
+  so_far = plan.profile_at(second)
+  (reached(so_far, reference) - true_place(plan, so_far.seconds)).abs()
+}
+
+fn any_interval(edit rng: random.Rng) -> Int { [5, 30, 60][rng.below(3)] }
+
+// Each stage takes from 80% to 130% of its usual time.
+fn varied(edit rng: random.Rng) -> Plan {
+  var plan = Plan { seed: rng.below(1_000_000), interval: any_interval(edit rng) }
+  for edit seconds in plan.stage_seconds { seconds = seconds * (80 + rng.below(51)) / 100 }
+  plan
+}
+
+fn any_reference(edit rng: random.Rng) -> Profile {
+  Plan { seed: rng.below(1_000_000), interval: any_interval(edit rng) }.profile()
+}
+
+test "a batch that repeats the reference is on time at every reading" {
+  plan = Plan { noise: 0.0 }
+  reference = plan.profile()
+  for second in 30..=8400 by 90 { expect error_at(plan, second, reference) == 0 }
+}
+
+test "a slow or quick batch is placed within three minutes, whatever the rates of readings" (
+  seed: Int,
+) {
+  var rng = random.new(seed)
+  (reference, plan) = (any_reference(edit rng), varied(edit rng))
+  expect error_at(plan, rng.below(plan.seconds()), reference) <= 180
+}
+
+// The sensor has been three to eight tolerances off since some earlier moment of growing.
+fn error_with_fault(seed: Int, sensor: Sensor) -> Int {
+  var rng = random.new(seed), plan = varied(edit rng)
+  grow_start = plan.stage_seconds[..3].sum()
+  into = 1 + rng.below(plan.stage_seconds[3])
+  plan.faults.push(Fault {
+    sensor,
+    offset: F64(sensor.tolerance) * (3.0 + rng.float() * 5.0) * [-1.0, 1.0][rng.below(2)],
+    from: grow_start + rng.below(into),
+    to: grow_start + into + 1,
+  })
+
+  error_at(plan, grow_start + into, any_reference(edit rng))
+}
+
+// A level that's just three tolerances off is almost as close to the reference of ten minutes
+// before or after, so noise can tip it there. Nothing pulls it back until the fault or the stage
+// ends.
+test "a far-off level or concentration seldom misplaces a growing batch, and never by much" {
+  sensor = each(Sensor.level, Sensor.concentration)
+  errors = List.filled_by(300, seed => error_with_fault(seed, sensor))
+  expect errors.count(error => error > 200) <= 3 and errors.all(error => error <= 720)
+}
+
+test "a far-off vacuum while growing doesn't look like a stall" (seed: Int) {
+  expect error_with_fault(seed, :vacuum) <= 180
+}
+
+test "nor does a leak in a batch that grows twice as fast as the reference" {
+  plan = Plan {
+    interval: each(30, 60),
+    stage_seconds: [600, 1200, 600, 2400, 900, 300],
+    faults: [Fault { sensor: :vacuum, offset: -6.0, from: 3000, to: 6000 }],
+  }
+
+  expect error_at(plan, 4200, Plan { seed: 1, interval: each(5, 30) }.profile()) <= 180
+}
+
+test "the first reading after a gap places the batch, whether or not the gap is a silence" {
+  (from, seconds) = (each(0, 151, 3001), each(269, 299, 1199))
+  plan = Plan { noise: 0.0, outage: Outage { from, to: from + seconds } }
+  expect error_at(plan, from + seconds + 1, Plan { noise: 0.0 }.profile()) == 0
+}
+
+test "a batch that hurried through a silence is placed by its readings, and not by the clock" {
+  plan = Plan {
+    noise: 0.0,
+    stage_seconds: [600, 1200, 600, 2400, 900, 300],
+    outage: Outage { from: 2401, to: 4200 },
+  }
+
+  expect reached(plan.profile_at(4200), Plan { noise: 0.0 }.profile()) == 6000
+}
+
+test "where the reference holds still, a batch is at the start of that until it moves on" {
+  values = [0, 20, 20, 20, 40].map(level => (level, 80, 70))
+  reference = hand_made("ref", values).profile
+  expect [2, 3, 4, 5].map(size => Int(reached(hand_made("b", values[..size]).profile, reference)))
+    == [150, 150, 150, 600]
+}
