@@ -24,10 +24,17 @@ pub spec fn never_runs_backward(matches: [Match]) -> Bool {
 pub fn Alignment.new(batch: Profile, reference: Profile) -> Alignment {
   claim result.end() == Match { batch_second: batch.seconds, reference_second: reference.seconds }
 
+  Alignment.up_to(batch, reference, reference.seconds)
+}
+
+// Aligns the batch with the reference as far as its second `until`.
+pub fn Alignment.up_to(batch: Profile, reference: Profile, until: Second) -> Alignment {
+  claim result.end() == Match { batch_second: batch.seconds, reference_second: until }
+
   start = Match { batch_second: 0, reference_second: 0 }
-  end = Match { batch_second: batch.seconds, reference_second: reference.seconds }
+  end = Match { batch_second: batch.seconds, reference_second: until }
   var matches: List<Match> = [start]
-  path = matching.pairs(batch, reference)
+  path = matching.pairs(batch, reference, until)
   for at, pair in path {
     invariant every one in matches {
       0 <= one.batch_second <= batch.points[path[max(at - 1, 0)].batch].second

@@ -20,6 +20,11 @@ pub fn fit_within(stages: Stages, seconds: Int) -> Bool {
   stages.all(stage => stage.starts_at_second < seconds)
 }
 
+// The stages that a batch has begun, once it has come this far along the reference.
+pub fn begun_by(stages: Stages, reference_second: Second) -> Stages {
+  stages.filter(stage => stage.starts_at_second <= reference_second)
+}
+
 // `lost_seconds` is negative for a stage that was quicker than the reference's.
 pub data StageTime is Json {
   name: Text,
@@ -30,7 +35,7 @@ pub data StageTime is Json {
 }
 
 pub fn stage_times(alignment: Alignment, stages: Stages) -> List<StageTime> {
-  require fit_within(stages, alignment.end().reference_second)
+  require every stage in stages { stage.starts_at_second <= alignment.end().reference_second }
   claim result.size == stages.size
   claim result.sum(time => time.seconds) == alignment.end().batch_second
   claim result.sum(time => time.lost_seconds)

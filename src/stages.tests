@@ -1,3 +1,4 @@
+import ./matching
 import ./profiles { Profile }
 import ./sensors { Conditions, Reading }
 import ./synthetic { Fault, Plan, odd_profile, usual_stages }
@@ -70,6 +71,27 @@ test "any two histories give stages that tile the batch" (
   }
 
   expect reached == batch.seconds
+}
+
+fn times_so_far(batch: Profile, reference: Profile, stages: Stages) -> List<StageTime> {
+  reached = matching.reached(batch, reference)
+  stage_times(Alignment.up_to(batch, reference, reached), begun_by(stages, reached))
+}
+
+test "a stage is begun from its first second, and is only compared with as much of the reference's" {
+  plan = Plan { noise: 0.0 }
+  (second, expected) = each((570, "570"), (600, "600 0"), (630, "600 30"), (1830, "600 1200 30"))
+  times = times_so_far(plan.profile_at(second), plan.profile(), usual_stages())
+  expect times.map(time => "{time.seconds}").join(" ") == expected
+  expect times.all(time => time.reference_seconds == time.seconds and time.lost_seconds == 0)
+}
+
+test "a batch that hasn't got going has lost all of its time in the first stage" {
+  empty = Conditions { level: 0, vacuum: 20, concentration: 66 }
+  batch = Profile.of_readings([0, 200].map(second => Reading { second, conditions: empty }), 200)
+  times = times_so_far(batch, Plan { noise: 0.0 }.profile(), usual_stages())
+  expect times.map(time => (time.seconds, time.reference_seconds, time.lost_seconds))
+    == [(200, 0, 200)]
 }
 
 test "a stage has its first second, and the last one has the batch's end" {
