@@ -1,9 +1,9 @@
-// Finds where a batch first left the normal band and stayed out.
+// Finds where a batch left the normal band and stayed out.
 import json { Json }
 import ./band { Band, Range }
 import ./baseline { Boiling }
 import ./matching
-import ./sensors { Amount, Sensor }
+import ./sensors { Amount, Second, Sensor }
 
 // A departure lasts if it spans this long. It also needs a few points, or two stray readings on
 // either side of a silence would count.
@@ -22,24 +22,43 @@ pub data Departure is Json {
   normal: Range,
 }
 
-// If two sensors depart at the same point, the one that stays out longer is named.
 pub fn first_lasting(band: Band, batch: Boiling) -> Departure? {
   proved require not band.includes(batch.id)
 
+  first_of(all_lasting(band, batch, band.reference.profile.seconds))
+}
+
+// If two sensors depart at the same point, the one that stays out longer is named.
+pub fn first_of(departures: [Departure]) -> Departure? {
+  departures.min_by(departure => (departure.second, -departure.until_second))
+}
+
+// Those that go on to the batch's latest point.
+pub fn going_on(departures: [Departure], batch: Boiling) -> List<Departure> {
+  latest = batch.profile.points[batch.profile.points.size - 1]
+  departures.filter(departure => departure.until_second == latest.second)
+}
+
+// Judges the batch by the band as far as the reference's second `until`. The earliest departure is
+// first, and ties are in the order of the sensors.
+pub fn all_lasting(band: Band, batch: Boiling, until: Second) -> List<Departure> {
+  proved require not band.includes(batch.id)
+
   points = batch.profile.points
-  matched =
-    matching.pairs(batch.profile, band.reference.profile).chunks_by(pair => pair.batch).list()
-  departures = Sensor.all.filter_map(sensor => {
+  matched = matching.pairs(batch.profile, band.reference.profile, until)
+    .chunks_by(pair => pair.batch)
+    .list()
+  departures = Sensor.all.flat_map(sensor => {
     samples = List.filled_by(points.size, at => Sample {
       second: points[at].second,
       value: points[at].conditions.value(sensor),
       normal: widest(matched[at].map(pair => band.points[pair.reference].range(sensor))),
     })
 
-    first_lasting_run(sensor, samples)
+    lasting_runs(sensor, samples)
   })
 
-  departures.min_by(departure => (departure.second, -departure.until_second))
+  departures.sorted_by(departure => departure.second)
 }
 
 // Where a batch hurried, one of its points stands for several of the reference's.
@@ -58,15 +77,16 @@ fn Sample.side(self) -> Side? {
   if @value > @normal.high { :above } else if @value < @normal.low { :below } else { none }
 }
 
-fn first_lasting_run(sensor: Sensor, samples: [Sample]) -> Departure? {
+fn lasting_runs(sensor: Sensor, samples: [Sample]) -> List<Departure> {
+  var lasting = List<Departure>()
   for run in samples.chunks_by(sample => sample.side()) {
     (first, last) = (run[0], run[run.size - 1])
     side = first.side() else continue
     if run.size >= lasting_points and last.second - first.second >= lasting_seconds {
       Sample { second, value, normal } = first
-      return Departure { sensor, side, second, until_second: last.second, value, normal }
+      lasting.push(Departure { sensor, side, second, until_second: last.second, value, normal })
     }
   }
 
-  none
+  lasting
 }

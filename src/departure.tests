@@ -95,7 +95,7 @@ fn samples_of(steps: [(Pace, Offset)]) -> List<Sample> {
 }
 
 fn start_of_run(steps: [(Pace, Offset)]) -> Int? {
-  first_lasting_run(:level, samples_of(steps))?.second
+  lasting_runs(:level, samples_of(steps)).first()?.second
 }
 
 expect start_of_run([(1, 2), (3, 2), (3, 2)]) == 50
@@ -105,7 +105,7 @@ expect start_of_run([(1, 2), (3, -2), (3, 2)]) is none
 
 test "two readings aren't lasting, however far apart" {
   ends = [0, 5000].map(second => Sample { second, value: 9, normal: Range { low: -1, high: 1 } })
-  expect first_lasting_run(:level, ends) is none
+  expect lasting_runs(:level, ends).is_empty()
 }
 
 test "the run that's found is the first that a search of every stretch finds" (
@@ -156,9 +156,13 @@ test "a point that matches several of the reference's is judged by the widest of
 
 // Every lasting departure, found by trying each stretch of each sensor, on each side. It shares
 // only the path with the real code.
-fn plain_departures(band: Band, batch: Boiling) -> List<Departure> {
+fn plain_departures(
+  band: Band,
+  batch: Boiling,
+  until: Int = sensors.max_seconds,
+) -> List<Departure> {
   points = batch.profile.points
-  path = warping.best_path(points, band.reference.profile.points)
+  path = warping.best_path(points, band.reference.profile.points.filter(one => one.second <= until))
   var all = List<Departure>()
   for sensor in Sensor.all {
     values = points.map(point => {
@@ -207,6 +211,13 @@ fn plain_departures(band: Band, batch: Boiling) -> List<Departure> {
   all
 }
 
+// Each sensor is a little off throughout, so that many of the batches depart.
+fn a_little_off(edit rng: random.Rng) -> Boiling {
+  (level, vacuum, concentration) = (rng.below(9) - 4, rng.below(5) - 2, rng.below(3) - 1)
+  judged = random_values(edit rng, 8).map(((a, b, c)) => (a + level, b + vacuum, c + concentration))
+  hand_made("judged", judged)
+}
+
 test "the departure that's named is the first, and then the longest, of all that there are" (
   seed: Int,
 ) {
@@ -214,11 +225,7 @@ test "the departure that's named is the first, and then the longest, of all that
   usual = random_values(edit rng, 10)
   band = Band(hand_made("ref", usual), List.filled_by(5, i => hand_made("good-{i}", usual)))
   for _ in 0..20 {
-    // Each sensor is a little off throughout, so that many of the batches depart.
-    (level, vacuum, concentration) = (rng.below(9) - 4, rng.below(5) - 2, rng.below(3) - 1)
-    judged =
-      random_values(edit rng, 8).map(((a, b, c)) => (a + level, b + vacuum, c + concentration))
-    batch = hand_made("judged", judged)
+    batch = a_little_off(edit rng)
     all = plain_departures(band, batch)
     if first_lasting(band, batch) is some(found) {
       expect all.has(found)
@@ -229,5 +236,22 @@ test "the departure that's named is the first, and then the longest, of all that
     } else {
       expect all.is_empty()
     }
+  }
+}
+
+test "those that are going on are each sensor's longest that reaches the latest point, in order" (
+  seed: Int,
+) {
+  var rng = random.new(seed)
+  usual = random_values(edit rng, 10)
+  band = Band(hand_made("ref", usual), List.filled_by(5, i => hand_made("good-{i}", usual)))
+  for _ in 0..20 {
+    (batch, until) = (a_little_off(edit rng), rng.below(usual.size) * 150)
+    latest = (batch.profile.points.size - 1) * 150
+    to_latest = plain_departures(band, batch, until).filter(one => one.until_second == latest)
+    expected = Sensor.all
+      .filter_map(sensor => to_latest.filter(one => one.sensor == sensor).min_by(one => one.second))
+      .sorted_by(one => (one.second, Int(one.sensor)))
+    expect going_on(all_lasting(band, batch, until), batch) == expected
   }
 }
