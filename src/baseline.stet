@@ -2,12 +2,13 @@
 // new grade or reference takes effect at once.
 import error
 import ./alignment { Alignment }
+import ./batches
 import ./profiles { Profile }
 import ./references
 import ./stages { Stages, StageTime }
 import ./state { Grade, State }
 
-// A finished batch.
+// A finished batch, or a boiling one as if it had ended at its latest reading.
 pub data Boiling { id: Text, grade: Grade?, profile: Profile }
 
 pub fn Boiling.is_passed(self) -> Bool { @grade is some(grade) and grade.passed }
@@ -36,6 +37,17 @@ pub fn load(state: State, id: Str) -> Boiling {
   batch = state.batches.get(id) else panic("the batch exists")
   profile = state.profiles.get(id) else panic("a finished batch has a profile")
   Boiling { id, grade: batch.grade, profile }
+}
+
+pub fn load_so_far(state: State, id: Str) -> Boiling {
+  claim if succeeds { result.id == id }
+
+  readings = batches.enough_readings(state, id)
+  Boiling {
+    id,
+    grade: none,
+    profile: Profile.of_readings(readings, readings[readings.size - 1].second),
+  }
 }
 
 // What a product's batches are compared with.

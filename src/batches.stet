@@ -32,6 +32,19 @@ pub fn finished_batch(state: State, id: Str) -> Batch {
   batch
 }
 
+// All of the batch's readings, in order of time.
+pub fn enough_readings(state: State, id: Str) -> List<Reading> {
+  readings = state.readings.all()
+    .under(id)
+    .map(row => { Reading { second: row.key().1, conditions: row.value() } })
+
+  if readings.size < 2 {
+    fail error.conflict("A batch needs at least two readings.", code: "too_few_readings")
+  }
+
+  readings
+}
+
 pub data BatchView {
   id: Text,
   pan: Text,
@@ -102,14 +115,7 @@ fn finish(pan: Pan, request: Request, id: Str, given: Finish) -> Response {
       fail error.conflict("The batch finished at second {ending.seconds}.", code: "finished")
     }
 
-    readings = state.readings.all()
-      .under(id)
-      .map(row => { Reading { second: row.key().1, conditions: row.value() } })
-
-    if readings.size < 2 {
-      fail error.conflict("A batch needs at least two readings.", code: "too_few_readings")
-    }
-
+    readings = enough_readings(state, id)
     last = readings[readings.size - 1].second
     if last > given.seconds {
       fail error.conflict("The batch has a reading at second {last}.", code: "ends_too_early")

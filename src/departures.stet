@@ -11,7 +11,7 @@ import ./callers { Supervisor }
 import ./departure { Departure }
 import ./normal
 import ./paging { PageWanted, Period }
-import ./stages
+import ./stages { StageTime }
 import ./state { database, Batch }
 
 pub fn add_routes(edit router: http.Router<Text>) {
@@ -19,17 +19,21 @@ pub fn add_routes(edit router: http.Router<Text>) {
   router.read("GET /products/:product/departures", list_poor_batches)
 }
 
-data DepartureView is Json { at: Moment, stage: Text, found: format.Flat<Departure> }
+pub data DepartureView is Json { at: Moment, stage: Text, found: format.Flat<Departure> }
+
+pub fn view(found: Departure, times: [StageTime], started_at: Moment) -> DepartureView {
+  DepartureView {
+    at: started_at + Duration.from_seconds(found.second),
+    stage: stages.stage_at(times, found.second),
+    found: format.Flat(found),
+  }
+}
 
 fn judge(base: Baseline, usual: Band, batch: Boiling, started_at: Moment) -> DepartureView? {
   proved require not usual.includes(batch.id)
 
   found = try departure.first_lasting(usual, batch)
-  DepartureView {
-    at: started_at + Duration.from_seconds(found.second),
-    stage: stages.stage_at(base.stage_times(batch), found.second),
-    found: format.Flat(found),
-  }
+  view(found, base.stage_times(batch), started_at)
 }
 
 data Judgment {

@@ -6,14 +6,14 @@ import ./synthetic { Fault, Outage, Plan }
 with scenarios
 
 // It has a reading every 30 seconds, from 0 to 8370.
-fn usual() -> Plan { Plan { noise: 0.0, outage: Outage { from: 8400, to: 8401 } } }
+pub fn usual() -> Plan { Plan { noise: 0.0, outage: Outage { from: 8400, to: 8401 } } }
 
-fn on_day(day: Int) -> Text { "2027-02-{day.zero_pad(2)}T06:00:00Z" }
+pub fn on_day(day: Int) -> Text { "2027-02-{day.zero_pad(2)}T06:00:00Z" }
 
-fn ask(path: Str) -> Reply { caller("sue").get(path) }
+pub fn ask(path: Str) -> Reply { caller("sue").get(path) }
 
 // g1 to g6 are usual, and g1 is the reference.
-fn with_good_batches(scene: fn()) {
+pub fn with_good_batches(scene: fn()) {
   with_server(() => {
     for day in 1..=6 { boil("g{day}", usual(), true, at: on_day(day)) }
     expect choose_reference("g1").status() == 200

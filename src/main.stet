@@ -15,6 +15,7 @@ import ./departures
 import ./readings
 import ./references
 import ./reports
+import ./watching
 import ./state { database }
 
 fn add_routes(edit router: http.Router<Text>) {
@@ -32,6 +33,7 @@ fn add_routes(edit router: http.Router<Text>) {
   router.with(http.Options { slow: :cut }, group => {
     reports.add_routes(edit group)
     departures.add_routes(edit group)
+    watching.add_routes(edit group)
   })
 
   router.health("/healthz", () => true)

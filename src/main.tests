@@ -65,6 +65,7 @@ test "any caller may read a batch, only a supervisor may compare, and a stranger
       ("/batches/b-1/alignment", false),
       ("/batches/b-1/stages", false),
       ("/batches/b-1/departure", false),
+      ("/batches/b-open/progress", false),
       ("/products/white/reference", false),
       ("/products/white/band", false),
       ("/products/white/time-lost", false),

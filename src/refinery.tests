@@ -3,6 +3,7 @@ import json { Json }
 import time
 import server/scenarios { Reply, TestClient, as_user, move_clock }
 import ./main
+import ./sensors { Reading }
 import ./stages { Stages }
 import ./synthetic { Plan, usual_stages }
 
@@ -69,6 +70,18 @@ pub fn restore(id: Str, by: Str = "sue") -> Reply { caller(by).delete("/batches/
 
 data Posted is Json { second: Int, level: F64, vacuum: F64, concentration: F64 }
 
+pub fn post_readings(id: Str, readings: [Reading], pan: Str = "pan-1") {
+  posted = readings.map(one => Posted {
+    second: one.second,
+    level: F64(one.conditions.level),
+    vacuum: F64(one.conditions.vacuum),
+    concentration: F64(one.conditions.concentration),
+  })
+
+  body = json.object().put("readings", posted).finish()
+  expect caller(pan).post("/batches/{id}/readings", body).status() == 200
+}
+
 // Runs a whole batch through the server, and grades it unless `passed` is none.
 pub fn boil(
   id: Str,
@@ -79,16 +92,8 @@ pub fn boil(
   product: Str = "white",
   abandoned_at: Int? = none,
 ) {
-  readings = plan.readings().map(one => Posted {
-    second: one.second,
-    level: F64(one.conditions.level),
-    vacuum: F64(one.conditions.vacuum),
-    concentration: F64(one.conditions.concentration),
-  })
-
   expect start_batch(pan, id, at, product).status() == 201
-  body = json.object().put("readings", readings).finish()
-  expect caller(pan).post("/batches/{id}/readings", body).status() == 200
+  post_readings(id, plan.readings(), pan)
   expect finish_batch(pan, id, abandoned_at else plan.seconds()).status() == 200
   if passed is some(result) { expect grade_batch(id, result).status() == 200 }
 }

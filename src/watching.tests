@@ -1,0 +1,151 @@
+// The owner's cases for watching a batch, which have exact answers.
+import server/scenarios { Reply }
+import ./exact_boilings { ask, on_day, usual, with_good_batches }
+import ./refinery { finish_batch, grade_batch, post_readings, start_batch, withdraw }
+import ./sensors { Reading }
+import ./synthetic { Fault, Outage, Plan }
+
+with scenarios
+
+fn post_until(id: Str, plan: Plan, second: Int) {
+  post_readings(id, plan.readings().filter(one => one.second <= second))
+}
+
+fn begin(id: Str, day: Int, plan: Plan, second: Int, product: Str = "white") {
+  expect start_batch("pan-1", id, on_day(day), product).status() == 201
+  post_until(id, plan, second)
+}
+
+fn progress_of(id: Str) -> Reply { ask("/batches/{id}/progress") }
+
+// The values of these fields, with spaces between them.
+fn fields(reply: Reply, names: Str, under: Str = "") -> Text {
+  names.words().map(name => copy reply.json_at("{under}{name}").trim_chars("\"")).join(" ")
+}
+
+fn of_each(reply: Reply, list: Str, names: Str) -> List<Text> {
+  List.filled_by(reply.int_at("{list}.size"), at => fields(reply, names, "{list}.{at}."))
+}
+
+fn expect_refused(reply: Reply, code: Str) {
+  expect reply.status() == 409 and reply.text_at("error") == code
+}
+
+const place = "second reference_second lost_seconds stage"
+const times = "name starts_at_second seconds reference_seconds lost_seconds"
+const found = "sensor side stage second until_second"
+
+fn stall(id: Str) {
+  held = usual().readings()[4200 / 30]
+  post_readings(id, List.filled_by(40, at => Reading { ..held, second: 4230 + at * 30 }))
+}
+
+test "a batch is on time until it stalls, and then loses time without departing" {
+  with_good_batches(() => {
+    begin("steady", 7, usual(), 4200)
+    before = progress_of("steady")
+    expect fields(before, "reference band_batches") == `g1 ["g6","g5","g4","g3","g2","g1"]`
+    expect fields(before, "{place} expected_end") == "4200 4200 0 grow 2027-02-07T08:20:00.000Z"
+    expect of_each(before, "stages", times) == [
+      "charge 0 600 600 0",
+      "concentrate 600 1200 1200 0",
+      "seed 1800 600 600 0",
+      "grow 2400 1800 1800 0",
+    ]
+
+    stall("steady")
+    after = progress_of("steady")
+    expect fields(after, "{place} expected_end") == "5400 4200 1200 grow 2027-02-07T08:40:00.000Z"
+    expect fields(after, times, "stages.3.") == "grow 2400 3000 1800 1200"
+    for reply in [before, after] {
+      expect fields(reply, "departure out_now unjudged_seconds") == "null [] 0"
+    }
+  })
+}
+
+fn concentrating_for(seconds: Int) -> Plan {
+  Plan { ..usual(), stage_seconds: [600, seconds, 600, 4800, 900, 300] }
+}
+
+test "time that was lost or gained is put down to its stage" {
+  with_good_batches(() => {
+    begin("late", 8, concentrating_for(1800), 4800)
+    begin("early", 9, concentrating_for(900), 3900)
+    expect fields(progress_of("late"), place) == "4800 4200 600 grow"
+    expect of_each(progress_of("late"), "stages", "lost_seconds") == ["0", "600", "0", "0"]
+    expect fields(progress_of("early"), place) == "3900 4200 -300 grow"
+    expect of_each(progress_of("early"), "stages", "lost_seconds") == ["0", "-300", "0", "0"]
+  })
+}
+
+fn leaky() -> Plan {
+  Plan {
+    ..usual(),
+    faults: [
+      Fault { sensor: :vacuum, offset: -6.0, from: 3000, to: 3571 },
+      Fault { sensor: :level, offset: 8.0, from: 4500, to: 5401 },
+      Fault { sensor: :vacuum, offset: -6.0, from: 4800, to: 5401 },
+    ],
+  }
+}
+
+test "a leak shows once it has lasted, and doesn't hide later faults once it's put right" {
+  with_good_batches(() => {
+    begin("leaky", 10, leaky(), 3270)
+    expect fields(progress_of("leaky"), "departure out_now") == "null []"
+
+    post_until("leaky", leaky(), 3300)
+    leaking = progress_of("leaky")
+    expect fields(leaking, "{found} at value normal.low normal.high", "departure.")
+      == "vacuum below grow 3000 3300 2027-02-10T06:50:00.000Z 74.50 79.50 81.50"
+    expect leaking.json_at("out_now") == "[{leaking.json_at("departure")}]"
+
+    post_until("leaky", leaky(), 4200)
+    expect fields(progress_of("leaky"), "departure.until_second out_now") == "3570 []"
+
+    post_until("leaky", leaky(), 5400)
+    worse = progress_of("leaky")
+    expect worse.int_at("reference_second") == 5400
+    expect fields(worse, found, "departure.") == "vacuum below grow 3000 3570"
+    expect of_each(worse, "out_now", found)
+      == ["level above grow 4500 5400", "vacuum below grow 4800 5400"]
+  })
+}
+
+fn gappy() -> Plan {
+  Plan { ..usual(), more_outages: [Outage { from: 3001, to: 4200 }] }
+}
+
+test "a silence goes unjudged until its readings arrive" {
+  with_good_batches(() => {
+    begin("gappy", 11, gappy(), 4800)
+    judged = "reference_second unjudged_seconds departure"
+    expect fields(progress_of("gappy"), judged) == "4800 1200 null"
+    post_until("gappy", usual(), 4800)
+    expect fields(progress_of("gappy"), judged) == "4800 0 null"
+  })
+}
+
+test "progress is refused for the batch's own reasons first, and then for its product's" {
+  with_good_batches(() => {
+    begin("steady", 7, usual(), 4200)
+    for route in ["alignment", "stages", "departure"] {
+      expect_refused(ask("/batches/steady/{route}"), "still_boiling")
+    }
+
+    expect progress_of("brown1").status() == 404
+    begin("brown1", 8, usual(), 0, "brown")
+    expect_refused(progress_of("brown1"), "too_few_readings")
+    post_until("brown1", usual(), 30)
+    expect_refused(progress_of("brown1"), "no_reference")
+    expect finish_batch("pan-1", "brown1", 30).status() == 200
+    expect_refused(progress_of("brown1"), "finished")
+
+    expect withdraw("g6").status() == 200 and grade_batch("g5", false).status() == 200
+    expect_refused(progress_of("steady"), "too_few_passed")
+    expect grade_batch("g5", true).status() == 200
+    expect progress_of("steady").json_at("band_batches") == `["g5","g4","g3","g2","g1"]`
+    expect grade_batch("g1", false).status() == 200
+    expect_refused(progress_of("steady"), "reference_not_passed")
+  })
+}
