@@ -17,6 +17,8 @@ fn set_up(name: Str) -> Customer {
   _ = start_batch("pan-1", "{name}-open")
   _ = post_levels("pan-1", "{name}-open", [(0, 1.0), (30, 2.0)])
   _ = withdraw("{name}-open")
+  _ = start_batch("pan-2", "{name}-watched")
+  _ = post_levels("pan-2", "{name}-watched", [(0, 1.0), (30, 2.0)])
   _ = caller("sue").get("/batches/{name}-6/departure")
   Customer { people: [caller("sue"), caller("lab"), caller("pan-1"), caller("pan-2")] }
 }
@@ -66,6 +68,7 @@ test "any caller may read a batch, only a supervisor may compare, and a stranger
       ("/batches/b-1/stages", false),
       ("/batches/b-1/departure", false),
       ("/batches/b-open/progress", false),
+      ("/boiling", false),
       ("/products/white/reference", false),
       ("/products/white/band", false),
       ("/products/white/time-lost", false),

@@ -44,9 +44,11 @@ pub fn Batch.has_same_start(self, other: Batch) -> Bool {
 
 pub fn Batch.is_passed(self) -> Bool { @grade is some(grade) and grade.passed }
 
-// Each is by product and start. A withdrawn batch is only in `started`.
+// Each is by product and start, but `boiling` has all products together. A withdrawn batch is only
+// in `started`.
 pub data BatchIndexes {
   started: store.Index<(Text, Moment)>,
+  boiling: store.Index<Moment>,
   finished: store.Index<(Text, Moment)>,
   passed: store.Index<(Text, Moment)>,
   failed: store.Index<(Text, Moment)>,
@@ -57,7 +59,7 @@ BatchIndexes is store.Indexes<Text, Batch> {
     key = (batch.product, batch.started_at)
     @started.add(key)
     if batch.withdrawn is not none { return }
-    if batch.ending is not none { @finished.add(key) }
+    if batch.ending is not none { @finished.add(key) } else { @boiling.add(batch.started_at) }
     if batch.grade is some(grade) {
       if grade.passed { @passed.add(key) } else { @failed.add(key) }
     }

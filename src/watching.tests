@@ -1,7 +1,8 @@
 // The owner's cases for watching a batch, which have exact answers.
-import server/scenarios { Reply }
+import time
+import server/scenarios { Reply, kill, start, wait }
 import ./exact_boilings { ask, on_day, usual, with_good_batches }
-import ./refinery { finish_batch, grade_batch, post_readings, start_batch, withdraw }
+import ./refinery { finish_batch, grade_batch, post_readings, restore, start_batch, withdraw }
 import ./sensors { Reading }
 import ./synthetic { Fault, Outage, Plan }
 
@@ -147,5 +148,84 @@ test "progress is refused for the batch's own reasons first, and then for its pr
     expect progress_of("steady").json_at("band_batches") == `["g5","g4","g3","g2","g1"]`
     expect grade_batch("g1", false).status() == 200
     expect_refused(progress_of("steady"), "reference_not_passed")
+  })
+}
+
+fn floor(query: Str = "") -> List<Text> {
+  of_each(ask("/boiling{query}"), "batches", "batch.id problem")
+}
+
+fn begin_all() {
+  begin("steady", 7, usual(), 4200)
+  stall("steady")
+  begin("late", 8, concentrating_for(1800), 4800)
+  begin("early", 9, concentrating_for(900), 3900)
+  begin("leaky", 10, leaky(), 5400)
+  begin("gappy", 11, usual(), 4800)
+  begin("bare", 12, usual(), 0)
+  begin("brown1", 13, usual(), 30, "brown")
+}
+
+test "the floor has each boiling batch with its progress or its problem, newest first and in pages" {
+  with_good_batches(() => {
+    begin_all()
+    ids = ["brown1", "bare", "gappy", "leaky", "early", "late", "steady"]
+    all = ask("/boiling")
+    expect all.int_at("batches.size") == 7 and all.json_at("next") == "null"
+    expect of_each(all, "batches", "progress problem")[..2]
+      == ["null no_reference", "null too_few_readings"]
+    for at, id in ids {
+      expect all.json_at("batches.{at}.batch") == ask("/batches/{id}").body
+      if at >= 2 {
+        expect fields(all, "progress problem", "batches.{at}.") == "{progress_of(id).body} null"
+      }
+    }
+
+    var cursor = ""
+    for expected in ids.chunks(3) {
+      page = ask("/boiling?limit=3&cursor={cursor}")
+      expect of_each(page, "batches", "batch.id").join(" ") == expected.join(" ")
+      cursor = fields(page, "next")
+    }
+
+    expect cursor == "null"
+  })
+}
+
+test "a batch leaves the floor when it finishes or is withdrawn, and a product's trouble takes none off" {
+  with_good_batches(() => {
+    begin_all()
+    expect withdraw("late").status() == 200 and finish_batch("pan-1", "early", 3900).status() == 200
+    kill()
+    start([])
+    unjudged: List<Text> = ["brown1 no_reference", "bare too_few_readings"]
+    expect floor() == unjudged + ["gappy null", "leaky null", "steady null"]
+    expect progress_of("late").int_at("lost_seconds") == 600
+    expect_refused(progress_of("early"), "finished")
+
+    expect restore("late").status() == 200
+    white = ["gappy", "leaky", "late", "steady"]
+    expect floor() == unjudged + white.map(id => "{id} null")
+    expect grade_batch("g1", false).status() == 200
+    expect floor() == unjudged + white.map(id => "{id} reference_not_passed")
+  })
+}
+
+test "a pan is quiet since its latest reading, or since its start, but not before that" {
+  with_good_batches(() => {
+    now = Clock.now()
+    for (id, ahead) in [("stopped", -2h), ("mute", -1h), ("booked", 1h)] {
+      expect start_batch("pan-1", id, time.format(now + ahead)).status() == 201
+    }
+
+    post_until("stopped", usual(), 3000)
+    expect of_each(ask("/boiling"), "batches", "quiet_seconds") == ["0", "3600", "4200"]
+
+    // One reading is too few for progress, but it still counts here. So does the latest one, and
+    // not the last to arrive.
+    wait(90s + 600ms)
+    post_readings("mute", [usual().readings()[20]])
+    post_readings("stopped", [Reading { ..usual().readings()[0], second: 1 }])
+    expect of_each(ask("/boiling"), "batches", "quiet_seconds") == ["0", "3090", "4290"]
   })
 }
