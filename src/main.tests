@@ -124,6 +124,32 @@ fn expect_same_list(plain: PlainServer) {
   }
 }
 
+fn expect_same_floor(plain: PlainServer) {
+  expected = plain.floor()
+  var cursor = ""
+  for at, (id, problem) in expected {
+    page = caller("sue").get("/boiling?limit=1&cursor={cursor}")
+    expect sorted_texts(page, "batches", ".batch.id") == [id]
+    expect page.json_at("batches.0.problem") == json.encode(problem)
+    own = caller("sue").get("/batches/{id}/progress")
+    if problem is some(code) {
+      expect own.text_at("error") == code and page.json_at("batches.0.progress") == "null"
+    } else {
+      expect page.json_at("batches.0.progress") == own.body
+      expect own.int_at("second") == plain.batches[id].levels.keys().max()
+      expect sorted_texts(own, "band_batches") == plain.white(batch => batch.passed == true)
+    }
+
+    if at + 1 < expected.size {
+      cursor = page.text_at("next")
+    } else {
+      expect page.json_at("next") == "null"
+    }
+  }
+
+  expect caller("sue").get("/boiling").int_at("batches.size") == expected.size
+}
+
 fn expect_same_reports(plain: PlainServer) {
   lost = caller("sue").get("/products/white/time-lost?from=2027-02-02T00:00:00Z")
   poor = caller("sue").get("/products/white/departures")
@@ -162,6 +188,9 @@ test "the server agrees with a plain version, through power failures" (seed: Int
     actions.push(:grade(id, true))
   }
 
+  // No later action names this one, so there's always a batch to watch.
+  actions.push(:start("open", Kept { pan: "pan-1", product: "white", day: 2 }))
+  actions.push(:post("open", "pan-1", [(0, 0), (10, 1)]))
   for _ in 0..80 { actions.push(random_action(edit rng)) }
   with_server(() => {
     var plain = PlainServer {}
@@ -175,6 +204,7 @@ test "the server agrees with a plain version, through power failures" (seed: Int
       if done % 4 == 3 {
         expect_same_reports(plain)
         expect_same_list(plain)
+        expect_same_floor(plain)
       }
     }
 

@@ -104,6 +104,23 @@ pub fn PlainServer.white(self, is_wanted: fn(Kept) -> Bool) -> List<Text> {
     .sorted()
 }
 
+// The id and problem of each batch on the pan floor. Those that started together are in reverse
+// order of their ids.
+pub fn PlainServer.floor(self) -> List<(Text, Text?)> {
+  @batches.keys()
+    .filter(id => @batches[id].seconds is none and @batches[id].withdrawn is none)
+    .sorted_by(id => (@batches[id].day, id[..]))
+    .reversed()
+    .map(id => (copy id, @problem(@batches[id])))
+}
+
+fn PlainServer.problem(self, batch: Kept) -> Text? {
+  if batch.levels.size < 2 { return "too_few_readings" }
+  if batch.product != "white" or @reference is none { return "no_reference" }
+  if @reference_seconds() is none { return "reference_not_passed" }
+  if @white(one => one.passed == true).size < 5 { "too_few_passed" } else { none }
+}
+
 // It's none while comparisons are refused.
 pub fn PlainServer.reference_seconds(self) -> Int? {
   batch = @batches[try @reference]

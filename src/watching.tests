@@ -1,10 +1,15 @@
 // The owner's cases for watching a batch, which have exact answers.
+import tasks
 import time
 import server/scenarios { Reply, kill, start, wait }
 import ./exact_boilings { ask, on_day, usual, with_good_batches }
-import ./refinery { finish_batch, grade_batch, post_readings, restore, start_batch, withdraw }
+import ./refinery {
+  boil, choose_reference, finish_batch, grade_batch, post_readings, restore, start_batch, withdraw,
+}
 import ./sensors { Reading }
-import ./synthetic { Fault, Outage, Plan }
+import ./stages { Stage }
+import ./state { Reference }
+import ./synthetic { Fault, Outage, Plan, odd_profile, with_passed_batches }
 
 with scenarios
 
@@ -228,4 +233,88 @@ test "a pan is quiet since its latest reading, or since its start, but not befor
     post_readings("stopped", [Reading { ..usual().readings()[0], second: 1 }])
     expect of_each(ask("/boiling"), "batches", "quiet_seconds") == ["0", "3090", "4290"]
   })
+}
+
+test "each product's batches are judged by its own reference and band" {
+  with_good_batches(() => {
+    for day in 1..=5 {
+      boil("b{day}", concentrating_for(1800), true, at: on_day(day), product: "brown")
+    }
+
+    expect choose_reference("b1", product: "brown").status() == 200
+    for at, product in ["white", "brown", "white"] {
+      begin("open-{at}", 7 + at, usual(), 4200, product)
+    }
+
+    expect of_each(
+      ask("/boiling"),
+      "batches",
+      "progress.reference progress.band_batches.0 progress.lost_seconds",
+    ) == ["g1 g6 0", "b1 b5 -600", "g1 g6 0"]
+  })
+}
+
+test "a batch that finishes and passes while it's watched is never in its own band" {
+  with_good_batches(() => {
+    begin("steady", 7, usual(), 60)
+    (_, listed) = simulate(
+      only: [],
+      () => tasks.all(
+        () => {
+          post_until("steady", usual(), 90)
+          expect finish_batch("pan-1", "steady", 90).status() == 200
+          expect grade_batch("steady", true).status() == 200
+        },
+        () => List.filled_by(3, _ => ask("/boiling")),
+      ),
+    )
+
+    for reply in listed {
+      seen = of_each(reply, "batches", "progress.second progress.band_batches.0").join(",")
+      expect ["60 g6", "90 g6", ""].has(seen)
+    }
+  })
+}
+
+fn store_boiling(edit stored: State, id: Str, started_at: Moment, readings: [Reading]) {
+  stored.batches.insert(id, Batch { pan: "pan-1", product: "white", started_at })
+  for one in readings { stored.readings.put((id, one.second), one.conditions) }
+}
+
+test "a start in the year 0 or 9999, which an earlier release may have stored, doesn't spoil the floor" {
+  at = json.decode<Moment>(each(`"9999-12-31T23:59:59-23:00"`, `"0000-01-01T00:00:00+23:00"`))
+  var stored = with_passed_batches(5)
+  store_boiling(edit stored, "odd", at, leaky().readings()[..180])
+  listed = json.parse(json.encode(floor_page(stored, PageWanted {}, Clock.now())))
+  expect listed.at("batches").item(0).at("progress").at("second").int() == 5370
+}
+
+test "any readings are listed against any reference, with stages that add up" (
+  readings: List<Reading>,
+  good: (Reading, List<Reading>, u8),
+  marks: List<sensors.Second>,
+) {
+  var stored = with_passed_batches(5)
+  reference = odd_profile(good.0, good.1, good.2)
+  if reference.seconds == 0 { return }
+  for i in 0..5 { stored.profiles.put("{i}", reference) }
+  var starts = (marks.first_items(40).map(mark => mark % reference.seconds) + [0]).sorted()
+  starts.dedup()
+  stages = starts.map(start => Stage { name: "from {start}", starts_at_second: start })
+  stored.references.put("white", Reference { batch: "0", stages })
+  store_boiling(edit stored, "odd", Moment.epoch(), readings)
+
+  [entry] = floor_page(stored, PageWanted {}, Moment.epoch()).batches else panic("it's listed once")
+  if Set.of(readings.map(one => one.second)).size < 2 {
+    expect entry.problem == "too_few_readings"
+  } else if reference.has_silence() {
+    expect entry.problem == "reference_has_silence"
+  } else {
+    expect entry.progress is some(shown)
+      and shown.second == readings.map(one => Int(one.second)).max()
+      and shown.stages.size == starts.count(start => start <= shown.reference_second)
+      and shown.stages.all(one => one.seconds >= 0 and one.reference_seconds >= 0)
+      and shown.stages.sum(one => one.seconds) == shown.second
+      and shown.stages.sum(one => one.lost_seconds) == shown.lost_seconds
+  }
 }
