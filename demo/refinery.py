@@ -47,10 +47,14 @@ def history(seed, stages=STAGES, interval=30, leak=range(0)):
     return readings
 
 
-def boil(batch, pan, started_at, readings, seconds, passed):
+def begin(batch, pan, started_at, readings):
     call(pan, "PUT", f"/batches/{batch}", {"product": "white", "started_at": started_at})
     for at in range(0, len(readings), 10_000):
         call(pan, "POST", f"/batches/{batch}/readings", {"readings": readings[at:at + 10_000]})
+
+
+def boil(batch, pan, started_at, readings, seconds, passed):
+    begin(batch, pan, started_at, readings)
     call(pan, "POST", f"/batches/{batch}/finish", {"seconds": seconds})
     call("lab", "PUT", f"/batches/{batch}/grade", {"label": "A" if passed else "C", "passed": passed})
 
@@ -77,6 +81,17 @@ def boil_a_week():
     choose_reference("w1")
 
 
+def leave_one_boiling():
+    """pan-1 is 80 minutes into a batch. It was slow to concentrate, and has been leaking for ten minutes."""
+    started_at = (datetime.datetime.now(datetime.timezone.utc) - datetime.timedelta(seconds=4800)).isoformat()
+    readings = history(9, {**STAGES, "concentrate": 1800}, leak=range(4200, 4801))
+
+    # If the demo has been run before, the batch keeps the start that it has.
+    known = call("pan-1", "GET", "/batches/w9", expect=(200, 404))
+    begin("w9", "pan-1", known.get("started_at", started_at), [one for one in readings if one["second"] <= 4800])
+
+
 if __name__ == "__main__":
     boil_a_week()
-    print("Posted batches w1 to w8 of the product white.")
+    leave_one_boiling()
+    print("Posted batches w1 to w8 of the product white, and w9, which is still boiling.")

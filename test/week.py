@@ -5,10 +5,11 @@ import sys
 
 sys.path.insert(0, os.path.join(os.path.dirname(os.path.abspath(__file__)), "..", "demo"))
 import server
-from refinery import STAGES, boil, boil_a_week, call, days_ago, history
+from refinery import STAGES, begin, boil, boil_a_week, call, days_ago, history, leave_one_boiling
 
 with server.running():
     boil_a_week()
+    leave_one_boiling()
 
 with server.running():
     worst = call("sue", "GET", "/products/white/time-lost")["pans"][0]
@@ -20,11 +21,24 @@ with server.running():
     assert poor["batch"]["id"] == "w8", poor
     assert (found["stage"], found["sensor"], found["side"], found["second"]) == ("grow", "vacuum", "below", 4200), found
 
+    [entry] = call("sue", "GET", "/boiling")["batches"]
+    so_far = entry["progress"]
+    assert entry["batch"]["id"] == "w9" and entry["quiet_seconds"] < 120, entry
+    assert so_far["stage"] == "grow" and abs(so_far["lost_seconds"] - 600) <= 60, so_far
+    assert [(one["sensor"], one["side"], one["second"]) for one in so_far["out_now"]] == [("vacuum", "below", 4200)], so_far
+
     # A whole day, with a reading every second.
     day = {**STAGES, "grow": 86_400 - 3600}
     readings = history(0, day, interval=1)
     readings.append({**readings[-1], "second": 86_400})
-    boil("longest", "pan-1", days_ago(0), readings, 86_400, passed=False)
+    longest_start = days_ago(0)
+    begin("longest", "pan-1", longest_start, readings)
+    so_far = call("sue", "GET", "/batches/longest/progress")
+    assert sum(stage["seconds"] for stage in so_far["stages"]) == so_far["second"] == 86_400, so_far
+    assert so_far["stage"] == "discharge", so_far
+    assert so_far in [entry["progress"] for entry in call("sue", "GET", "/boiling")["batches"]]
+
+    boil("longest", "pan-1", longest_start, [], 86_400, passed=False)
     times = call("sue", "GET", "/batches/longest/stages")
     assert sum(stage["seconds"] for stage in times["stages"]) == 86_400, times
     assert times["longest_overrun"] == "grow", times
