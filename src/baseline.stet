@@ -40,7 +40,18 @@ pub fn load(state: State, id: Str) -> Boiling {
 }
 
 pub fn load_so_far(state: State, id: Str) -> Boiling {
-  claim if succeeds { result.id == id }
+  claim if succeeds {
+    state.batches.row(id) is some(stored) and stored.grade is none
+  }
+
+  claim if succeeds {
+    result.id == id and state.is_latest_reading(id, result.profile.seconds)
+  }
+
+  stored = state.batches.get(id) else panic("the batch exists")
+  if stored.ending is not none {
+    fail error.conflict("The batch has finished.", code: "finished")
+  }
 
   readings = batches.enough_readings(state, id)
   Boiling {

@@ -34,9 +34,12 @@ pub fn finished_batch(state: State, id: Str) -> Batch {
 
 // All of the batch's readings, in order of time.
 pub fn enough_readings(state: State, id: Str) -> List<Reading> {
-  readings = state.readings.all()
-    .under(id)
-    .map(row => { Reading { second: row.key().1, conditions: row.value() } })
+  claim if succeeds {
+    result.size >= 2 and state.is_latest_reading(id, result[result.size - 1].second)
+  }
+
+  rows = state.readings.all().under(id).to_list()
+  readings = rows.map(((key, conditions)) => Reading { second: key.1, conditions })
 
   if readings.size < 2 {
     fail error.conflict("A batch needs at least two readings.", code: "too_few_readings")

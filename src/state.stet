@@ -200,6 +200,12 @@ pub fn State.is_reference(self, id: Str, product: Str) -> Bool {
 // The length that its pan gave, if the batch has finished.
 pub spec fn State.length_of(self, id: Str) -> Second? { @batches.row(id)?.ending?.seconds }
 
+pub spec fn State.is_latest_reading(self, id: Str, second: Int) -> Bool {
+  @readings.row((id, second)) is not none and every other: Int {
+    if @readings.row((id, other)) is not none { other <= second }
+  }
+}
+
 // A new store is valid, and every change keeps it so.
 pub spec fn State.is_valid(self) -> Bool {
   // The finished batches, and no others, have a profile, which is as long as the batch.

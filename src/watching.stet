@@ -27,15 +27,17 @@ spec fn is_fairly_judged(state: State, id: Str, shown: Progress) -> Bool {
     }
 }
 
+spec fn is_sound(state: State, id: Str, shown: Progress) -> Bool {
+  shown.adds_up()
+    and state.is_latest_reading(id, shown.second)
+    and is_fairly_judged(state, id, shown)
+}
+
 fn show_progress(_: Supervisor, request: Request, id: Str) -> Progress {
   database.read(request, state => {
-    claim if succeeds { result.adds_up() and is_fairly_judged(state, id, result) }
+    claim if succeeds { is_sound(state, id, result) }
 
     stored = error.found(state.batches.get(id))
-    if stored.ending is not none {
-      fail error.conflict("The batch has finished.", code: "finished")
-    }
-
     batch = baseline.load_so_far(state, id)
     progress.of_batch(batch, stored.started_at, progress.standard_of(state, stored.product))
   })
@@ -57,12 +59,25 @@ Floor is Json { writes_null = true }
 // A refusal is kept as a value, so that it can't keep any batch off the list.
 type Prepared = ready(Standard) | refused(code: Text)
 
+spec fn Prepared.is_allowed(self, state: State, product: Str) -> Bool {
+  if self is :ready(standard) { standard.is_allowed(state, product) }
+}
+
+spec fn Entry.is_sound(self, state: State) -> Bool {
+  @quiet_seconds >= 0
+    and (@progress is none) != (@problem is none)
+    and if @progress is some(shown) { is_sound(state, @batch.id, shown) }
+}
+
 fn list_boiling(_: Supervisor, request: Request, wanted: PageWanted) -> Floor {
   now = Clock.now()
   database.read(request, state => floor_page(state, wanted, now))
 }
 
 fn floor_page(state: State, wanted: PageWanted, now: Moment) -> Floor {
+  // No refusal of a batch or a product refuses the list.
+  claim succeeds and every entry in result.batches { entry.is_sound(state) }
+
   newest_first = state.batches.all_by(it => it.boiling).reversed()
   page =
     newest_first.page(wanted.cursor, wanted.limit, (id, stored) => some((copy id, copy stored)))
@@ -70,6 +85,9 @@ fn floor_page(state: State, wanted: PageWanted, now: Moment) -> Floor {
   // A band takes far longer to make than a batch does to judge, so each is made once.
   var by_product = Map<Text, Prepared>(), entries = List<Entry>()
   for (id, stored) in page.items {
+    invariant every product, prepared in by_product { prepared.is_allowed(state, product) }
+    invariant every entry in entries { entry.is_sound(state) }
+
     if not by_product.has(stored.product) {
       by_product[stored.product] = prepare(state, stored.product)
     }
@@ -81,10 +99,16 @@ fn floor_page(state: State, wanted: PageWanted, now: Moment) -> Floor {
 }
 
 fn prepare(state: State, product: Str) -> Prepared {
+  claim result.is_allowed(state, product)
+
   :ready(progress.standard_of(state, product) catch e { return :refused(e.client_code()) })
 }
 
 fn entry_of(state: State, id: Str, stored: Batch, prepared: Prepared, now: Moment) -> Entry {
+  proved require state.batches.row(id) == stored
+  proved require prepared.is_allowed(state, stored.product)
+  claim result.batch.id == id and result.is_sound(state)
+
   entry = Entry {
     batch: batches.view(id, stored),
     quiet_seconds: quiet_seconds(state, id, stored.started_at, now),
