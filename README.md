@@ -2,7 +2,7 @@
 
 An HTTP service that stretches each sugar batch's sensor history onto a reference batch, by dynamic
 time warping. It shows supervisors which stage ran long, on which pan, and where each poor batch
-first left the band of normal conditions and stayed out.
+first left the band of normal conditions and stayed out. They can also watch batches while they boil.
 
 ## Run it
 
@@ -21,11 +21,14 @@ In another terminal, post a made-up week of boilings, and read about it as a sup
     curl -H "$sue" 127.0.0.1:8080/batches/w8/stages
     curl -H "$sue" 127.0.0.1:8080/products/white/time-lost
     curl -H "$sue" 127.0.0.1:8080/products/white/departures
+    curl -H "$sue" 127.0.0.1:8080/boiling
 
 pan-2 has lost 40 minutes while growing crystals, and the one poor batch had a vacuum leak:
 
     {"at":"2027-01-08T07:10:00.000Z","stage":"grow","sensor":"vacuum","side":"below",
      "second":4200,"until_second":5670,"value":74.99,"normal":{"low":80.11,"high":82.25}}
+
+w9 is still boiling. It lost ten minutes while concentrating, and `out_now` shows that it's leaking.
 
 ## Routes
 
@@ -54,11 +57,29 @@ vacuum in kPa below the atmosphere, and concentration in Brix.
 | Supervisor | `/batches/:id/departure` | Its first lasting departure or null, and `unjudged_seconds`, for which it was silent |
 | Supervisor | `/products/:product/time-lost` | A period's time lost by stage and pan, worst pan first |
 | Supervisor | `/products/:product/departures` | A period's failed batches with the same two, in pages |
+| Supervisor | `/batches/:id/progress` | A boiling batch's `reference_second`, time lost, `expected_end`, stages so far, first departure, and those that are `out_now` |
+| Supervisor | `/boiling` | Every product's unfinished batches that aren't withdrawn, newest first, in pages. Each has `quiet_seconds`, and its `progress` or else a `problem` |
 
 A period is `?from=…&to=…` in RFC 3339, and either end can be left out. Pages take `limit` (up to
 1,000) and `cursor`, which is the previous page's `next`. `lost_seconds` is net of the time that quick
 batches gained, and `overrun_seconds` isn't. An error is `{"error":"code","message":"…"}`. NOTES.md
 has the finer rules, such as what counts as normal and as lasting.
+
+## How far a boiling batch has come
+
+The match may stop at any point of the reference, and `reference_second` is where it fits the readings so
+far best, or the earliest such point. So that stopping short isn't favored, each of the batch's points
+counts only by how much worse it fits than it would at its best place, and the match may skip as much of
+the reference as the time since the point before. The batch is then compared with that much of the
+reference, just as a finished one is with all of it.
+
+The readings can't always settle it, and later ones may revise the answer:
+- Where the reference holds still, a batch that's on time looks like one that has stalled. It's put at the
+  start of that stretch, or with noise anywhere in it, until its readings move on.
+- A fault that looks like another part of the boiling can move the answer, and then another sensor may be
+  blamed. In made-up boilings, one far-off sensor in growing moved it by over 200 seconds for about 1 batch
+  in 650, and by 11 minutes at most. Two such sensors, or one in another stage, can move it much further.
+- It's always one of the reference's averaged points, so `lost_seconds` is no finer than their spacing.
 
 ## Limits
 
@@ -79,11 +100,17 @@ has the finer rules, such as what counts as normal and as lasting.
   band refused, or make good batches depart. A batch with a silence can't be the reference.
 - If a long silence ends just as the pan begins to empty, the next reading can look like an earlier
   stage's. That gave wrong stage starts for about 1 in 3,000 made-up outages.
+- `/boiling` takes about 0.3 s for 20 batches that each have three hours of readings, one a second, with a
+  full band of 100. Each further product on the page adds about 0.1 s for its band. It doesn't hold up the
+  pans: beside four supervisors who refreshed without a pause, a post took 3 ms, and at worst 11 ms.
+- A page of 1,000 such batches takes 5 s, and one of 100 batches of 24 hours takes 3 s. A request is
+  stopped after 30 s, so a page that would take longer needs a smaller `limit`. If the store's files can't
+  be read, the whole request fails, as on other routes.
 
 ## How sure it is
 
 **Proved**
-- An alignment runs from the start of both batches to the end of both, and never goes backward in
+- A finished batch's alignment runs from the start of both batches to the end of both, and never goes backward in
   either one's time.
 - In matching, a moment at which two sensors agree exactly counts as closer than one at which all three
   are a tolerance off, however far off the third is. That the right sensor is then named is only tested.
@@ -98,6 +125,12 @@ has the finer rules, such as what counts as normal and as lasting.
   withdraws or restores one, and that changes no reading, length or grade. Leaving it out of the poor
   batches is only tested.
 - When one batch's departure is asked for, that batch is never in the band, nor its reference.
+- On both routes, a boiling batch's stages so far follow one another, none is negative, they add up exactly
+  to the second of its latest stored reading, and their losses add up to `lost_seconds`.
+- On both routes, a boiling batch is judged by its product's passed reference, and a band of that product's
+  passed batches that aren't withdrawn. It's never in the band, nor its reference.
+- No refusal of a batch or a product refuses `/boiling`. Each entry has a progress or a problem and never
+  both, and `quiet_seconds` is never negative. Which batches are listed is only tested.
 - In a report of time lost, the pans add up to the total, and so they do in each stage. The stages add
   up to each pan's loss, and to the total. The worst pan is first. The total is how much longer the
   batches that were found took than the reference. Finding a period's batches, and which pan each is
@@ -114,7 +147,8 @@ has the finer rules, such as what counts as normal and as lasting.
 - Those about a batch's length, and that the reference is of its product and isn't withdrawn, hold for
   data that only this service has written. They start from an empty store, and nothing checks old rows
   at startup.
-- They don't say that a valid request is accepted. The tests do.
+- They don't say that a valid request is accepted, or that no request panics. The tests do.
+- That watching changes nothing isn't a claim. Both are `read` routes, which the compiler doesn't let save.
 
 **Checked as it runs**
 - The rules on who may write what, on history, on starts, on references and on a finished batch's length
@@ -133,6 +167,11 @@ has the finer rules, such as what counts as normal and as lasting.
 - On made-up boilings, stage starts and faults of about half an hour are found to within two minutes.
   So is one sensor that's far off for any ten minutes or more of growing. It hasn't seen a real pan's
   data.
+- How far a boiling batch has come, and `out_now`, are compared with plain versions on small inputs.
+  Made-up batches that are only slow or quick are placed to within three minutes.
+- `/boiling` has each unfinished batch that isn't withdrawn exactly once, in order, with the right problem.
+  That's compared with the plain server, and tried on random readings and references. `quiet_seconds` and
+  `expected_end` are tried on examples.
 - How readings are thinned, and the stage in which a departure is shown.
 - Which writes are accepted, and which batches a report has, are compared with a plain version of the
   server on random requests.
@@ -141,3 +180,4 @@ has the finer rules, such as what counts as normal and as lasting.
 
 test/week.py runs the demo and the longest allowed batch through the built program. slow/season.py
 times the largest reports: time lost over 5,000 batches takes 5 to 8 s, and one departure 0.2 s.
+slow/floor.py times `/boiling`, and the pans' posts beside it.
