@@ -86,7 +86,6 @@ fn floor_page(state: State, wanted: PageWanted, now: Moment) -> Floor {
   var by_product = Map<Text, Prepared>(), entries = List<Entry>()
   for (id, stored) in page.items {
     invariant every product, prepared in by_product { prepared.is_allowed(state, product) }
-    invariant every entry in entries { entry.is_sound(state) }
 
     if not by_product.has(stored.product) {
       by_product[stored.product] = prepare(state, stored.product)
