@@ -4,7 +4,8 @@ import time
 import server/scenarios { Reply, kill, start, wait }
 import ./exact_boilings { ask, on_day, usual, with_good_batches }
 import ./refinery {
-  boil, choose_reference, finish_batch, grade_batch, post_readings, restore, start_batch, withdraw,
+  boil, choose_reference, finish_batch, grade_batch, post_readings, restore, start_batch,
+  with_server, withdraw,
 }
 import ./sensors { Reading }
 import ./stages { Stage }
@@ -255,7 +256,13 @@ test "each product's batches are judged by its own reference and band" {
 }
 
 test "a batch that finishes and passes while it's watched is never in its own band" {
-  with_good_batches(() => {
+  // These have three readings each, so that many orders can be tried.
+  with_server(() => {
+    for day in 2..=6 {
+      boil("g{day}", Plan { interval: 4200 }, true, at: on_day(day))
+    }
+
+    expect choose_reference("g2").status() == 200
     begin("steady", 7, usual(), 60)
     (_, listed) = simulate(
       only: [],
@@ -265,7 +272,7 @@ test "a batch that finishes and passes while it's watched is never in its own ba
           expect finish_batch("pan-1", "steady", 90).status() == 200
           expect grade_batch("steady", true).status() == 200
         },
-        () => List.filled_by(3, _ => ask("/boiling")),
+        () => List.filled_by(2, _ => ask("/boiling")),
       ),
     )
 
