@@ -16,8 +16,12 @@ None.
    or with any other batch or product.
 10. A boiling batch's stages so far add up exactly to its latest reading's second, none is negative,
     and their losses add up to its `lost_seconds`.
-11. A boiling batch is judged only against a band that rules 3, 4 and 7 allow, and watching it changes
-    nothing that's stored.
+11. A boiling batch is judged only against a band that rules 3, 4, 7 and 12 allow, and watching it
+    changes nothing that's stored.
+12. While a product is frozen, no batch shapes its band that wasn't in it at the freeze, whenever that
+    batch started or was passed.
+13. Only a supervisor freezes or unfreezes a band, and neither changes a batch, a reference or another
+    product's band.
 
 ## Other rules
 - The pan chooses a batch's id, which is unique across pans. Ids and products are 1 to 64 letters,
@@ -39,7 +43,8 @@ None.
 - A batch can be withdrawn while it's boiling too, with a reason of 1 to 200 bytes. A later withdrawal
   replaces an earlier one. Its pan and the lab can still write to it, which doesn't restore it.
 - A withdrawn batch is left out of time lost and its limit, the poor batches and every band, where the
-  next latest takes its place. It's still in its product's list, and can be read and compared by its id.
+  next latest takes its place unless the band is frozen. It's still in its product's list, and can be
+  read and compared by its id.
 - Withdrawing a product's reference gets 409 `is_reference`, even if the lab has since failed it.
   Choosing a withdrawn batch as reference gets 409 `withdrawn`, whatever its grade.
 - A silence is a gap between a history's points, or at either end, of over five minutes and over three
@@ -53,10 +58,18 @@ None.
   point after. The points are the averaged ones, so it can differ a little from the readings' own gaps.
 - The tolerances are 2 for level, 1 for vacuum and 0.5 for concentration. In matching moments, a
   sensor's difference is counted in tolerances: in full up to 1.5, and at a fifth from there up to 5.
-- The band is made of the product's 100 passed batches that started last, leaving out the one being
-  judged. A batch gives no value where it was silent, and the band is refused unless every point has
-  five. At each point it drops the highest and lowest twentieth of the values, rounded up, and adds
-  one tolerance on each side. A value on its edge is normal.
+- Unless it's frozen, the band is made of the product's 100 passed batches that started last, leaving out
+  the one being judged. A batch gives no value where it was silent, and the band is refused unless every
+  point has five. At each point it drops the highest and lowest twentieth of the values, rounded up, and
+  adds one tolerance on each side. A value on its edge is normal.
+- A freeze keeps the batches that the product's band has at that moment, in their order, and gets the
+  band's refusal if it has one. If the product is already frozen, that comes first: nothing changes, and
+  the reply names whoever froze it. Any supervisor can unfreeze any product, even one that isn't known.
+- Rules 3, 4 and 7 hold for a frozen band too. One of its batches is left out while it's failed, withdrawn
+  or being judged, and nothing takes its place. It's back once it's passed again or restored. If too few
+  are left, the band is refused (409 `too_few_passed`) and stays frozen.
+- A freeze lasts through a change of reference, and the same batches are stretched onto the new one. A
+  reference that wasn't among them doesn't join them, and gives the band none of its values.
 - Where several points of a band's batch match one of the reference's, it gives their average. Where
   one point of a judged batch matches several, it's judged by a range that spans all of theirs.
 - The reference itself is never judged. Any other finished batch can be, whatever its grade.
