@@ -68,6 +68,12 @@ BatchIndexes is store.Indexes<Text, Batch> {
 
 pub data Reference is Json { batch: Name, stages: Stages }
 
+// `by` is the supervisor's name, and `batches` are those that the band had then, in its order.
+pub data Freeze { by: Text, batches: List<Text> }
+  where @batches.size <= 100 and every later in 0..@batches.size {
+    every earlier in 0..later { @batches[earlier] != @batches[later] }
+  }
+
 pub type State {
   pub batches: store.Table<Text, Batch, store.InMemory, BatchIndexes> = store.Table(),
 
@@ -79,6 +85,9 @@ pub type State {
 
   // By product.
   pub references: store.Table<Text, Reference> = store.Table(),
+
+  // By product, while its band is frozen.
+  pub freezes: store.Table<Text, Freeze> = store.Table(),
 }
 
 pub State is store.Tables
@@ -88,7 +97,7 @@ pub const database = saved_state.Database<State>.new()
 pub State is saved_state.Stored {
   // Each rule guards every change as it's made, and is also proved for every route.
   fn rules(before: State, after: State, edit tx: Tx) {
-    State { batches, readings, profiles, references } = after
+    State { batches, readings, profiles, references, freezes } = after
 
     by_own_pan = batches.all_changes(before.batches, (_, old_batch, new_batch) => {
       batch = new_batch else return false
@@ -186,6 +195,32 @@ pub State is saved_state.Stored {
 
     kept_references_stay = tx.keeps_rule("a reference isn't withdrawn", references_stay)
     proved require kept_references_stay
+
+    frozen_by_supervisor = freezes.all_changes(before.freezes, (_, _, freeze) => {
+      tx.role == callers.supervisor_role and (freeze?.by else tx.user_id) == tx.user_id
+    })
+
+    kept_frozen_by_supervisor = tx.keeps_rule(
+      "only a supervisor freezes or unfreezes a band, in their own name",
+      frozen_by_supervisor,
+    )
+    proved require kept_frozen_by_supervisor
+
+    freezes_stay = freezes.all_changes(before.freezes, (_, old_freeze, new_freeze) => {
+      old_freeze is none or new_freeze is none
+    })
+
+    kept_freezes_stay = tx.keeps_rule("a freeze stays as it was made", freezes_stay)
+    proved require kept_freezes_stay
+
+    // The other rules keep a supervisor from changing a batch's readings or profile.
+    frozen_alone = freezes.all_changes(before.freezes, (_, _, _) => false)
+      or (batches.all_changes(before.batches, (_, _, _) => false)
+        and references.all_changes(before.references, (_, _, _) => false))
+
+    kept_frozen_alone =
+      tx.keeps_rule("freezing or unfreezing changes no batch or reference", frozen_alone)
+    proved require kept_frozen_alone
 
     if not tx.skips_proof {
       proved require if before.is_valid() { after.is_valid() }

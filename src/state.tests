@@ -149,3 +149,44 @@ test "a batch finishes just when it gets a profile" {
   expect not allows_pan(state => state.batches.put(id, finished(9)))
   expect not allows_pan(state => state.profiles.put(id, profile(9)))
 }
+
+const frozen = Freeze { by: "sue", batches: ["b"] }
+
+// "b" is a passed batch.
+fn with_white_frozen() -> State {
+  var stored = State {}
+  stored.batches.insert("b", Batch { ..finished(60), grade: Grade { label: "A", passed: true } })
+  stored.freezes.insert("white", frozen)
+  stored
+}
+
+test "only a supervisor freezes or unfreezes a band, in their own name" {
+  (who, role) = (each("sue", "sam"), each(pan_role, lab_role, supervisor_role))
+  expect allows(who, role, state => state.freezes.put("white", frozen))
+    == (who == "sue" and role == supervisor_role)
+  expect allows_from(with_white_frozen(), who, role, state => state.freezes.remove("white"))
+    == (role == supervisor_role)
+}
+
+test "a freeze gets no other batches, and no other name" {
+  other = each(Freeze { ..frozen, batches: ["b", "c"] }, Freeze { ..frozen, by: "sam" })
+  expect not allows_from(with_white_frozen(), other.by, supervisor_role, state => {
+    state.freezes.put("white", other)
+  })
+}
+
+test "freezing or unfreezing changes no batch or reference" {
+  (band_change, other_change) = (each("none", "freeze", "unfreeze"), each("withdraw", "choose"))
+  chosen = Reference { batch: "b", stages: [Stage { name: "a", starts_at_second: 0 }] }
+  is_allowed = allows_from(with_white_frozen(), "sue", supervisor_role, state => {
+    if band_change == "freeze" { state.freezes.put("brown", frozen) }
+    if band_change == "unfreeze" { state.freezes.remove("white") }
+    if other_change == "choose" {
+      state.references.put("white", chosen)
+    } else {
+      expect state.batches.update("b", batch => { batch.withdrawn = by_sue })
+    }
+  })
+
+  expect is_allowed == (band_change == "none")
+}
