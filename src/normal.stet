@@ -2,7 +2,7 @@
 import error
 import ./band { Band, each_once }
 import ./baseline { Baseline, may_shape_band }
-import ./state { State }
+import ./state { Freeze, State }
 
 // Normal follows the latest good batches, since syrup and pans change over a season.
 const max_members = 100
@@ -20,7 +20,7 @@ pub fn band_without(state: State, base: Baseline, judged: Str?) -> Band {
   }
 
   claim if succeeds { 5 <= result.members.size <= 100 }
-  claim if succeeds { are_latest(state, base.product, judged, result.members) }
+  claim if succeeds { are_chosen(state, base.product, judged, result.members) }
 
   // What shapes the band is those batches' own stored histories.
   claim before Band.new(_, members) {
@@ -29,8 +29,14 @@ pub fn band_without(state: State, base: Baseline, judged: Str?) -> Band {
 
   ids = choose_members(state, base.product, judged)
   if ids.size < band.min_members {
+    hint: Literal = if state.freezes.has(base.product) {
+      " None can join it while it's frozen."
+    } else {
+      ""
+    }
+
     fail error.conflict(
-      "The band needs {band.min_members} passed batches, not counting one that it judges.",
+      "The band needs {band.min_members} passed batches, not counting one that it judges.{hint}",
       code: "too_few_passed",
     )
   }
@@ -42,7 +48,9 @@ fn choose_members(state: State, product: Str, judged: Str?) -> List<Text> {
   claim every id in result { may_shape_band(state, id, product) }
   claim if judged is some(id) { not result.has(id) }
   claim each_once(result) and result.size <= 100
-  claim are_latest(state, product, judged, result)
+  claim are_chosen(state, product, judged, result)
+
+  if state.freezes.get(product) is some(freeze) { return left_in(state, freeze, product, judged) }
 
   latest = latest_passed(state, product, max_members + 1)
   var ids = List<Text>()
@@ -58,6 +66,17 @@ fn choose_members(state: State, product: Str, judged: Str?) -> List<Text> {
   ids
 }
 
+// A batch may have been failed or withdrawn since the freeze. Nothing takes its place.
+fn left_in(state: State, freeze: Freeze, product: Str, judged: Str?) -> List<Text> {
+  freeze.batches.filter(id => {
+    batch = state.batches.get(id) else panic("a batch is never removed")
+    batch.product == product
+      and batch.is_passed()
+      and batch.withdrawn is none
+      and judged != some(id[..])
+  })
+}
+
 fn latest_passed(state: State, product: Str, count: Size) -> List<Text> {
   claim every id in result { may_shape_band(state, id, product) }
   claim every at, id in result { all_started_since(state, result[..at], id) }
@@ -68,6 +87,12 @@ fn latest_passed(state: State, product: Str, count: Size) -> List<Text> {
   }
 
   state.batches.all_by(it => it.passed).under(product).reversed().limit(count).keys()
+}
+
+// A frozen band has all of its batches that may still shape it, but the judged one, in their order.
+spec fn are_chosen(state: State, product: Str, judged: Str?, ids: [Text]) -> Bool {
+  freeze = state.freezes.row(product) else return are_latest(state, product, judged, ids)
+  ids == freeze.batches.filter(id => may_shape_band(state, id, product) and judged != some(id[..]))
 }
 
 // No batch that may shape the band, but the judged one, is left out in favor of an older one.

@@ -35,3 +35,31 @@ test "the next latest passed batch takes the place of one that's withdrawn" {
     == List.filled_by(100, i => "{101 - i}")
   expect band_without(stored, base, "101").members == List.filled_by(100, i => "{100 - i}")
 }
+
+// Batches "1" to "100" are frozen. "0" is older and the reference, and "101" and "102" are newer.
+fn with_a_hundred_frozen() -> State {
+  var stored = with_passed_batches(103)
+  batches = List.filled_by(100, i => "{100 - i}")
+  stored.freezes.insert("white", Freeze { by: "sue", batches })
+  stored
+}
+
+test "nothing takes the place of a frozen batch that's judged, failed or withdrawn" {
+  var stored = with_a_hundred_frozen()
+  base = baseline.of_product(stored, "white")
+  expect band_without(stored, base, each(none, some("102"))).members
+    == List.filled_by(100, i => "{100 - i}")
+  expect band_without(stored, base, "100").members == List.filled_by(99, i => "{99 - i}")
+
+  withdraw_stored(edit stored, "100")
+  expect stored.batches.update("99", batch => { batch.grade = Grade { label: "A", passed: false } })
+  expect band_without(stored, base, "1").members == List.filled_by(97, i => "{98 - i}")
+}
+
+test "a frozen band with too few batches left is refused, however many others have passed" {
+  var stored = with_a_hundred_frozen()
+  for i in 6..=100 { withdraw_stored(edit stored, "{i}") }
+  base = baseline.of_product(stored, "white")
+  expect band_without(stored, base, none).members == ["5", "4", "3", "2", "1"]
+  expect band_without(stored, base, "5") fails error.Error { status: 409, .. }
+}

@@ -107,7 +107,8 @@ fn finished_in(
   found
 }
 
-data BandView is Json { reference: Text, batches: List<Text>, points: List<BandPoint> }
+data BandView { reference: Text, batches: List<Text>, frozen_by: Text?, points: List<BandPoint> }
+BandView is Json { writes_null = true }
 
 fn show_band(_: Supervisor, request: Request, product: Str) -> BandView {
   database.read(request, state => {
@@ -116,6 +117,11 @@ fn show_band(_: Supervisor, request: Request, product: Str) -> BandView {
     }
 
     usual = normal.band_without(state, baseline.of_product(state, product), none)
-    BandView { reference: usual.reference.id, batches: usual.members, points: usual.points }
+    BandView {
+      reference: usual.reference.id,
+      batches: usual.members,
+      frozen_by: state.freezes.get(product)?.by,
+      points: usual.points,
+    }
   })
 }

@@ -72,6 +72,7 @@ test "the band follows the lab's grades, and nothing else changes it" {
     boil("good-4", Plan { seed: 4, interval: 120 }, true)
     first = report("band")
     expect first.int_at("batches.size") == 5 and first.int_at("points.size") == 71
+    expect first.json_at("frozen_by") == "null"
 
     leak = Plan {
       interval: 120,
