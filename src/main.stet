@@ -12,6 +12,7 @@ import ./batches
 import ./callers
 import ./comparisons
 import ./departures
+import ./freezes
 import ./readings
 import ./references
 import ./reports
@@ -27,6 +28,7 @@ fn add_routes(edit router: http.Router<Text>) {
   batches.add_routes(edit router)
   readings.add_routes(edit router)
   references.add_routes(edit router)
+  freezes.add_routes(edit router)
   comparisons.add_routes(edit router)
 
   // These align up to thousands of batches, so they run long, behind the pans' requests.

@@ -107,3 +107,11 @@ pub fn choose_reference(
   body = json.object().put("batch", id).put("stages", stages).finish()
   caller(by).put("/products/{product}/reference", body)
 }
+
+pub fn freeze_band(by: Str, product: Str = "white") -> Reply {
+  caller(by).put("/products/{product}/band/freeze", "")
+}
+
+pub fn unfreeze_band(by: Str, product: Str = "white") -> Reply {
+  caller(by).delete("/products/{product}/band/freeze")
+}

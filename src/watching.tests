@@ -18,7 +18,7 @@ fn post_until(id: Str, plan: Plan, second: Int) {
   post_readings(id, plan.readings().filter(one => one.second <= second))
 }
 
-fn begin(id: Str, day: Int, plan: Plan, second: Int, product: Str = "white") {
+pub fn begin(id: Str, day: Int, plan: Plan, second: Int, product: Str = "white") {
   expect start_batch("pan-1", id, on_day(day), product).status() == 201
   post_until(id, plan, second)
 }
@@ -26,15 +26,15 @@ fn begin(id: Str, day: Int, plan: Plan, second: Int, product: Str = "white") {
 fn progress_of(id: Str) -> Reply { ask("/batches/{id}/progress") }
 
 // The values of these fields, with spaces between them.
-fn fields(reply: Reply, names: Str, under: Str = "") -> Text {
+pub fn fields(reply: Reply, names: Str, under: Str = "") -> Text {
   names.words().map(name => copy reply.json_at("{under}{name}").trim_chars("\"")).join(" ")
 }
 
-fn of_each(reply: Reply, list: Str, names: Str) -> List<Text> {
+pub fn of_each(reply: Reply, list: Str, names: Str) -> List<Text> {
   List.filled_by(reply.int_at("{list}.size"), at => fields(reply, names, "{list}.{at}."))
 }
 
-fn expect_refused(reply: Reply, code: Str) {
+pub fn expect_refused(reply: Reply, code: Str) {
   expect reply.status() == 409 and reply.text_at("error") == code
 }
 

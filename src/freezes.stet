@@ -1,0 +1,38 @@
+// The routes by which a supervisor holds a product's band on the batches that it has, and lets go.
+import json { Json }
+import server/http { Request, Response }
+import server/verbs { Verbs }
+import ./baseline
+import ./callers { Supervisor }
+import ./normal
+import ./state { database, Freeze }
+
+pub fn add_routes(edit router: http.Router<Text>) {
+  router.write("PUT /products/:product/band/freeze", freeze)
+  router.write("DELETE /products/:product/band/freeze", unfreeze)
+}
+
+data FreezeView { frozen_by: Text? }
+FreezeView is Json { writes_null = true }
+
+fn freeze(supervisor: Supervisor, request: Request, product: Str) -> Response {
+  database.write(request, supervisor.caller, (state, tx) => {
+    callers.require_role(tx, callers.supervisor_role)
+    if state.freezes.get(product) is some(known) {
+      return http.json_of(200, FreezeView { frozen_by: known.by })
+    }
+
+    // Only making the whole band shows whether silences leave a point with too few values.
+    usual = normal.band_without(state, baseline.of_product(state, product), none)
+    state.freezes.insert(product, Freeze { by: tx.user_id, batches: usual.members })
+    http.json_of(200, FreezeView { frozen_by: tx.user_id })
+  })
+}
+
+fn unfreeze(supervisor: Supervisor, request: Request, product: Str) -> Response {
+  database.write(request, supervisor.caller, (state, tx) => {
+    callers.require_role(tx, callers.supervisor_role)
+    state.freezes.remove(product)
+    http.json_of(200, FreezeView { frozen_by: none })
+  })
+}

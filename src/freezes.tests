@@ -1,0 +1,168 @@
+// The owner's cases for freezing a band, and what they leave out.
+import server/scenarios { Reply, kill, start }
+import ./exact_boilings { ask, on_day, usual, with_good_batches }
+import ./refinery {
+  boil, choose_reference, freeze_band, grade_batch, restore, unfreeze_band, with_server, withdraw,
+}
+import ./synthetic { Fault, Outage, Plan }
+import ./watching { begin, expect_refused, fields, of_each }
+
+with scenarios
+
+const six_good = `["g6","g5","g4","g3","g2","g1"]`
+
+fn weak() -> Plan {
+  Plan { ..usual(), faults: [Fault { sensor: :vacuum, offset: -3.0, from: 3000, to: 6001 }] }
+}
+
+fn band_of(product: Str = "white") -> Reply { ask("/products/{product}/band") }
+
+fn expect_frozen_by(reply: Reply, name: Str?) {
+  expect reply.status() == 200 and reply.body == `{"frozen_by":` + json.encode(name) + "}"
+}
+
+fn vacuum_at_3000() -> Text {
+  fields(band_of(), "reference_second vacuum.low vacuum.high", "points.100.")
+}
+
+fn expect_poor_departs() {
+  judged = ask("/batches/poor/departure")
+  expect judged.json_at("band_batches") == six_good
+  expect fields(judged, "sensor side stage second until_second", "departure.")
+    == "vacuum below grow 3000 6000"
+  expect fields(judged, "value normal.low normal.high", "departure.") == "77.50 79.50 81.50"
+
+  listed = ask("/products/white/departures")
+  expect fields(listed, "band_batches batches.0.batch.id") == "{six_good} poor"
+  expect listed.json_at("batches.0.departure") == judged.json_at("departure")
+}
+
+test "a frozen band keeps weak batches from becoming normal, until it's unfrozen" {
+  with_good_batches(() => {
+    boil("old", weak(), none, at: "2027-01-31T06:00:00Z")
+
+    // Case 1: freezing changes only `frozen_by`.
+    before = band_of()
+    expect fields(before, "batches frozen_by") == "{six_good} null"
+    expect vacuum_at_3000() == "3000 79.50 81.50"
+    expect_frozen_by(freeze_band("sue"), "sue")
+    frozen = band_of()
+    expect frozen.body == before.body.replace(`"frozen_by":null`, `"frozen_by":"sue"`)
+
+    // Case 2: no batch joins, whenever it started.
+    expect grade_batch("old", true).status() == 200
+    boil("new", weak(), true, at: on_day(7))
+    boil("poor", weak(), false, at: on_day(8))
+    expect band_of().body == frozen.body
+    expect_poor_departs()
+
+    // Case 3: a boiling batch is judged by the frozen band.
+    begin("live", 9, weak(), 4200)
+    live = ask("/batches/live/progress")
+    expect live.json_at("band_batches") == six_good
+    expect of_each(live, "out_now", "sensor side second until_second") == ["vacuum below 3000 4200"]
+    expect ask("/boiling").json_at("batches.0.progress") == live.body
+
+    // Case 4: it lasts through a restart, a second freeze and a new reference.
+    kill()
+    start([])
+    expect_frozen_by(freeze_band("sam"), "sue")
+    expect band_of().body == frozen.body
+    expect choose_reference("g2").status() == 200
+    expect fields(band_of(), "reference batches frozen_by") == "g2 {six_good} sue"
+    expect_poor_departs()
+
+    // Case 5: a refused band isn't frozen, and another product's goes on following its batches.
+    for day in 1..=4 {
+      boil("b{day}", usual(), true, at: on_day(day), product: "brown")
+    }
+
+    expect_refused(freeze_band("sue", "brown"), "no_reference")
+    expect choose_reference("b1", product: "brown").status() == 200
+    expect_refused(freeze_band("sue", "brown"), "too_few_passed")
+    begin("b-live", 10, usual(), 30, "brown")
+    expect of_each(ask("/boiling"), "batches", "batch.id problem")
+      == ["b-live too_few_passed", "live null"]
+    for day in 5..=6 {
+      boil("b{day}", usual(), true, at: on_day(day), product: "brown")
+    }
+
+    expect fields(band_of("brown"), "batches frozen_by") == `["b6","b5","b4","b3","b2","b1"] null`
+
+    // Case 6: nobody else can unfreeze it, and nor does unfreezing another product.
+    for name in ["pan-1", "lab"] {
+      expect freeze_band(name).status() == 403 and unfreeze_band(name).status() == 403
+    }
+
+    expect_frozen_by(unfreeze_band("sue", "nothing"), none)
+    expect fields(band_of(), "batches frozen_by") == "{six_good} sue"
+
+    // Case 7: once it's unfrozen, the weak batches are normal.
+    for _ in 0..2 { expect_frozen_by(unfreeze_band("sam"), none) }
+    eight = `["new","g6","g5","g4","g3","g2","g1","old"]`
+    expect fields(band_of(), "batches frozen_by") == "{eight} null"
+    expect vacuum_at_3000() == "3000 76.50 81.50"
+    expect ask("/batches/poor/departure").json_at("departure") == "null"
+    expect ask("/batches/live/progress").json_at("out_now") == "[]"
+    expect_frozen_by(freeze_band("sam"), "sam")
+    expect fields(band_of(), "batches frozen_by") == "{eight} sam"
+  })
+}
+
+test "a frozen batch is out while it's failed, withdrawn or judged, and the band stays frozen" {
+  with_good_batches(() => {
+    expect_frozen_by(freeze_band("sue"), "sue")
+    frozen = band_of()
+    boil("new", weak(), true, at: on_day(7))
+    five = `["g6","g5","g3","g2","g1"]`
+    expect ask("/batches/g4/departure").json_at("band_batches") == five
+    expect grade_batch("g4", false).status() == 200
+    expect band_of().json_at("batches") == five
+
+    expect withdraw("g6").status() == 200
+    expect_refused(band_of(), "too_few_passed")
+    expect band_of().text_at("message").ends_with("None can join it while it's frozen.")
+    expect_frozen_by(freeze_band("sam"), "sue")
+
+    expect restore("g6").status() == 200 and grade_batch("g4", true).status() == 200
+    expect band_of().body == frozen.body
+  })
+}
+
+test "a batch that was out of the band at the freeze stays out, even as its reference" {
+  with_good_batches(() => {
+    boil("away", weak(), true, at: on_day(7))
+    boil("retested", weak(), false, at: on_day(8))
+    expect withdraw("away").status() == 200
+    expect_frozen_by(freeze_band("sue"), "sue")
+    expect restore("away").status() == 200 and grade_batch("retested", true).status() == 200
+    expect choose_reference("away").status() == 200
+    expect fields(band_of(), "reference batches") == "away {six_good}"
+    expect vacuum_at_3000() == "3000 79.50 81.50"
+  })
+}
+
+test "a freeze gets the band's own refusal, and then freezes nothing" {
+  code = each("too_few_passed", "reference_not_passed")
+  with_server(() => {
+    for day in 1..=4 { boil("g{day}", usual(), true, at: on_day(day)) }
+    boil("patchy", Plan { outage: Outage { from: 3000, to: 6000 } }, true, at: on_day(5))
+    expect choose_reference("g1").status() == 200
+    expect grade_batch("g1", code != "reference_not_passed").status() == 200
+    refused = freeze_band("sue")
+    expect_refused(refused, code)
+    expect refused.body == band_of().body
+
+    expect grade_batch("g1", true).status() == 200
+    boil("g6", usual(), true, at: on_day(6))
+    expect fields(band_of(), "batches.0 frozen_by") == "g6 null"
+  })
+}
+
+test "a name that no product could have is just a product that isn't known" {
+  product = each("a%20b", "x".repeat(4000))  // The server refuses a path of over 4,096 bytes.
+  with_server(() => {
+    expect_refused(freeze_band("sue", product), "no_reference")
+    expect_frozen_by(unfreeze_band("sue", product), none)
+  })
+}
