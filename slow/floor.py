@@ -1,5 +1,5 @@
 #!/usr/bin/env python3
-"""Times the pan floor. Run it in an empty folder, with the built program's path in PROGRAM."""
+"""Times the pan floor and a freeze. Run it in an empty folder, with the built program's path in PROGRAM."""
 import concurrent.futures
 import itertools
 import os
@@ -30,6 +30,21 @@ def time_post():
     return time.monotonic() - began
 
 
+def time_freeze():
+    call("sue", "DELETE", "/products/white/band/freeze")
+    began = time.monotonic()
+    assert call("sue", "PUT", "/products/white/band/freeze")["frozen_by"] == "sue"
+    return time.monotonic() - began
+
+
+def time_posts_beside(others):
+    posts = []
+    while not all(other.done() for other in others):
+        posts.append(time_post())
+        time.sleep(0.01)
+    return posts
+
+
 def show(what, times):
     print(f"{statistics.median(times):7.3f} s, at worst {max(times):7.3f} s  {what}", flush=True)
 
@@ -45,12 +60,13 @@ with server.running(), concurrent.futures.ThreadPoolExecutor(4) as pool:
     show("20 batches of three hours", [time_floor(20) for _ in range(10)])
     show("a post by itself", [time_post() for _ in range(200)])
     refreshes = [pool.submit(time_floor, 20) for _ in range(40)]
-    posts = []
-    while not all(refresh.done() for refresh in refreshes):
-        posts.append(time_post())
-        time.sleep(0.01)
-    show("a post beside four supervisors who refresh without a pause", posts)
+    show("a post beside four supervisors who refresh without a pause", time_posts_beside(refreshes))
     show("those refreshes", [refresh.result() for refresh in refreshes])
+
+    freezes = pool.submit(lambda: [time_freeze() for _ in range(20)])
+    show("a post beside a supervisor who freezes without a pause", time_posts_beside([freezes]))
+    show("those freezes", freezes.result())
+    show("20 batches of three hours, with the band frozen", [time_floor(20) for _ in range(10)])
 
     day = history(0, {**STAGES, "grow": 86_400 - 3600}, interval=1)
     for number in range(100):

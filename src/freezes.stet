@@ -16,15 +16,20 @@ data FreezeView { frozen_by: Text? }
 FreezeView is Json { writes_null = true }
 
 fn freeze(supervisor: Supervisor, request: Request, product: Str) -> Response {
+  // A band is slow to make, and the pans' posts would wait for that inside the change.
+  earlier = database.read(request, state => {
+    if state.freezes.has(product) { return none }
+    some(normal.band_without(state, baseline.of_product(state, product), none))
+  })
+
   database.write(request, supervisor.caller, (state, tx) => {
     callers.require_role(tx, callers.supervisor_role)
     if state.freezes.get(product) is some(known) {
       return http.json_of(200, FreezeView { frozen_by: known.by })
     }
 
-    // Only making the whole band shows whether silences leave a point with too few values.
-    usual = normal.band_without(state, baseline.of_product(state, product), none)
-    state.freezes.insert(product, Freeze { by: tx.user_id, batches: usual.members })
+    batches = normal.members_now(state, product, earlier)
+    state.freezes.insert(product, Freeze { by: tx.user_id, batches })
     http.json_of(200, FreezeView { frozen_by: tx.user_id })
   })
 }

@@ -28,8 +28,10 @@ fn add_routes(edit router: http.Router<Text>) {
   batches.add_routes(edit router)
   readings.add_routes(edit router)
   references.add_routes(edit router)
-  freezes.add_routes(edit router)
   comparisons.add_routes(edit router)
+
+  // A freeze may have to align a band's hundred batches twice, if the band changes meanwhile.
+  router.with(http.Options { cpu: 1s }, group => freezes.add_routes(edit group))
 
   // These align up to thousands of batches, so they run long, behind the pans' requests.
   router.with(http.Options { slow: :cut }, group => {

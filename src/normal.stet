@@ -44,6 +44,19 @@ pub fn band_without(state: State, base: Baseline, judged: Str?) -> Band {
   Band(base.reference, ids.map(id => baseline.load(state, id)))
 }
 
+// The batches that the product's band has now, or its refusal. Only making the whole band shows
+// whether silences leave a point with too few values. Finished histories never change, so that's
+// skipped if a band that was made earlier has the same reference and batches.
+pub fn members_now(state: State, product: Str, earlier: Band?) -> List<Text> {
+  base = baseline.of_product(state, product)
+  ids = choose_members(state, product, none)
+  if earlier is some(made) and made.reference == base.reference and made.members == ids {
+    return ids
+  }
+
+  band_without(state, base, none).members
+}
+
 fn choose_members(state: State, product: Str, judged: Str?) -> List<Text> {
   claim every id in result { may_shape_band(state, id, product) }
   claim if judged is some(id) { not result.has(id) }

@@ -1,5 +1,5 @@
-import ./state { Batch, Grade }
-import ./synthetic { Plan, with_passed_batches, withdraw_stored }
+import ./state { Batch, Grade, Reference }
+import ./synthetic { Plan, usual_stages, with_passed_batches, withdraw_stored }
 
 test "a band is the latest hundred passed batches, apart from the one that it judges" {
   stored = with_passed_batches(103)
@@ -62,4 +62,24 @@ test "a frozen band with too few batches left is refused, however many others ha
   base = baseline.of_product(stored, "white")
   expect band_without(stored, base, none).members == ["5", "4", "3", "2", "1"]
   expect band_without(stored, base, "5") fails error.Error { status: 409, .. }
+}
+
+test "a band that was made earlier doesn't stand in for one that has changed since" {
+  var stored = with_passed_batches(7)
+  earlier = band_without(stored, baseline.of_product(stored, "white"), none)
+  expect members_now(stored, "white", each(none, some(earlier))) == earlier.members
+
+  withdraw_stored(edit stored, "6")
+  expect members_now(stored, "white", earlier) == ["5", "4", "3", "2", "1", "0"]
+  for id in ["5", "4"] { withdraw_stored(edit stored, id) }
+  expect members_now(stored, "white", earlier) fails error.Error { status: 409, .. }
+}
+
+test "a band that was made earlier doesn't stand in for one on another reference" {
+  // A reference that reports more often makes silences of the other batches' gaps.
+  var stored = with_passed_batches(5)
+  stored.profiles.put("4", Plan { interval: 120 }.profile())
+  earlier = band_without(stored, baseline.of_product(stored, "white"), none)
+  stored.references.put("white", Reference { batch: "4", stages: usual_stages() })
+  expect members_now(stored, "white", earlier) fails error.Error { status: 409, .. }
 }
