@@ -1,5 +1,6 @@
 // The owner's cases for freezing a band, and what they leave out.
-import server/scenarios { Reply, kill, start }
+import tasks
+import server/scenarios { Reply, kill, power_loss, start }
 import ./exact_boilings { ask, on_day, usual, with_good_batches }
 import ./refinery {
   boil, choose_reference, freeze_band, grade_batch, restore, unfreeze_band, with_server, withdraw,
@@ -164,5 +165,54 @@ test "a name that no product could have is just a product that isn't known" {
   with_server(() => {
     expect_refused(freeze_band("sue", product), "no_reference")
     expect_frozen_by(unfreeze_band("sue", product), none)
+  })
+}
+
+// g1 to g5 have three readings each, so that many orders can be tried. g6 has no grade yet.
+fn with_small_band(scene: fn()) {
+  with_server(() => {
+    for day in 1..=6 {
+      boil("g{day}", Plan { interval: 4200 }, if day < 6 { true } else { none }, at: on_day(day))
+    }
+
+    expect choose_reference("g1").status() == 200
+    scene()
+  })
+}
+
+test "of two supervisors who freeze together, both are told the one who did" {
+  with_small_band(() => {
+    (sues, sams) =
+      simulate(only: [], () => tasks.all(() => freeze_band("sue"), () => freeze_band("sam")))
+    for reply in [sues, sams] { expect_frozen_by(reply, band_of().text_at("frozen_by")) }
+  })
+}
+
+test "a batch that passes during a freeze is in it just if it was in the band by then" {
+  with_small_band(() => {
+    (frozen, seen) = simulate(
+      only: [],
+      () => tasks.all(
+        () => freeze_band("sue"),
+        () => {
+          expect grade_batch("g6", true).status() == 200
+          band_of()
+        },
+      ),
+    )
+
+    expect_frozen_by(frozen, "sue")
+    expect band_of().json_at("batches") == seen.json_at("batches")
+  })
+}
+
+test "whatever fails, a freeze that was answered lasts" {
+  with_small_band(() => {
+    reply = simulate(() => freeze_band("sue"))
+    power_loss()
+    start([])
+    expect grade_batch("g6", true).status() == 200
+    shown = fields(band_of(), "frozen_by batches.0")
+    expect shown == "sue g5" or (shown == "null g6" and reply.end is not :status(200))
   })
 }

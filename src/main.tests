@@ -6,7 +6,7 @@ import server/scenarios { Reply, anonymous, power_loss }
 import ./plain_server { Action, Kept, PlainServer, random_action }
 import ./refinery {
   boil, caller, choose_reference, finish_batch, grade_batch, post_levels, restore, start_batch,
-  with_server, withdraw,
+  freeze_band, unfreeze_band, with_server, withdraw,
 }
 import ./stages { Stage }
 import ./synthetic { Plan }
@@ -93,6 +93,8 @@ fn send(action: Action) -> Reply {
     :choose(id) => choose_reference(id, [Stage { name: "all", starts_at_second: 0 }])
     :withdraw(id, by, reason) => withdraw(id, reason, by)
     :restore(id, by) => restore(id, by)
+    :freeze(product, by) => freeze_band(by, product)
+    :unfreeze(product, by) => unfreeze_band(by, product)
   }
 }
 
@@ -137,7 +139,7 @@ fn expect_same_floor(plain: PlainServer) {
     } else {
       expect page.json_at("batches.0.progress") == own.body
       expect own.int_at("second") == plain.batches[id].levels.keys().max()
-      expect sorted_texts(own, "band_batches") == plain.white(batch => batch.passed == true)
+      expect sorted_texts(own, "band_batches") == plain.band()
     }
 
     if at + 1 < expected.size {
@@ -168,11 +170,15 @@ fn expect_same_reports(plain: PlainServer) {
       == own.sum(batch => (batch.seconds else panic("it has finished")) - usual_seconds)
   }
 
-  passed = plain.white(batch => batch.passed == true)
-  if passed.size < 5 {
-    expect poor.text_at("error") == "too_few_passed"
+  members = plain.band()
+  band = caller("sue").get("/products/white/band")
+  if members.size < 5 {
+    expect poor.text_at("error") == "too_few_passed" and band.text_at("error") == "too_few_passed"
   } else {
-    expect sorted_texts(poor, "band_batches") == passed
+    newest_first = members.sorted_by(id => (plain.batches[id].day, id[..])).reversed()
+    expect band.json_at("batches") == json.encode(newest_first)
+    expect band.json_at("frozen_by") == json.encode(plain.frozen_by)
+    expect sorted_texts(poor, "band_batches") == members
     expect sorted_texts(poor, "batches", ".batch.id") == plain.white(batch => batch.passed == false)
   }
 }
@@ -191,7 +197,7 @@ test "the server agrees with a plain version, through power failures" (seed: Int
   // No later action names this one, so there's always a batch to watch.
   actions.push(:start("open", Kept { pan: "pan-1", product: "white", day: 2 }))
   actions.push(:post("open", "pan-1", [(0, 0), (10, 1)]))
-  for _ in 0..80 { actions.push(random_action(edit rng)) }
+  for _ in 0..100 { actions.push(random_action(edit rng)) }
   with_server(() => {
     var plain = PlainServer {}
     for done, action in actions {

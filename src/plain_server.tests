@@ -14,8 +14,13 @@ pub data Kept {
   withdrawn: (Text, Text)? = none,
 }
 
-// Only the product "white" gets a reference.
-pub data PlainServer { batches: Map<Text, Kept> = Map(), reference: Text? = none }
+// Only the product "white" gets a reference, so only its band can be frozen.
+pub data PlainServer {
+  batches: Map<Text, Kept> = Map(),
+  reference: Text? = none,
+  frozen_by: Text? = none,
+  frozen_on: List<Text> = [],
+}
 
 pub type Action =
   | start(id: Text, batch: Kept)
@@ -25,6 +30,8 @@ pub type Action =
   | choose(id: Text)
   | withdraw(id: Text, by: Text, reason: Text)
   | restore(id: Text, by: Text)
+  | freeze(product: Text, by: Text)
+  | unfreeze(product: Text, by: Text)
 
 // It draws from few values, so that actions often meet.
 pub fn random_action(edit rng: random.Rng) -> Action {
@@ -32,14 +39,16 @@ pub fn random_action(edit rng: random.Rng) -> Action {
   pan = if rng.below(4) == 0 { "pan-1" } else { "pan-2" }
   product = if rng.below(4) == 0 { "brown" } else { "white" }
   by = ["sue", "sue", "sam", "sam", "lab", pan][rng.below(6)]
-  match rng.below(12) {
+  match rng.below(15) {
     0 | 1 => :start(id, Kept { pan, product, day: 1 + rng.below(3) })
     2 | 3 | 4 => :post(id, pan, [(rng.below(4) * 10, rng.below(2)), (rng.below(4) * 10, 0)])
     5 => :finish(id, pan, 20 + rng.below(3) * 10)
     6 | 7 => :grade(id, rng.below(3) > 0)
     8 => :choose(id)
     9 | 10 => :withdraw(id, by, "reason {rng.below(2)}")
-    else => :restore(id, by)
+    11 => :restore(id, by)
+    12 | 13 => :freeze(product, by)
+    else => :unfreeze(product, by)
   }
 }
 
@@ -91,6 +100,18 @@ pub fn PlainServer.apply(edit self, action: Action) -> Int {
       edit batch = @batches.get(id) else return 404
       batch.withdrawn = none
     }
+    :freeze(product, by) => {
+      if by != "sue" and by != "sam" { return 403 }
+      if product != "white" { return 409 }
+      if @frozen_by is not none { return 200 }
+      if @reference_seconds() is none or @band().size < 5 { return 409 }
+      @frozen_on = @band()
+      @frozen_by = by
+    }
+    :unfreeze(product, by) => {
+      if by != "sue" and by != "sam" { return 403 }
+      if product == "white" { @frozen_by = none }
+    }
   }
 
   200
@@ -102,6 +123,11 @@ pub fn PlainServer.white(self, is_wanted: fn(Kept) -> Bool) -> List<Text> {
     .filter(id => @batches[id].product == "white" and @batches[id].withdrawn is none)
     .filter(id => is_wanted(@batches[id]))
     .sorted()
+}
+
+// The ids of the batches in the white band, in order. There are never over a hundred.
+pub fn PlainServer.band(self) -> List<Text> {
+  @white(batch => batch.passed == true).filter(id => @frozen_by is none or @frozen_on.has(id))
 }
 
 // The id and problem of each batch on the pan floor. Those that started together are in reverse
@@ -118,7 +144,7 @@ fn PlainServer.problem(self, batch: Kept) -> Text? {
   if batch.levels.size < 2 { return "too_few_readings" }
   if batch.product != "white" or @reference is none { return "no_reference" }
   if @reference_seconds() is none { return "reference_not_passed" }
-  if @white(one => one.passed == true).size < 5 { "too_few_passed" } else { none }
+  if @band().size < 5 { "too_few_passed" } else { none }
 }
 
 // It's none while comparisons are refused.

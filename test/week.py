@@ -10,8 +10,14 @@ from refinery import STAGES, begin, boil, boil_a_week, call, days_ago, history, 
 with server.running():
     boil_a_week()
     leave_one_boiling()
+    band = call("sue", "GET", "/products/white/band")
+    assert call("sue", "PUT", "/products/white/band/freeze") == {"frozen_by": "sue"}
 
 with server.running():
+    assert call("sue", "GET", "/products/white/band") == {**band, "frozen_by": "sue"}
+    assert call("sue", "DELETE", "/products/white/band/freeze") == {"frozen_by": None}
+    assert call("sue", "GET", "/products/white/band") == band
+
     worst = call("sue", "GET", "/products/white/time-lost")["pans"][0]
     assert (worst["pan"], worst["batches"], worst["lost_seconds"]) == ("pan-2", 4, 2400), worst
     assert max(worst["stages"], key=lambda stage: stage["lost_seconds"])["name"] == "grow", worst
