@@ -29,6 +29,12 @@ pub spec fn may_shape_band(state: State, id: Str, product: Str) -> Bool {
   was_passed(state, id) and is_of(state, id, product) and not is_withdrawn(state, id)
 }
 
+// While the product is frozen, a batch also has to have been in its band at the freeze.
+pub spec fn may_be_in_band(state: State, id: Str, product: Str) -> Bool {
+  may_shape_band(state, id, product)
+    and if state.freezes.row(product) is some(freeze) { freeze.batches.has(id) }
+}
+
 pub fn load(state: State, id: Str) -> Boiling {
   claim result.id == id and state.profiles.row(id) == some(result.profile)
   claim state.batches.row(id) is some(stored) and result.grade == stored.grade

@@ -5,7 +5,7 @@ import json { Json }
 import server/http { Request }
 import server/verbs { Verbs }
 import ./band { Band }
-import ./baseline { Baseline, Boiling, may_shape_band }
+import ./baseline { Baseline, Boiling, may_be_in_band }
 import ./batches { BatchView }
 import ./callers { Supervisor }
 import ./departure { Departure }
@@ -52,7 +52,7 @@ fn show(_: Supervisor, request: Request, id: Str) -> Judgment {
       state.batches.row(id) is some(judged)
         and result.reference != id
         and every member in result.band_batches {
-          member != id and may_shape_band(state, member, judged.product)
+          member != id and may_be_in_band(state, member, judged.product)
         }
     }
 
@@ -95,7 +95,7 @@ fn list_poor_batches(
   (from, to) = period.keys(product)
   database.read(request, state => {
     claim if succeeds {
-      every member in result.band_batches { may_shape_band(state, member, product) }
+      every member in result.band_batches { may_be_in_band(state, member, product) }
     }
 
     base = baseline.of_product(state, product)

@@ -5,7 +5,7 @@ import server/verbs { Verbs }
 import ./baseline
 import ./callers { Supervisor }
 import ./normal
-import ./state { database, Freeze }
+import ./state { database, Freeze, State }
 
 pub fn add_routes(edit router: http.Router<Text>) {
   router.write("PUT /products/:product/band/freeze", freeze)
@@ -15,6 +15,12 @@ pub fn add_routes(edit router: http.Router<Text>) {
 data FreezeView { frozen_by: Text? }
 FreezeView is Json { writes_null = true }
 
+spec fn changes_only_freeze(before: State, after: State, product: Str) -> Bool {
+  identical(after, State { ..before, freezes: after.freezes }) and every other: Text {
+    other == product or after.freezes.row(other) == before.freezes.row(other)
+  }
+}
+
 fn freeze(supervisor: Supervisor, request: Request, product: Str) -> Response {
   // A band is slow to make, and the pans' posts would wait for that inside the change.
   earlier = database.read(request, state => {
@@ -23,6 +29,16 @@ fn freeze(supervisor: Supervisor, request: Request, product: Str) -> Response {
   })
 
   database.write(request, supervisor.caller, (state, tx) => {
+    claim changes_only_freeze(old state, state, product)
+    claim if succeeds {
+      state.freezes.row(product) is some(saved)
+        and if (old state).freezes.row(product) is some(known) {
+          saved == known
+        } else {
+          normal.are_members(old state, product, saved.batches)
+        }
+    }
+
     callers.require_role(tx, callers.supervisor_role)
     if state.freezes.get(product) is some(known) {
       return http.json_of(200, FreezeView { frozen_by: known.by })
@@ -36,6 +52,9 @@ fn freeze(supervisor: Supervisor, request: Request, product: Str) -> Response {
 
 fn unfreeze(supervisor: Supervisor, request: Request, product: Str) -> Response {
   database.write(request, supervisor.caller, (state, tx) => {
+    claim changes_only_freeze(old state, state, product)
+    claim if succeeds { state.freezes.row(product) is none }
+
     callers.require_role(tx, callers.supervisor_role)
     state.freezes.remove(product)
     http.json_of(200, FreezeView { frozen_by: none })

@@ -1,7 +1,7 @@
 // Chooses the stored batches that make up a band.
 import error
 import ./band { Band, each_once }
-import ./baseline { Baseline, may_shape_band }
+import ./baseline { Baseline, may_be_in_band, may_shape_band }
 import ./state { Freeze, State }
 
 // Normal follows the latest good batches, since syrup and pans change over a season.
@@ -12,7 +12,7 @@ pub fn band_without(state: State, base: Baseline, judged: Str?) -> Band {
   proved require base.reference.is_passed()
   claim if succeeds { result.reference == base.reference }
   claim if succeeds {
-    every id in result.members { may_shape_band(state, id, base.product) }
+    every id in result.members { may_be_in_band(state, id, base.product) }
   }
 
   claim if succeeds {
@@ -48,6 +48,8 @@ pub fn band_without(state: State, base: Baseline, judged: Str?) -> Band {
 // whether silences leave a point with too few values. Finished histories never change, so that's
 // skipped if a band that was made earlier has the same reference and batches.
 pub fn members_now(state: State, product: Str, earlier: Band?) -> List<Text> {
+  claim if succeeds { are_members(state, product, result) }
+
   base = baseline.of_product(state, product)
   ids = choose_members(state, product, none)
   if earlier is some(made) and made.reference == base.reference and made.members == ids {
@@ -58,7 +60,7 @@ pub fn members_now(state: State, product: Str, earlier: Band?) -> List<Text> {
 }
 
 fn choose_members(state: State, product: Str, judged: Str?) -> List<Text> {
-  claim every id in result { may_shape_band(state, id, product) }
+  claim every id in result { may_be_in_band(state, id, product) }
   claim if judged is some(id) { not result.has(id) }
   claim each_once(result) and result.size <= 100
   claim are_chosen(state, product, judged, result)
@@ -100,6 +102,10 @@ fn latest_passed(state: State, product: Str, count: Size) -> List<Text> {
   }
 
   state.batches.all_by(it => it.passed).under(product).reversed().limit(count).keys()
+}
+
+pub spec fn are_members(state: State, product: Str, ids: [Text]) -> Bool {
+  (every id in ids { may_be_in_band(state, id, product) }) and are_chosen(state, product, none, ids)
 }
 
 // A frozen band has all of its batches that may still shape it, but the judged one, in their order.

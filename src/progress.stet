@@ -2,7 +2,7 @@
 import json { Json }
 import ./alignment { Alignment }
 import ./band { Band }
-import ./baseline { Baseline, Boiling, may_shape_band, was_passed }
+import ./baseline { Baseline, Boiling, may_be_in_band, was_passed }
 import ./departure
 import ./departures { DepartureView }
 import ./matching
@@ -18,7 +18,7 @@ pub spec fn Standard.is_allowed(self, state: State, product: Str) -> Bool {
   @usual.reference == @base.reference
     and state.references.row(product)?.batch == some(@base.reference.id)
     and was_passed(state, @base.reference.id)
-    and every id in @usual.members { may_shape_band(state, id, product) }
+    and every id in @usual.members { may_be_in_band(state, id, product) }
 }
 
 pub fn standard_of(state: State, product: Str) -> Standard {

@@ -4,7 +4,7 @@ import json { Json }
 import server/http { Request, SignedIn }
 import server/verbs { Verbs }
 import ./band { BandPoint }
-import ./baseline { may_shape_band }
+import ./baseline
 import ./batches { BatchView }
 import ./callers { Supervisor }
 import ./normal
@@ -113,7 +113,8 @@ BandView is Json { writes_null = true }
 fn show_band(_: Supervisor, request: Request, product: Str) -> BandView {
   database.read(request, state => {
     claim if succeeds {
-      every id in result.batches { may_shape_band(state, id, product) }
+      normal.are_members(state, product, result.batches)
+        and result.frozen_by == state.freezes.row(product)?.by
     }
 
     usual = normal.band_without(state, baseline.of_product(state, product), none)

@@ -3,7 +3,7 @@ import error
 import json { Json }
 import server/http { Request }
 import server/verbs { Verbs }
-import ./baseline { may_shape_band, was_passed }
+import ./baseline { may_be_in_band, was_passed }
 import ./batches { BatchView }
 import ./callers { Supervisor }
 import ./paging { PageWanted }
@@ -23,7 +23,7 @@ spec fn is_fairly_judged(state: State, id: Str, shown: Progress) -> Bool {
     and shown.reference != id
     and was_passed(state, shown.reference)
     and every member in shown.band_batches {
-      member != id and may_shape_band(state, member, judged.product)
+      member != id and may_be_in_band(state, member, judged.product)
     }
 }
 
