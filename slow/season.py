@@ -40,6 +40,12 @@ with server.running(), concurrent.futures.ThreadPoolExecutor(4) as pool:
     poor = timed("/products/white/departures?limit=1000")["batches"]
     assert len(poor) == 1000 and all(one["departure"]["sensor"] == "vacuum" for one in poor)
 
+    call("sue", "PUT", "/products/white/band/freeze")
+    print("With the band frozen:")
+    assert len(timed("/products/white/band")["batches"]) == 100
+    assert len(timed("/batches/b5000/departure")["band_batches"]) == 99
+    assert timed("/products/white/departures?limit=1000")["batches"] == poor
+
     # Pans go on posting while supervisors read the largest report.
     reports = [pool.submit(timed, f"/products/white/time-lost?from={start(1)}") for _ in range(3)]
     began = time.monotonic()
