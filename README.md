@@ -2,7 +2,8 @@
 
 An HTTP service that stretches each sugar batch's sensor history onto a reference batch, by dynamic
 time warping. It shows supervisors which stage ran long, on which pan, and where each poor batch
-first left the band of normal conditions and stayed out. They can also watch batches while they boil.
+first left the band of normal conditions and stayed out. They can also watch batches while they boil,
+and freeze a band after a good spell, so that slow wear doesn't become normal.
 
 ## Run it
 
@@ -41,6 +42,8 @@ w9 is still boiling. It lost ten minutes while concentrating, and `out_now` show
 | Supervisor | `PUT /products/:product/reference` | `{"batch":"w1","stages":[{"name":"charge","starts_at_second":0},{"name":"grow","starts_at_second":2400}]}` |
 | Supervisor | `PUT /batches/:id/withdrawal` | `{"reason":"steam failed"}`, to leave it out of time lost, the poor batches and the band |
 | Supervisor | `DELETE /batches/:id/withdrawal` | None. It restores the batch |
+| Supervisor | `PUT /products/:product/band/freeze` | None. It holds the band on the batches that it has now, and gives `{"frozen_by":"sue"}` |
+| Supervisor | `DELETE /products/:product/band/freeze` | None. The band follows the latest batches again, and it gives `{"frozen_by":null}` |
 
 Each of those can be repeated safely. A `second` counts from the batch's start. Level is in percent,
 vacuum in kPa below the atmosphere, and concentration in Brix.
@@ -51,7 +54,7 @@ vacuum in kPa below the atmosphere, and concentration in Brix.
 | Any caller | `/batches/:id/readings` | Its history, in pages |
 | Any caller | `/products/:product/batches` | A period's batches, newest first, in pages |
 | Supervisor | `/products/:product/reference` | The reference and its stages |
-| Supervisor | `/products/:product/band` | The normal band, and the batches that it's made of |
+| Supervisor | `/products/:product/band` | The normal band, the batches that it's made of, and who it's `frozen_by`, or null |
 | Supervisor | `/batches/:id/alignment` | Its seconds, matched to the reference's |
 | Supervisor | `/batches/:id/stages` | Each stage's duration and time lost, and the longest overrun |
 | Supervisor | `/batches/:id/departure` | Its first lasting departure or null, and `unjudged_seconds`, for which it was silent |
@@ -106,6 +109,11 @@ The readings can't always settle it, and later ones may revise the answer:
 - A page of 1,000 such batches takes 5 s, and one of 100 batches of 24 hours takes 3 s. A request is
   stopped after 30 s, so a page that would take longer needs a smaller `limit`. If the store's files can't
   be read, the whole request fails, as on other routes.
+- A frozen band loses a batch while that's failed or withdrawn, and gains none. With fewer than five left
+  it's refused, until they're back or a supervisor unfreezes it. A band that's frozen on just five can't
+  judge one of its own.
+- Freezing a full band takes about 0.15 s. The pans only wait for that if the band changes meanwhile.
+- A release from before freezes won't start while any product is frozen. Unfreeze them all to go back.
 
 ## How sure it is
 
@@ -118,9 +126,16 @@ The readings can't always settle it, and later ones may revise the answer:
   length that its pan gave. Every finished batch has a thinned history of that length.
 - The longest overrun is the stage that lost the most time, and the earlier one in a tie.
 - A band's reference, and every batch in it, is of its product and has a pass as its stored grade.
-  It's made from the stored histories of 5 to 100 batches, each counted once. No passed batch is left out
-  in favor of an older one, unless it's withdrawn or being judged. That it takes all 100 when it can is
-  only tested.
+  It's made from the stored histories of 5 to 100 batches, each counted once. While the product isn't
+  frozen, no passed batch is left out in favor of an older one, unless it's withdrawn or being judged.
+  That it takes all 100 when it can is only tested.
+- A frozen product's band is made of the batches in its freeze, in their order, less any that are failed,
+  withdrawn or being judged. No route shows it with any other batch.
+- A new freeze has only passed batches of its product that aren't withdrawn, with none left out in favor
+  of an older one, and it stays as it is until it's lifted. That they're all of the band's batches, in its
+  order, is only tested. So are a freeze's refusals, and the name in its reply.
+- Only a supervisor freezes or unfreezes a band, and a freeze is stored in their own name. Neither changes a
+  batch, a reading, a reference or another product's freeze, and no change to a batch or a reference lifts one.
 - A withdrawn batch is never a reference, in a band or counted in time lost. Only a supervisor
   withdraws or restores one, and that changes no reading, length or grade. Leaving it out of the poor
   batches is only tested.
@@ -151,8 +166,8 @@ The readings can't always settle it, and later ones may revise the answer:
 - That watching changes nothing isn't a claim. Both are `read` routes, which the compiler doesn't let save.
 
 **Checked as it runs**
-- The rules on who may write what, on history, on starts, on references and on a finished batch's length
-  are also checked on every change to the data. A change that breaks one saves nothing.
+- The rules on who may write what, on history, on starts, on references, on freezes and on a finished
+  batch's length are also checked on every change to the data. A change that breaks one saves nothing.
 - In the list of poor batches, each is checked not to have passed just before it's judged. Given that
   check, it's proved not to be in the band, nor its reference.
 
@@ -176,8 +191,8 @@ The readings can't always settle it, and later ones may revise the answer:
 - Which writes are accepted, and which batches a report has, are compared with a plain version of the
   server on random requests.
 - Which token has which role, and which roles may read what.
-- Accepted readings and finishes survive crashes and disk faults, and callers can act at the same time.
+- Accepted readings, finishes and freezes survive crashes and disk faults, and callers can act at the same time.
 
 test/week.py runs the demo and the longest allowed batch through the built program. slow/season.py
 times the largest reports: time lost over 5,000 batches takes 5 to 8 s, and one departure 0.2 s.
-slow/floor.py times `/boiling`, and the pans' posts beside it.
+slow/floor.py times `/boiling` and a freeze, and the pans' posts beside them.
