@@ -118,45 +118,58 @@ The readings can't always settle it, and later ones may revise the answer:
 ## How sure it is
 
 **Proved**
-- A finished batch's alignment runs from the start of both batches to the end of both, and never goes backward in
-  either one's time.
-- In matching, a moment at which two sensors agree exactly counts as closer than one at which all three
-  are a tolerance off, however far off the third is. That the right sensor is then named is only tested.
+
+Alignments and time lost:
+- A finished batch's alignment runs from the start of both batches to the end of both, and never goes
+  backward in either one's time.
 - A batch's stages follow one another, none has a negative duration, and they add up exactly to the
-  length that its pan gave. Every finished batch has a thinned history of that length.
+  length that its pan gave.
 - The longest overrun is the stage that lost the most time, and the earlier one in a tie.
-- A band's reference, and every batch in it, is of its product and has a pass as its stored grade.
-  It's made from the stored histories of 5 to 100 batches, each counted once. While the product isn't
-  frozen, no passed batch is left out in favor of an older one, unless it's withdrawn or being judged.
-  That it takes all 100 when it can is only tested.
-- A frozen product's band is made of the batches in its freeze, in their order, less any that are failed,
-  withdrawn or being judged. No route shows it with any other batch.
-- A new freeze has only passed batches of its product that aren't withdrawn, with none left out in favor
-  of an older one, and it stays as it is until it's lifted. That they're all of the band's batches, in its
-  order, is only tested. So are a freeze's refusals, and the name in its reply.
-- Only a supervisor freezes or unfreezes a band, and a freeze is stored in their own name. Neither changes a
-  batch, a reading, a reference or another product's freeze, and no change to a batch or a reference lifts one.
-- A withdrawn batch is never a reference, in a band or counted in time lost. Only a supervisor
-  withdraws or restores one, and that changes no reading, length or grade. Leaving it out of the poor
-  batches is only tested.
-- When one batch's departure is asked for, that batch is never in the band, nor its reference.
-- On both routes, a boiling batch's stages so far follow one another, none is negative, they add up exactly
-  to the second of its latest stored reading, and their losses add up to `lost_seconds`.
-- On both routes, a boiling batch is judged by its product's passed reference, and a band of that product's
-  passed batches that aren't withdrawn. It's never in the band, nor its reference.
-- No refusal of a batch or a product refuses `/boiling`. Each entry has a progress or a problem and never
-  both, and `quiet_seconds` is never negative. Which batches are listed is only tested.
 - In a report of time lost, the pans add up to the total, and so they do in each stage. The stages add
   up to each pan's loss, and to the total. The worst pan is first. The total is how much longer the
   batches that were found took than the reference. Finding a period's batches, and which pan each is
   charged to, are only tested.
-- Only the lab grades, and only a supervisor picks a reference. Only a batch's own pan starts it, adds
-  readings and finishes it. Every route but /healthz needs a token.
+- In matching, a moment at which two sensors agree exactly counts as closer than one at which all three
+  are a tolerance off, however far off the third is. Real sensors seldom agree exactly, so this doesn't
+  prove that a departure names the right sensor. REVIEWS.md has a case where it names the wrong one.
+
+Which batches are in a band:
+- A band has 5 to 100 batches, each counted once. They and the reference are all of the band's product,
+  and the lab's latest grade for each is a pass.
+- Unless the product is frozen, no passed batch is left out in favor of an older one, except one that's
+  withdrawn or being judged. That the band takes all 100 when it can is only tested.
+- A frozen band has the batches in its freeze and no others, on every route. They keep their order, and
+  one is left out only while it's failed, withdrawn or being judged. The reference isn't frozen: a new one
+  can come from outside the freeze, and can move the band's ranges, since the batches are stretched onto it.
+- A new freeze has only passed batches of its product that aren't withdrawn, with none left out in favor
+  of an older one. It stays as it is until a supervisor unfreezes it. That it has all of the band's
+  batches, in their order, is only tested. So are a freeze's refusals, and the name in its reply.
+- A withdrawn batch is never a reference, in a band or counted in time lost. Leaving it out of the poor
+  batches is only tested.
+- When one batch's departure is asked for, that batch is never in the band, nor its reference.
+
+Boiling batches, both in a batch's progress and in `/boiling`:
+- The stages so far follow one another, none is negative, they add up exactly to the second of the latest
+  stored reading, and their losses add up to `lost_seconds`.
+- The batch is judged by its product's passed reference, and a band of that product's passed batches that
+  aren't withdrawn. It's never in the band, nor its reference.
+- A batch or a product that can't be compared doesn't get `/boiling` refused. Each entry has a progress or
+  a problem and never both, and `quiet_seconds` is never negative. Which batches are listed is only tested.
+
+Who may change what:
+- Every route but /healthz needs a token.
+- Only a batch's own pan starts it, adds readings and finishes it. Only the lab grades, and only a
+  supervisor picks a reference.
+- Only a supervisor withdraws or restores a batch, and that changes no reading, length or grade.
+- Only a supervisor freezes or unfreezes a band, and a freeze is stored in their own name. Neither changes a
+  batch, a reading, a reference or another product's freeze. No change to a batch or a reference unfreezes it.
 - No new batch is stored with a start over 24 hours ahead of the service's clock.
 - The readings or grade of a request that succeeds are stored. No route changes or removes a reading,
   and a finished batch takes no more. Rounding a reading to two places is only tested.
 
 **Where the proofs stop**
+- They say which batches' stored histories a band is made from. Working out its ranges is only tested, and
+  so is the rule that a reference from outside the band gives it no values. No departure is proved right.
 - They end at the records that go into a reply, and don't cover its JSON.
 - They take the libraries' word for who a caller is, and for what the store reads and saves.
 - Those about a batch's length, and that the reference is of its product and isn't withdrawn, hold for
@@ -176,7 +189,8 @@ The readings can't always settle it, and later ones may revise the answer:
   proofs above would hold for a poor match too.
 - A gap in a batch's readings doesn't widen the band, make a departure or hide one elsewhere, and a
   reference with a long gap is refused. `unjudged_seconds` adds up the silences. Those are tried with
-  random outages in made-up boilings.
+  random outages in made-up boilings, but the band's width isn't checked in charging or discharging.
+  There, a gap of up to five minutes does widen it, and can hide or make a departure (REVIEWS.md).
 - The band's edges, and which departure is the first lasting one, are compared with plain versions on
   small random histories.
 - On made-up boilings, stage starts and faults of about half an hour are found to within two minutes.
