@@ -71,3 +71,73 @@ README.md or NOTES.md allows each of these, but they could hurt a user.
 - Boiling batches that stall, idle, start late, fall silent, or have a dead or stuck sensor.
 - A kill during four callers' posts lost none of 2,191 accepted readings. With its journal cut short, the
   server refuses to start, and says why.
+
+## 2027-01-08, second review, at be039ec
+
+This one looked at stages and time lost, long silences, pans that differ, and old releases' data. All of it
+was seen in the built program. "Usual", "varied" and g1 to g6 are as above.
+
+### Bugs, worst first
+
+**4. One stray reading beside a silence charges time to the wrong stage, widens the band and hides a leak.**
+- Input: `cut` is usual to second 2670. It reads 0, 0 and 0 at 2700, as its instruments lose power, and then
+  nothing more. It finishes on time at 8400, and passes. So does a second batch like it. `poor` is usual, but
+  its vacuum is 3 lower from 5400 to 6900, and it fails.
+- Right: `cut` loses no time in any stage, and `poor` departs by vacuum, below, from 5400 until 6900. Those
+  are the answers if the reading at 2700 is usual. NOTES.md says that nothing is matched during a silence,
+  that its stages share its time in the reference's proportions, and that it gives the band no value.
+- Seen: `cut` lost 5,430 seconds in discharge, and gained 4,530 in grow and all 900 of tighten. Time lost
+  charges that overrun to its pan. Though `cut` has 5,700 `unjudged_seconds`, the band's level at
+  `reference_second` 6000 is 32.04 to 73.5, and not 69.5 to 73.5. The departure of `poor` is null. The band
+  widens in the same way with two such batches beside 18 varied ones. One alone spoils only the stages.
+- It needs no zeros. Let the two batches be silent between 2700 and 6300, and repeat their values of 2700
+  once, at 6300, before going on as usual. The band's level at 4200 is then 32.38 to 53.25, and not 49.25 to
+  53.25, and a level that's 8 low from 3600 to 4500 no longer departs.
+- A usual batch that's silent until a reading of zeros at 3000 is shown as losing 2,430 seconds in charge,
+  and never concentrating or seeding. The same reading with no silence beside it changes nothing.
+
+**5. A good batch departs though every sensor is well within its tolerance, which hides a real departure.**
+- Input: pan-2 has no batch in the band yet, and reads 0.6 of a tolerance high: 1.2 in level, 0.6 in vacuum
+  and 0.3 in concentration. It boils a usual batch, and one whose vacuum is 6 lower from 3000 to 6000.
+- Right: null for the first, whose every reading is inside the band at its own second, and vacuum, below, in
+  grow, from 3000 for the second. README.md lets pans differ by a tolerance, and says almost none then depart.
+- Seen: both depart by vacuum, above, in seed, from 1830 until 2310, with 84.4 against 82.2 to 84.2. So the
+  list of poor batches doesn't show the leak. While the first is boiling, at 2250, vacuum is in `out_now`.
+- With a band of 30 varied batches, and each sensor off in either direction, none of 160 varied good batches
+  departed at 0.6 of a tolerance, but 72 did at 0.8. None did at 0.8 once three of the 30 were that pan's
+  own, which can't come about while the band is frozen.
+
+**6. A boiling batch that's ahead is shown as behind, with false departures.**
+- Input: g1 to g6 are read every 10 seconds. `quick` is read once a minute, and is usual but for charging in
+  240 seconds. It has readings to second 540.
+- Right: it's in concentrate, at about `reference_second` 900, with about -360 `lost_seconds` and nothing
+  out. That's the answer if it's read every 10 seconds. Once finished it has -360 in charge and no departure.
+  README.md allows any speed and a reading a minute, and places quick batches to within three minutes.
+- Seen: it's in charge, at 465, with 75 `lost_seconds`, also in `/boiling`. All three sensors are in `out_now`.
+- One that concentrates in 300 seconds is placed at 1385 and not 2400, at its second 1500, with two sensors out.
+- It took a stage at over twice the usual speed to make a false departure. With the band and the batch both
+  read every 30 seconds there were none, and the worst placing was 210 seconds off.
+
+### For the owner to decide
+README.md or NOTES.md allows each of these, but they could hurt a user.
+- **Should an abandoned batch count as time gained?** pan-2 lost 900 seconds in each of four batches, and a
+  fifth was stopped at second 3000 and failed. Until that one is withdrawn, pan-2 is the best pan, at -1,800.
+- **Should a batch with hardly any readings be accepted as the reference?** One with readings only at 0 and
+  8370 has 8,370 `unjudged_seconds`, but is accepted, since as the reference it sets what a silence is. A usual
+  batch then loses 6,932 seconds in charge and departs from second 0. README.md says a long gap is refused.
+- **Should time lost say how much of it was silent?** A usual batch whose readings stop at 8370, but which is
+  closed at 86,400, loses 78,045 seconds in discharge. Neither its stages nor time lost mention a silence.
+- **Should one reading after a silence settle a batch's progress?** A usual batch that's silent from 3000, and
+  reads zeros at 3360, is shown at the end of discharge. Two readings later it's right again.
+- **Should a misspelled period be refused?** `?form=…` is ignored, and the list has all of the product's batches.
+
+### Tried, with nothing wrong
+- Data from the releases at 748aafe and c8bca3b: upgrading, going back after unfreezing, and upgrading again.
+  Going back while frozen is refused, and loses nothing.
+- Sixteen batches of 86,400 readings, posted and finished eight at a time, and read back after a restart. A data
+  folder behind a link. A damaged table gives 500 `damaged` for the batch that it hits, and no wrong readings.
+- Starts with offsets, nanoseconds and a leap second, the edges of a period, repeated and mistyped JSON fields,
+  one second twice in a post, idempotency keys, and 50 stages.
+- Stages with a dead sensor, also across a silence: the worst seen was five minutes off. A grow of 22 hours,
+  readings in whole numbers, and a level and concentration that rise and fall with each feed.
+- 150 products of random histories, from 2 to 600 readings over up to 24 hours, gave no panic in any comparison.
