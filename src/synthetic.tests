@@ -37,9 +37,14 @@ pub data Plan {
   outage: Outage = Outage {},
   more_outages: List<Outage> = [],
 
+  // These take the place of the true readings at their seconds.
+  strays: List<Reading> = [],
+
   // The noise's deviation, in tolerances.
   noise: F64 = 0.1,
 }
+
+pub const zeros = Conditions { level: 0, vacuum: 0, concentration: 0 }
 
 pub fn usual_stages() -> Stages {
   List.filled_by(6, i => Stage { name: stage_names[i], starts_at_second: usual_seconds[..i].sum() })
@@ -57,7 +62,7 @@ pub fn Plan.readings(self) -> List<Reading> {
     })
 
     conditions = Conditions { level: values[0], vacuum: values[1], concentration: values[2] }
-    readings.push(Reading { second, conditions })
+    readings.push(@strays.first_where(one => one.second == second) else Reading { second, conditions })
   }
 
   readings

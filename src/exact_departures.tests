@@ -1,0 +1,83 @@
+// The owner's cases of departures that were false or hidden, which have exact answers.
+import server/scenarios
+import ./exact_boilings { ask, on_day, usual, with_good_batches }
+import ./refinery { boil }
+import ./sensors { Reading, Sensor }
+import ./synthetic { Fault, Outage, Plan, zeros }
+import ./watching { fields, of_each }
+
+with scenarios
+
+// The sensor is off from one second to another, and at both of them.
+fn with_fault(plan: Plan, sensor: Sensor, offset: F64, from: Int, to: Int) -> Plan {
+  Plan { ..plan, faults: plan.faults + [Fault { sensor, offset, from, to: to + 1 }] }
+}
+
+// The lab fails the batch, and this returns its departure, with which the poor batches agree.
+fn judge(id: Str, plan: Plan, names: Str = "sensor side stage second until_second") -> Text {
+  boil(id, plan, false, at: on_day(20))
+  own = ask("/batches/{id}/departure")
+  listed = of_each(ask("/products/white/departures"), "batches", "batch.id departure")
+  expect listed.has("{id} {own.json_at("departure")}")
+  if own.json_at("departure") == "null" { "null" } else { fields(own, names, "departure.") }
+}
+
+// The band's range, where the reference has a reading every 30 seconds.
+fn range_at(second: Int, sensor: Sensor) -> Text {
+  band = ask("/products/white/band")
+  expect band.int_at("points.{second / 30}.reference_second") == second
+  fields(band, "low high", "points.{second / 30}.{sensor.name}.")
+}
+
+fn expect_on_time(id: Str) {
+  stages = ask("/batches/{id}/stages")
+  for at in 0..6 { expect stages.int_at("stages.{at}.lost_seconds").abs() <= 30 }
+}
+
+test "batches that read zeros as they lost power are on time, and hide no leak" {
+  with_good_batches(() => {
+    cut_off = Plan {
+      ..usual(),
+      strays: [Reading { second: 2700, conditions: zeros }],
+      outage: Outage { from: 2701, to: 8401 },
+    }
+
+    for id in ["cut", "twin"] {
+      boil(id, cut_off, true, at: on_day(7))
+      expect_on_time(id)
+      expect ask("/batches/{id}/departure").int_at("unjudged_seconds") == 5700
+    }
+
+    expect range_at(6000, :level) == "69.50 73.50"
+    expect judge("leak", with_fault(usual(), :vacuum, -3.0, 5400, 6900))
+      == "vacuum below grow 5400 6900"
+  })
+}
+
+test "a stale reading after a silence hides no fault" {
+  with_good_batches(() => {
+    stale = Plan {
+      ..usual(),
+      strays: [Reading { ..usual().readings()[2700 / 30], second: 6300 }],
+      more_outages: [Outage { from: 2701, to: 6300 }],
+    }
+
+    for id in ["stale", "twin"] { boil(id, stale, true, at: on_day(7)) }
+    expect range_at(4200, :level) == "49.25 53.25"
+    expect judge("low", with_fault(usual(), :level, -8.0, 3600, 4500))
+      == "level below grow 3600 4500"
+  })
+}
+
+test "a batch whose late first reading is zeros is on time" {
+  with_good_batches(() => {
+    late = Plan {
+      ..usual(),
+      strays: [Reading { second: 3000, conditions: zeros }],
+      more_outages: [Outage { to: 3000 }],
+    }
+
+    boil("late", late, false)
+    expect_on_time("late")
+  })
+}
