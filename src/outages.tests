@@ -5,9 +5,9 @@ import ./alignment { Alignment }
 import ./band { Band }
 import ./baseline
 import ./departure
-import ./sensors { Sensor }
+import ./sensors { Amount, Conditions, Reading, Sensor }
 import ./stages
-import ./synthetic { Fault, Outage, Plan, usual_seconds, usual_stages, with_passed_batches }
+import ./synthetic { Fault, Outage, Plan, usual_seconds, usual_stages, with_passed_batches, zeros }
 
 // A usual boiling, with its own noise and its own rate of readings.
 fn usual(edit rng: random.Rng) -> Plan {
@@ -33,10 +33,10 @@ fn good_band(edit rng: random.Rng, reference: Plan, with_outages: Int = 0) -> Ba
 }
 
 // A gap of up to five minutes is put up with, and can move a stage's start by that much.
-fn expect_usual_stages(batch: Plan, reference: Plan) {
+fn expect_usual_stages(batch: Plan, reference: Plan, within_seconds: Int = 300) {
   times = stages.stage_times(Alignment(batch.profile(), reference.profile()), usual_stages())
   for at, time in times {
-    expect (time.starts_at_second - usual_seconds[..at].sum()).abs() <= 300
+    expect (time.starts_at_second - usual_seconds[..at].sum()).abs() <= within_seconds
   }
 }
 
@@ -89,5 +89,59 @@ test "whatever the outages, a leak is found if its batch had readings then" (see
     expect departure.first_lasting(band, judged) is some(found)
       and (found.sensor, found.side) == (:vacuum, :below)
       and starts.any(start => (found.second - start).abs() <= 120)
+  }
+}
+
+// Zeros, the conditions of some other moment, or anything at all.
+fn any_conditions(edit rng: random.Rng) -> Conditions {
+  usual_readings = Plan { noise: 0.0 }.readings()
+  values = List.filled_by(3, _ => Amount(rng.below(121) - 10))
+  [
+    zeros,
+    usual_readings[rng.below(usual_readings.size)].conditions,
+    Conditions { level: values[0], vacuum: values[1], concentration: values[2] },
+  ][rng.below(3)]
+}
+
+// A usual boiling without noise, whose silences leave it `count` readings in a row. One of the two
+// at either edge of those is a stray.
+fn with_stray(edit rng: random.Rng, count: Int) -> Plan {
+  first = 330 + 30 * rng.below(260 - count)
+  last = first + 30 * (count - 1)
+  inward = 30 * rng.below(min(count, 2))
+  Plan {
+    noise: 0.0,
+    more_outages: [
+      Outage { from: first - 300 - rng.below(4000), to: first },
+      Outage { from: last + 1, to: last + 301 + rng.below(4000) },
+    ],
+    strays: [
+      Reading {
+        second: [first + inward, last - inward][rng.below(2)],
+        conditions: any_conditions(edit rng),
+      },
+    ],
+  }
+}
+
+test "one reading among others doesn't decide where a silence falls" (seed: Int) {
+  var rng = random.new(seed)
+  for count in [2, 3, 4, 5, 6 + rng.below(100)] {
+    // A stray that's within two minutes of its true moment can't be told from a quick batch.
+    expect_usual_stages(with_stray(edit rng, count), Plan { noise: 0.0 }, 120)
+  }
+}
+
+fn band_of(reference: Plan, members: [Plan]) -> Band {
+  boilings = List.filled_by(members.size, i => members[i].boiling("good-{i}", true))
+  Band(reference.boiling("ref", true), boilings)
+}
+
+test "a stray reading beside a silence doesn't change the band, even if it's alone" (seed: Int) {
+  var rng = random.new(seed)
+  whole = List.filled(5, Plan { noise: 0.0 })
+  for count in [1, 2, 3, 4 + rng.below(100)] {
+    twins = List.filled(2, with_stray(edit rng, count))
+    expect band_of(whole[0], whole + twins).points == band_of(whole[0], whole).points
   }
 }
