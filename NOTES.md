@@ -54,6 +54,10 @@ None.
   readings is left out.
 - A batch with a silence is still compared, but nothing is matched or judged during it. The stages in
   it share its time in the reference's proportions, so `longest_gap_seconds` says how far to trust them.
+- The point on each side of a silence says where it falls in the boiling, unless it seems to have moved at
+  over three times the reference's speed, judging by the point two further in, or the middle one of a short
+  run. It's then put where that point and the reference's speed would have it. Where two points or two
+  places are about equally believable, the one that's closer to being on time wins.
 - `unjudged_seconds` is the total length of a batch's silences, each from the point before it to the
   point after. The points are the averaged ones, so it can differ a little from the readings' own gaps.
 - The tolerances are 2 for level, 1 for vacuum and 0.5 for concentration. In matching moments, a
@@ -62,6 +66,8 @@ None.
   the one being judged. A batch gives no value where it was silent, and the band is refused unless every
   point has five. At each point it drops the highest and lowest twentieth of the values, rounded up, and
   adds one tolerance on each side. A value on its edge is normal.
+- The three points on each side of a silence count toward those five, but their values aren't used. Where that
+  leaves fewer than three values, the band is put around the one batch that's closest to the reference.
 - A freeze keeps the batches that the product's band has at that moment, in their order, and gets the
   band's refusal if it has one. If the product is already frozen, that comes first: nothing changes, and
   the reply names whoever froze it. Any supervisor can unfreeze any product, even one that isn't known.

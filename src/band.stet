@@ -2,9 +2,9 @@
 import error
 import json { Json }
 import ./baseline { Boiling }
-import ./matching
-import ./profiles { Profile }
 import ./sensors { Amount, Conditions, Sensor }
+import ./stretching { Given }
+import ./warping
 
 // With fewer batches than this, a band says little about what's normal.
 pub const min_members = 5
@@ -51,17 +51,18 @@ pub fn Band.new(reference: Boiling, members: [Boiling]) -> Band {
     result.reference == reference and result.members == members.map(member => member.id)
   }
 
-  histories = members.map(member => stretched(member.profile, reference.profile))
+  histories = members.map(member => stretching.onto(member.profile, reference.profile))
   points = List.filled_by(reference.profile.points.size, at => {
     reference_second = reference.profile.points[at].second
-    seen = histories.filter_map(history => history[at])
-    if seen.size < min_members {
+    given = histories.filter_map(history => history[at])
+    if given.size < min_members {
       fail error.conflict(
         "The band needs {min_members} passed batches that weren't silent at the reference's second {reference_second}.",
         code: "too_few_passed",
       )
     }
 
+    seen = values_to_use(given, reference.profile.points[at].conditions)
     BandPoint {
       reference_second,
       level: normal_range(seen, :level),
@@ -73,22 +74,22 @@ pub fn Band.new(reference: Boiling, members: [Boiling]) -> Band {
   Band { reference, members: members.map(member => member.id), points }
 }
 
-// The batch's average conditions at each point of the reference, or none where it was silent.
-fn stretched(batch: Profile, reference: Profile) -> List<Conditions?> {
-  var history = List.filled_by<Conditions?>(reference.points.size, _ => none)
-  for pairs in matching.pairs(batch, reference).chunks_by(pair => pair.reference) {
-    history[pairs[0].reference] =
-      profiles.average(pairs.map(pair => batch.points[pair.batch])).conditions
-  }
+// A glitch can't be told from what's normal with fewer values than this.
+const min_values = 3
 
-  history
+// Estimates never widen the band. Without enough other values, it's put around a single one.
+fn values_to_use(given: [Given], target: Conditions) -> List<Conditions> {
+  read = given.filter(one => not one.is_estimate).map(one => one.moment.conditions)
+  if read.size >= min_values { return read }
+  all = given.map(one => one.moment.conditions)
+  [all.min_by(one => warping.distance_between(one, target)) else panic("some were given")]
 }
 
 // The highest and lowest twentieth are left out, and always at least one of each, so that a glitch
 // in one good batch doesn't make that glitch normal.
 fn normal_range(seen: [Conditions], sensor: Sensor) -> Range {
   values = seen.map(conditions => Amount(conditions.value(sensor))).sorted()
-  left_out = values.size.ceil_div(20)
+  left_out = min(values.size.ceil_div(20), (values.size - 1) / 2)
   Range {
     low: values[left_out] - sensor.tolerance,
     high: values[values.size - 1 - left_out] + sensor.tolerance,

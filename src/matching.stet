@@ -16,14 +16,51 @@ pub fn pairs(batch: Profile, reference: Profile, until: Second = max_seconds) ->
       and reference.points[pair.reference].second <= until
   }
 
-  claim every at in 1..result.size {
-    result[at - 1].batch <= result[at].batch and result[at - 1].reference <= result[at].reference
-  }
+  claim goes_forward(result)
 
   size = reference.points.find_where(point => point.second > until) else reference.points.size
-  kept = outside_silences(batch, reference.points[..size], reference.allowed_gap())
-  warping.best_path(batch.points, kept.map(at => reference.points[at]))
-    .map(pair => Pair { ..pair, reference: kept[pair.reference] })
+  pairs_around_gaps(batch, reference.points[..size], reference.allowed_gap())
+}
+
+spec fn goes_forward(path: [Pair]) -> Bool {
+  path.size > 0 and every at in 1..path.size { comes_no_later(path[at - 1], path[at]) }
+}
+
+spec fn comes_no_later(a: Pair, b: Pair) -> Bool {
+  a.batch <= b.batch and a.reference <= b.reference
+}
+
+// Pairs the points on each side of a gap of over `allowed` seconds with their own part of the
+// reference.
+fn pairs_around_gaps(batch: Profile, reference: [Reading], allowed: Int) -> List<Pair> {
+  require not reference.is_empty()
+  claim every pair in result {
+    0 <= pair.batch < batch.points.size and 0 <= pair.reference < reference.size
+  }
+
+  claim goes_forward(result)
+
+  var all = List<Pair>()
+  found = sides(batch, reference, allowed)
+  for at, Side { first, last } in found {
+    invariant if at == 0 {
+      all.is_empty()
+    } else {
+      goes_forward(all) and all[all.size - 1] == found[at - 1].last
+    }
+
+    path = warping.best_path(
+      batch.points[first.batch..last.batch + 1],
+      reference[first.reference..last.reference + 1],
+    )
+
+    all.append(path.map(pair => Pair {
+      batch: first.batch + pair.batch,
+      reference: first.reference + pair.reference,
+    }))
+  }
+
+  all
 }
 
 // How far along the reference an unfinished batch has come, which is the second of one of its
@@ -31,31 +68,85 @@ pub fn pairs(batch: Profile, reference: Profile, until: Second = max_seconds) ->
 pub fn reached(batch: Profile, reference: Profile) -> Second {
   claim reference.points[0].second <= result <= reference.seconds
 
-  kept = outside_silences(batch, reference.points, reference.allowed_gap())
-    .map(at => reference.points[at])
+  var kept = List<Reading>(), from = 0
+  for Side { first, last } in sides(batch, reference.points, reference.allowed_gap()) {
+    kept.extend(reference.points[max(from, first.reference)..last.reference + 1])
+    from = last.reference + 1
+  }
+
   kept[warping.best_end(batch.points, kept)].second
 }
 
-// The positions of the reference's points that don't fall in one of the batch's silences.
-fn outside_silences(batch: Profile, reference: [Reading], allowed: Int) -> List<Int> {
-  claim every at in result { 0 <= at < reference.size }
-  claim result.is_sorted()
+// A run of the batch's points between two gaps, and the part of the reference that it covers.
+data Side { first: Pair, last: Pair }
 
-  size = reference.size
-  var is_silent = List.filled(size, false)
-  if profiles.longest_gap(batch.points, batch.seconds) > allowed {
-    // A silence lies between the places of the points on its two sides.
-    places = [-1] + warping.best_places(batch.points, reference) + [size]
-    for at, gap in profiles.gaps(batch.points, batch.seconds) {
-      if gap <= allowed { continue }
-      for inside in places[at] + 1..places[at + 1] { is_silent[inside] = true }
+fn sides(batch: Profile, reference: [Reading], allowed: Int) -> List<Side> {
+  claim result.size > 0
+  claim every at in 1..result.size { comes_no_later(result[at - 1].last, result[at].first) }
+
+  points = batch.points
+  is_gap = profiles.gaps(points, batch.seconds).map(gap => gap > allowed)
+  end = Pair { batch: points.size - 1, reference: reference.size - 1 }
+  var first = Pair { batch: 0, reference: 0 }
+  if not is_gap.has(true) { return [Side { first, last: end }] }
+
+  places = warping.best_places(points, reference)
+  var all = List<Side>(), from = 0, last = first
+  for to in 1..points.size + 1 {
+    invariant every at in 1..all.size { comes_no_later(all[at - 1].last, all[at].first) }
+    invariant if all.last() is some(side) { from > 0 and comes_no_later(side.last, first) }
+    invariant if from > 0 {
+      last.batch == from - 1 and last.reference <= places[from - 1]
     }
+
+    if to < points.size and not is_gap[to] { continue }
+    (run, placed) = (points[from..to], places[from..to])
+    if is_gap[from] {
+      next = Pair { batch: from, reference: place_of_edge(run, placed, reference, 0) }
+
+      // A gap that holds none of the reference's points doesn't part anything.
+      if from == 0 {
+        first = next
+      } else if next.reference > last.reference + 1 {
+        all.push(Side { first, last })
+        first = next
+      }
+    }
+
+    last = Pair { batch: to - 1, reference: place_of_edge(run, placed, reference, run.size - 1) }
+    from = to
   }
 
-  var kept = List<Int>()
-  for at in 0..size {
-    if not is_silent[at] { kept.push(at) }
+  all.push(Side { first, last: if is_gap[points.size] { last } else { end } })
+  all
+}
+
+// A point that seems to have moved at over this many times the reference's speed is a stray.
+const max_speed = 3
+
+// Where the point at one edge of a side belongs. The gap leaves it free to match wherever it likes,
+// so it only keeps its own place if a point further in bears that out.
+fn place_of_edge(side: [Reading], places: [Int], reference: [Reading], edge: Int) -> Int {
+  claim if places.is_sorted() { places[0] <= result <= places[places.size - 1] }
+
+  // A stray can drag one neighbor along, but not two. A short side is judged by its middle, and if
+  // that's two points, by the one that's closer to being on time.
+  witness = if side.size > 5 {
+    if edge == 0 { 2 } else { edge - 2 }
+  } else {
+    [(side.size - 1) / 2, side.size / 2].min_by(
+      at => (side[at].second - reference[places[at]].second).abs()
+    ) else panic("there are two")
   }
 
-  kept
+  (own, known) = (places[edge], places[witness])
+  elapsed = side[edge].second - side[witness].second
+  moved = reference[own].second - reference[known].second
+  if moved.abs() <= max_speed * elapsed.abs() { return own }
+
+  expected = reference[known].second + elapsed
+  (from, to) = (min(own, known), max(own, known))
+  from
+    + (reference[from..to + 1].find_min_by(point => (point.second - expected).abs())
+      else panic("it has a point"))
 }

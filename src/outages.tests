@@ -127,9 +127,26 @@ fn with_stray(edit rng: random.Rng, count: Int) -> Plan {
 test "one reading among others doesn't decide where a silence falls" (seed: Int) {
   var rng = random.new(seed)
   for count in [2, 3, 4, 5, 6 + rng.below(100)] {
+    var batch = with_stray(edit rng, count)
+
+    // Among so few, one that's like another moment may be as believable as its neighbor.
+    if count < 4 { batch.strays[0].conditions = zeros }
+
     // A stray that's within two minutes of its true moment can't be told from a quick batch.
-    expect_usual_stages(with_stray(edit rng, count), Plan { noise: 0.0 }, 120)
+    expect_usual_stages(batch, Plan { noise: 0.0 }, 120)
   }
+}
+
+test "of just two readings, the one that's closer to being on time is believed" {
+  (second, like) = each((4500, 1500), (4530, 7500), (4500, 7500), (4530, 1500))
+  reference = Plan { noise: 0.0 }
+  batch = Plan {
+    ..reference,
+    more_outages: [Outage { from: 1501, to: 4500 }, Outage { from: 4531, to: 7500 }],
+    strays: [Reading { ..reference.readings()[like / 30], second }],
+  }
+
+  expect_usual_stages(batch, reference, 30)
 }
 
 fn band_of(reference: Plan, members: [Plan]) -> Band {

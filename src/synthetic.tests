@@ -62,7 +62,8 @@ pub fn Plan.readings(self) -> List<Reading> {
     })
 
     conditions = Conditions { level: values[0], vacuum: values[1], concentration: values[2] }
-    readings.push(@strays.first_where(one => one.second == second) else Reading { second, conditions })
+    readings.push(@strays.first_where(one => one.second == second)
+      else Reading { second, conditions })
   }
 
   readings
