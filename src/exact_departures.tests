@@ -1,7 +1,7 @@
 // The owner's cases of departures that were false or hidden, which have exact answers.
 import server/scenarios
 import ./exact_boilings { ask, on_day, usual, with_good_batches }
-import ./refinery { boil }
+import ./refinery { boil, choose_reference, with_server }
 import ./sensors { Reading, Sensor }
 import ./synthetic { Fault, Outage, Plan, zeros }
 import ./watching { fields, of_each }
@@ -79,5 +79,19 @@ test "a batch whose late first reading is zeros is on time" {
 
     boil("late", late, false)
     expect_on_time("late")
+  })
+}
+
+test "a gap of five minutes in two passed batches neither widens the band nor gets it refused" {
+  with_server(() => {
+    gappy = Plan { ..usual(), more_outages: [Outage { from: 151, to: 450 }] }
+    for day in 1..=6 {
+      boil("g{day}", if day <= 4 { usual() } else { gappy }, true, at: on_day(day))
+    }
+
+    expect choose_reference("g1").status() == 200
+    expect range_at(300, :vacuum) == "50.00 52.00"
+    expect judge("leak", with_fault(usual(), :vacuum, -8.0, 120, 480))
+      == "vacuum below charge 120 480"
   })
 }
