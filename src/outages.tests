@@ -7,7 +7,9 @@ import ./baseline
 import ./departure
 import ./sensors { Amount, Conditions, Reading, Sensor }
 import ./stages
-import ./synthetic { Fault, Outage, Plan, usual_seconds, usual_stages, with_passed_batches, zeros }
+import ./synthetic {
+  Fault, Outage, Plan, any_pace, usual_seconds, usual_stages, with_passed_batches, zeros,
+}
 
 // A usual boiling, with its own noise and its own rate of readings.
 fn usual(edit rng: random.Rng) -> Plan {
@@ -65,8 +67,6 @@ test "whatever their outages, usual batches make a narrow band" (seed: Int) {
   var rng = random.new(seed)
   reference = usual(edit rng)
   for point in good_band(edit rng, reference, with_outages: 4).points {
-    // Conditions change so quickly in the first and last stages that a short gap shows there.
-    if not (900 <= point.reference_second <= 7800) { continue }
     for sensor in Sensor.all {
       expect point.range(sensor).high - point.range(sensor).low <= sensor.tolerance * 6
     }
@@ -161,4 +161,47 @@ test "a stray reading beside a silence doesn't change the band, even if it's alo
     twins = List.filled(2, with_stray(edit rng, count))
     expect band_of(whole[0], whole + twins).points == band_of(whole[0], whole).points
   }
+}
+
+// The ranges are these many tolerances wide at most, and hold the reference's own values.
+fn expect_narrow(band: Band, tolerances: Int) {
+  for at, point in band.points {
+    for sensor in Sensor.all {
+      (range, own) =
+        (point.range(sensor), band.reference.profile.points[at].conditions.value(sensor))
+      expect range.low <= own <= range.high
+        and range.high - range.low <= sensor.tolerance * tolerances
+    }
+  }
+}
+
+test "short gaps in any of the usual batches leave the band just as it was" (seed: Int) {
+  var rng = random.new(seed), members = List<Plan>()
+  whole = Plan { noise: 0.0 }
+  shared = whole.with_gap(edit rng)
+  for _ in 0..6 {
+    seldom = Plan { ..whole, interval: 30 * (2 + rng.below(9)) }
+    members.push([whole, shared, shared, whole.with_gap(edit rng), seldom][rng.below(5)])
+  }
+
+  members[0] = [whole, shared][rng.below(2)]
+  expect_narrow(band_of(members[0], members), 2)
+}
+
+test "nor do they widen it if the batches have their own speeds and rates of readings" (seed: Int) {
+  var rng = random.new(seed), members = List<Plan>()
+  for _ in 0..6 {
+    plan = any_pace(edit rng, 15)
+    members.push([plan, plan.with_gap(edit rng)][rng.below(2)])
+  }
+
+  // A value that was read a little early or late may be a tolerance off.
+  expect_narrow(band_of(members[0], members), 4)
+}
+
+test "a gap in one of 21 batches doesn't let the glitches of two others into the band" {
+  whole = Plan { noise: 0.0, interval: 60 }
+  glitch = Plan { ..whole, faults: [Fault { sensor: :vacuum, offset: -6.0, from: 3000, to: 3300 }] }
+  gappy = Plan { ..whole, outage: Outage { from: 3001, to: each(3240, 6000) } }
+  expect_narrow(band_of(whole, List.filled(18, whole) + [glitch, glitch, gappy]), 2)
 }

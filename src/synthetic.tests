@@ -33,6 +33,7 @@ pub data Plan {
   seed: Int = 0,
   stage_seconds: [Int; 6] = usual_seconds,
   interval: Int = 30,
+  first_second: Int = 0,
   faults: List<Fault> = [],
   outage: Outage = Outage {},
   more_outages: List<Outage> = [],
@@ -52,9 +53,35 @@ pub fn usual_stages() -> Stages {
 
 pub fn Plan.seconds(self) -> Int { @stage_seconds.sum() }
 
+// Every stage is as likely, since the short ones are where conditions change fastest.
+pub fn Plan.any_second(self, edit rng: random.Rng) -> Int {
+  stage = rng.below(6)
+  @stage_seconds[..stage].sum() + rng.below(@stage_seconds[stage])
+}
+
+// A good boiling without noise, read at any rate and from any second. Each stage takes up to
+// `percent` more or less than its usual time.
+pub fn any_pace(edit rng: random.Rng, percent: Int) -> Plan {
+  interval = [10, 20, 30, 60][rng.below(4)]
+  var plan = Plan { noise: 0.0, interval, first_second: rng.below(2) * rng.below(interval) }
+  for edit seconds in plan.stage_seconds {
+    seconds = seconds * (100 - percent + rng.below(2 * percent + 1)) / 100
+  }
+
+  plan
+}
+
+// The plan with a gap that's too short to be a silence, which is often at an end or a corner.
+pub fn Plan.with_gap(self, edit rng: random.Rng) -> Plan {
+  seconds = rng.below(301 - @interval)
+  inside = [0, @seconds(), @stage_seconds[..rng.below(6)].sum(), @any_second(edit rng)][rng.below(4)]
+  from = inside - rng.below(seconds + 1)
+  Plan { ..self, more_outages: [Outage { from, to: from + seconds }] }
+}
+
 pub fn Plan.readings(self) -> List<Reading> {
   var rng = random.new(@seed), readings = List<Reading>()
-  for second in 0..=@seconds() by @interval {
+  for second in @first_second..=@seconds() by @interval {
     if ([@outage] + @more_outages).any(one => one.from <= second < one.to) { continue }
     values = Sensor.all.map(sensor => {
       noisy = @true_value(sensor, second) + rng.normal() * F64(sensor.tolerance) * @noise
