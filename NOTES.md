@@ -64,10 +64,14 @@ None.
   sensor's difference is counted in tolerances: in full up to 1.5, and at a fifth from there up to 5.
 - Unless it's frozen, the band is made of the product's 100 passed batches that started last, leaving out
   the one being judged. A batch gives no value where it was silent, and the band is refused unless every
-  point has five. At each point it drops the highest and lowest twentieth of the values, rounded up, and
-  adds one tolerance on each side. A value on its edge is normal.
-- The three points on each side of a silence count toward those five, but their values aren't used. Where that
-  leaves fewer than three values, the band is put around the one batch that's closest to the reference.
+  point has five. At each point it drops as many of the highest and the lowest values as a twentieth of its
+  batches, rounded up, but never all of them, and adds one tolerance on each side. A value on its edge is normal.
+- A passed batch has a gap where it goes twice its median time without a point. It also has one after 90
+  seconds, unless that's less than twice the reference's median. Its values in a gap that's no silence, at the
+  point on each side of one, and at the three on each side of a silence, are estimates. A point with such gaps
+  on both sides isn't one.
+- Estimates count toward the five, but aren't used. Where that leaves fewer than three values, the band is put
+  around the one value or estimate that's closest to the reference's.
 - A freeze keeps the batches that the product's band has at that moment, in their order, and gets the
   band's refusal if it has one. If the product is already frozen, that comes first: nothing changes, and
   the reply names whoever froze it. Any supervisor can unfreeze any product, even one that isn't known.
@@ -76,8 +80,11 @@ None.
   are left, the band is refused (409 `too_few_passed`) and stays frozen.
 - A freeze lasts through a change of reference, and the same batches are stretched onto the new one. A
   reference that wasn't among them doesn't join them, and gives the band none of its values.
-- Where several points of a band's batch match one of the reference's, it gives their average. Where
-  one point of a judged batch matches several, it's judged by a range that spans all of theirs.
+- Where several points of a band's batch match one of the reference's, it gives their average. It gives the
+  closest conditions that it passed through around there if that's over a tolerance from the reference's, if
+  one of its points matches several, or within ten minutes of a gap in the reference. At the batch's start or
+  end, those are an estimate.
+- Where one point of a judged batch matches several, it's judged by a range that spans all of theirs.
 - The reference itself is never judged. Any other finished batch can be, whatever its grade.
 - A departure is lasting if one sensor stays out on one side for five minutes and three points, even
   if they span a silence. Of two that begin together, the longer is named.

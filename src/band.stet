@@ -65,9 +65,9 @@ pub fn Band.new(reference: Boiling, members: [Boiling]) -> Band {
     seen = values_to_use(given, reference.profile.points[at].conditions)
     BandPoint {
       reference_second,
-      level: normal_range(seen, :level),
-      vacuum: normal_range(seen, :vacuum),
-      concentration: normal_range(seen, :concentration),
+      level: normal_range(seen, :level, members.size),
+      vacuum: normal_range(seen, :vacuum, members.size),
+      concentration: normal_range(seen, :concentration, members.size),
     }
   })
 
@@ -86,10 +86,11 @@ fn values_to_use(given: [Given], target: Conditions) -> List<Conditions> {
 }
 
 // The highest and lowest twentieth are left out, and always at least one of each, so that a glitch
-// in one good batch doesn't make that glitch normal.
-fn normal_range(seen: [Conditions], sensor: Sensor) -> Range {
+// in one good batch doesn't make that glitch normal. That's a twentieth of all the members, or a
+// gap in one could let another's glitch in.
+fn normal_range(seen: [Conditions], sensor: Sensor, members: Int) -> Range {
   values = seen.map(conditions => Amount(conditions.value(sensor))).sorted()
-  left_out = min(values.size.ceil_div(20), (values.size - 1) / 2)
+  left_out = min(members.ceil_div(20), (values.size - 1) / 2)
   Range {
     low: values[left_out] - sensor.tolerance,
     high: values[values.size - 1 - left_out] + sensor.tolerance,

@@ -8,10 +8,10 @@ fn at_levels(levels: [Int]) -> List<Conditions> {
 
 test "a range drops the extremes, and is widened by the sensor's tolerance" {
   five = at_levels([52, 0, 50, 110, 51])
-  expect normal_range(five, :level) == Range { low: 48, high: 54 }
-  expect normal_range(five, :vacuum) == Range { low: 79, high: 81 }
-  expect normal_range(five, :concentration) == Range { low: 69.5, high: 70.5 }
-  expect normal_range(at_levels(List.filled_by(100, i => i + 1)), :level)
+  expect normal_range(five, :level, 5) == Range { low: 48, high: 54 }
+  expect normal_range(five, :vacuum, 5) == Range { low: 79, high: 81 }
+  expect normal_range(five, :concentration, 5) == Range { low: 69.5, high: 70.5 }
+  expect normal_range(at_levels(List.filled_by(100, i => i + 1)), :level, 100)
     == Range { low: 4, high: 97 }
 }
 
@@ -35,7 +35,7 @@ test "batches of different speeds make a narrow band around the reference" {
 
 test "the twentieth that's dropped is rounded up" {
   (count, dropped) = each((5, 1), (20, 1), (21, 2), (40, 2), (41, 3), (80, 4), (81, 5), (99, 5))
-  expect normal_range(at_levels(List.filled_by(count, i => count - i)), :level)
+  expect normal_range(at_levels(List.filled_by(count, i => count - i)), :level, count)
     == Range { low: Amount(1 + dropped - 2), high: Amount(count - dropped + 2) }
 }
 
@@ -50,18 +50,82 @@ test "a member that lingered at a point of the reference gives its average there
   ]
 }
 
-// One range of the band, as NOTES.md words it. It shares only the path with the real code.
-fn plain_range(reference: Boiling, members: [Boiling], at: Int, sensor: Sensor) -> Range {
-  var values = members.map(member => {
-    matching = warping.best_path(member.profile.points, reference.profile.points)
-      .filter(pair => pair.reference == at)
-      .map(pair => plain_value(member.profile.points[pair.batch].conditions, sensor))
-    matching.sum().div(matching.size, :half_even)
+// Each point from `first` to `last`, and then each spot on the steps around them at which a sensor
+// agrees with the target. They come with the position of their point, or of the one before.
+fn plain_spots(
+  own: [Conditions],
+  first: Int,
+  last: Int,
+  target: Conditions,
+) -> List<(Int, Conditions)> {
+  var spots = List.filled_by(last + 1 - first, i => (first + i, own[first + i]))
+  for at in max(first - 1, 0)..min(last + 1, own.size - 1) {
+    for agreeing in Sensor.all {
+      (from, to) = (plain_value(own[at], agreeing), plain_value(own[at + 1], agreeing))
+      value = plain_value(target, agreeing)
+      if not (from < value < to or to < value < from) { continue }
+      spots.push(
+        (
+          at,
+          plain_conditions(sensor => {
+            (start, end) = (plain_value(own[at], sensor), plain_value(own[at + 1], sensor))
+            start
+              + ((end - start).mul_div(
+                (value - from).units.abs(),
+                (to - from).units.abs(),
+                :half_even,
+              ) else panic("it fits"))
+          }),
+        )
+      )
+    }
+  }
+
+  spots
+}
+
+// What a hand-made batch gives at a point of the reference, and whether that's more than an
+// estimate.
+fn plain_given(reference: Boiling, member: Boiling, at: Int) -> (Conditions, Bool) {
+  (own, there) = (member.profile.points.map(point => point.conditions), reference.profile.points)
+  target = there[at].conditions
+  path = warping.best_path(member.profile.points, there)
+  matched = path.filter(pair => pair.reference == at)
+  is_shared = path.any(pair => pair.reference != at and matched.any(one => one.batch == pair.batch))
+  average = plain_conditions(sensor => {
+    matched.map(pair => plain_value(own[pair.batch], sensor)).sum().div(matched.size, :half_even)
   })
 
-  values.sort()
+  is_close = Sensor.all.all(sensor => {
+    (plain_value(average, sensor) - plain_value(target, sensor)).abs() <= sensor.tolerance
+  })
+
+  // A history of one point has a gap after it, and a reference like that is all gaps. Such a
+  // batch's point only matches its own place.
+  if own.size == 1 and there.size > 1 {
+    return (own[0], is_close and warping.best_places(member.profile.points, there) == [at])
+  }
+
+  if is_close and not is_shared and there.size > 1 { return (average, true) }
+  (first, last) = (matched[0].batch, matched[matched.size - 1].batch)
+  (position, closest) = plain_spots(own, first, last, target)
+      .min_by(spot => warping.distance_between(spot.1, target))
+    else panic("some point is matched")
+  (closest, min(first, position) > 0 and last < own.size - 1)
+}
+
+// One range of the band, as NOTES.md words it. It shares only the matching with the real code.
+fn plain_range(reference: Boiling, members: [Boiling], at: Int, sensor: Sensor) -> Range {
+  given = members.map(member => plain_given(reference, member, at))
+  var values = given.filter(one => one.1).map(one => plain_value(one.0, sensor)).sorted()
+  if values.size < 3 {
+    target = reference.profile.points[at].conditions
+    closest = given.min_by(one => warping.distance_between(one.0, target)) else panic("it has some")
+    values = [plain_value(closest.0, sensor)]
+  }
+
   var dropped = 0
-  while dropped * 20 < members.size {
+  while dropped * 20 < members.size and values.size > 2 {
     values = copy values[1..values.size - 1]
     dropped += 1
   }
@@ -71,6 +135,10 @@ fn plain_range(reference: Boiling, members: [Boiling], at: Int, sensor: Sensor) 
     low: values[0] - tolerances[Int(sensor)],
     high: values[values.size - 1] + tolerances[Int(sensor)],
   }
+}
+
+fn plain_conditions(value: fn(Sensor) -> Amount) -> Conditions {
+  Conditions { level: value(:level), vacuum: value(:vacuum), concentration: value(:concentration) }
 }
 
 fn plain_value(conditions: Conditions, sensor: Sensor) -> Amount {

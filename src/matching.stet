@@ -32,7 +32,7 @@ spec fn comes_no_later(a: Pair, b: Pair) -> Bool {
 
 // Pairs the points on each side of a gap of over `allowed` seconds with their own part of the
 // reference.
-fn pairs_around_gaps(batch: Profile, reference: [Reading], allowed: Int) -> List<Pair> {
+pub fn pairs_around_gaps(batch: Profile, reference: [Reading], allowed: Int) -> List<Pair> {
   require not reference.is_empty()
   claim every pair in result {
     0 <= pair.batch < batch.points.size and 0 <= pair.reference < reference.size

@@ -163,14 +163,16 @@ test "a stray reading beside a silence doesn't change the band, even if it's alo
   }
 }
 
-// The ranges are these many tolerances wide at most, and hold the reference's own values.
+// The ranges hold the reference's own values, and are at most these many tolerances wide. Readings
+// are rounded, which can move a spot between two of them by a twentieth of a tolerance.
 fn expect_narrow(band: Band, tolerances: Int) {
   for at, point in band.points {
     for sensor in Sensor.all {
       (range, own) =
         (point.range(sensor), band.reference.profile.points[at].conditions.value(sensor))
       expect range.low <= own <= range.high
-        and range.high - range.low <= sensor.tolerance * tolerances
+        and range.high - range.low
+          <= sensor.tolerance * tolerances + sensor.tolerance.div(20, :half_even)
     }
   }
 }

@@ -55,10 +55,12 @@ pub fn longest_gap(readings: [Reading], seconds: Second) -> Int {
 
 // With this as the reference, a longer gap between points is a silence. One of five minutes is too
 // short to make a lasting departure, and pans that report seldom aren't silent between reports.
-pub fn Profile.allowed_gap(self) -> Int {
+pub fn Profile.allowed_gap(self) -> Int { max(300, 3 * @usual_gap()) }
+
+// The median time between two points.
+pub fn Profile.usual_gap(self) -> Int {
   between = gaps(@points, @seconds)[1..@points.size].sorted()
-  usual = if between.is_empty() { 0 } else { between[(between.size - 1) / 2] }
-  max(300, 3 * usual)
+  if between.is_empty() { 0 } else { between[(between.size - 1) / 2] }
 }
 
 pub fn Profile.has_silence(self) -> Bool { longest_gap(@points, @seconds) > @allowed_gap() }

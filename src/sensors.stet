@@ -1,4 +1,5 @@
 // What a pan measures.
+import arrays
 import json { Json }
 
 // An exact amount in a sensor's own unit.
@@ -25,6 +26,16 @@ pub fn Conditions.value(self, sensor: Sensor) -> Value {
     :vacuum => @vacuum
     :concentration => @concentration
   }
+}
+
+// In hundredths of the sensor's tolerance, which makes the sensors comparable.
+pub fn Sensor.in_tolerances(self, amount: Amount) -> Int { amount.units * 100 / @tolerance.units }
+
+// How far apart each sensor's two values are, in hundredths of its tolerance.
+pub fn differences(a: Conditions, b: Conditions) -> [Int; 3] {
+  arrays.map(Sensor.all, sensor => {
+    sensor.in_tolerances(Amount(a.value(sensor)) - b.value(sensor)).abs()
+  })
 }
 
 pub const max_seconds = 24 * 60 * 60

@@ -74,7 +74,8 @@ pub fn any_pace(edit rng: random.Rng, percent: Int) -> Plan {
 // The plan with a gap that's too short to be a silence, which is often at an end or a corner.
 pub fn Plan.with_gap(self, edit rng: random.Rng) -> Plan {
   seconds = rng.below(301 - @interval)
-  inside = [0, @seconds(), @stage_seconds[..rng.below(6)].sum(), @any_second(edit rng)][rng.below(4)]
+  inside =
+    [0, @seconds(), @stage_seconds[..rng.below(6)].sum(), @any_second(edit rng)][rng.below(4)]
   from = inside - rng.below(seconds + 1)
   Plan { ..self, more_outages: [Outage { from, to: from + seconds }] }
 }

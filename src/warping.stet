@@ -178,7 +178,7 @@ fn scaled(conditions: Conditions) -> Scaled {
 }
 
 fn in_tolerances(conditions: Conditions, sensor: Sensor) -> i32 {
-  i32(conditions.value(sensor).units * 100 / sensor.tolerance.units)
+  i32(sensor.in_tolerances(conditions.value(sensor)))
 }
 
 // A sensor's difference counts in full only while it's small. Otherwise one that had gone wrong
