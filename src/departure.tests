@@ -255,3 +255,41 @@ test "those that are going on are each sensor's longest that reaches the latest 
     expect going_on(all_lasting(band, batch, until), batch) == expected
   }
 }
+
+fn exact_band() -> Band {
+  exact = Plan { noise: 0.0 }
+  Band(exact.boiling("ref", true), List.filled_by(5, i => exact.boiling("good-{i}", true)))
+}
+
+// Each of these would be inside the band if it were a little earlier or later in the boiling.
+test "a small fault in a pan whose sensors are right doesn't pass for a change of speed" {
+  (sensor, offset, from, to) = each(
+    (Sensor.concentration, -0.6, 3000, 6000),
+    (Sensor.concentration, 0.7, 3000, 6000),
+    (Sensor.vacuum, -1.1, 3000, 6000),
+    (Sensor.vacuum, 1.2, 7260, 8040),
+    (Sensor.vacuum, -2.2, 0, 540),
+    (Sensor.level, 2.5, 0, 540),
+    (Sensor.vacuum, -3.0, 7800, 8400),
+  )
+
+  batch = Plan { noise: 0.0, faults: [Fault { sensor, offset, from, to: to + 1 }] }
+  expect first_lasting(exact_band(), batch.boiling("b", false)) is some(found)
+    and (found.sensor, found.second, found.until_second) == (sensor, from, to)
+}
+
+test "a batch that goes through usual conditions in the wrong order departs" {
+  usual = Plan { noise: 0.0 }.readings()
+  jump = each(-1500, 1500)
+  strays =
+    List.filled_by(20, i => sensors.Reading { ..usual[140 + jump / 30 + i], second: 4200 + 30 * i })
+  found = first_lasting(exact_band(), Plan { noise: 0.0, strays }.boiling("b", false))
+  expect found?.second == 4200
+}
+
+test "sensors that go dead and stay dead are found, though zeros are like the end" {
+  strays =
+    List.filled_by(181, i => sensors.Reading { second: 3000 + 30 * i, conditions: synthetic.zeros })
+  found = first_lasting(exact_band(), Plan { noise: 0.0, strays }.boiling("b", false))
+  expect found?.second == 3000
+}

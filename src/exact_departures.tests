@@ -1,10 +1,10 @@
 // The owner's cases of departures that were false or hidden, which have exact answers.
-import server/scenarios
+import server/scenarios { Reply }
 import ./exact_boilings { ask, on_day, usual, with_good_batches }
 import ./refinery { boil, choose_reference, with_server }
 import ./sensors { Reading, Sensor }
 import ./synthetic { Fault, Outage, Plan, zeros }
-import ./watching { fields, of_each }
+import ./watching { begin, fields, of_each }
 
 with scenarios
 
@@ -20,6 +20,14 @@ fn judge(id: Str, plan: Plan, names: Str = "sensor side stage second until_secon
   listed = of_each(ask("/products/white/departures"), "batches", "batch.id departure")
   expect listed.has("{id} {own.json_at("departure")}")
   if own.json_at("departure") == "null" { "null" } else { fields(own, names, "departure.") }
+}
+
+// The batch's progress with its readings up to this second, with which /boiling agrees.
+fn watch(id: Str, plan: Plan, second: Int) -> Reply {
+  begin(id, 21, plan, second)
+  own = ask("/batches/{id}/progress")
+  expect of_each(ask("/boiling"), "batches", "batch.id progress").has("{id} {own.body}")
+  own
 }
 
 // The band's range, where the reference has a reading every 30 seconds.
@@ -93,5 +101,22 @@ test "a gap of five minutes in two passed batches neither widens the band nor ge
     expect range_at(300, :vacuum) == "50.00 52.00"
     expect judge("leak", with_fault(usual(), :vacuum, -8.0, 120, 480))
       == "vacuum below charge 120 480"
+  })
+}
+
+test "a fault while growing is found on its own sensor, whether or not the batch has finished" {
+  with_good_batches(() => {
+    for (sensor, offset, side, value) in [
+      (Sensor.level, 8.0, "above", "45.75"),
+      (Sensor.vacuum, -3.0, "below", "77.50"),
+      (Sensor.concentration, -2.0, "below", "80.88"),
+    ] {
+      plan = with_fault(usual(), sensor, offset, 3000, 6000)
+      expect judge(sensor.name, plan, "sensor side stage second until_second value")
+        == "{sensor.name} {side} grow 3000 6000 {value}"
+      so_far = watch("open-{sensor.name}", plan, 4200)
+      expect so_far.int_at("reference_second") == 4200
+      expect of_each(so_far, "out_now", "sensor second") == ["{sensor.name} 3000"]
+    }
   })
 }
