@@ -3,7 +3,7 @@ import server/scenarios { Reply }
 import ./exact_boilings { ask, on_day, usual, with_good_batches }
 import ./refinery { boil, choose_reference, with_server }
 import ./sensors { Reading, Sensor }
-import ./synthetic { Fault, Outage, Plan, zeros }
+import ./synthetic { Fault, Outage, Plan, Wait, zeros }
 import ./watching { begin, fields, of_each }
 
 with scenarios
@@ -118,5 +118,38 @@ test "a fault while growing is found on its own sensor, whether or not the batch
       expect so_far.int_at("reference_second") == 4200
       expect of_each(so_far, "out_now", "sensor second") == ["{sensor.name} 3000"]
     }
+  })
+}
+
+// Like the usual boiling, it has no reading at its last second.
+fn without_last_reading(plan: Plan) -> Plan {
+  Plan { ..plan, outage: Outage { from: plan.seconds(), to: plan.seconds() + 1 } }
+}
+
+test "a batch that waits doesn't depart, even between the reference's readings or after its last" {
+  with_good_batches(() => {
+    for (from, seconds) in [(8400, 360), (315, 600), (8115, 600)] {
+      waiting = without_last_reading(Plan { ..usual(), wait: Wait { from, seconds } })
+      expect judge("wait-{from}", waiting) == "null"
+    }
+  })
+}
+
+test "a batch that's read between the reference's readings only departs if it leaks" {
+  with_good_batches(() => {
+    between = Plan { ..usual(), first_second: 15 }
+    expect judge("between", between) == "null"
+    expect fields(watch("open", between, 555), "departure out_now") == "null []"
+    expect judge("leak", with_fault(between, :vacuum, -3.0, 3000, 6000))
+      == "vacuum below grow 3015 5985"
+  })
+}
+
+test "a slow charge doesn't depart before the reference's first reading" {
+  with_good_batches(() => {
+    boil("g7", Plan { ..usual(), first_second: 300 }, true, at: on_day(7))
+    expect choose_reference("g7").status() == 200
+    slow = Plan { ..usual(), stage_seconds: [1500, 1200, 600, 4800, 900, 300] }
+    expect judge("slow", without_last_reading(slow)) == "null"
   })
 }

@@ -29,11 +29,15 @@ pub data Fault { sensor: Sensor, offset: F64, from: Int, to: Int }
 // The pan sends no readings from one second up to another.
 pub data Outage { from: Int = 0, to: Int = 0 }
 
+// The boiling holds still from this second, and then goes on.
+pub data Wait { from: Int = 0, seconds: Int = 0 }
+
 pub data Plan {
   seed: Int = 0,
   stage_seconds: [Int; 6] = usual_seconds,
   interval: Int = 30,
   first_second: Int = 0,
+  wait: Wait = Wait {},
   faults: List<Fault> = [],
   outage: Outage = Outage {},
   more_outages: List<Outage> = [],
@@ -51,7 +55,7 @@ pub fn usual_stages() -> Stages {
   List.filled_by(6, i => Stage { name: stage_names[i], starts_at_second: usual_seconds[..i].sum() })
 }
 
-pub fn Plan.seconds(self) -> Int { @stage_seconds.sum() }
+pub fn Plan.seconds(self) -> Int { @stage_seconds.sum() + @wait.seconds }
 
 // Every stage is as likely, since the short ones are where conditions change fastest.
 pub fn Plan.any_second(self, edit rng: random.Rng) -> Int {
@@ -110,7 +114,7 @@ pub fn Plan.boiling(self, id: Str, passed: Bool) -> Boiling {
 }
 
 fn Plan.true_value(self, sensor: Sensor, second: Int) -> F64 {
-  var stage = 0, into = second
+  var stage = 0, into = second - (second - @wait.from).clamp(0, @wait.seconds)
   while into > @stage_seconds[stage] {
     into -= @stage_seconds[stage]
     stage += 1
