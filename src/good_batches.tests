@@ -1,0 +1,90 @@
+// A batch that does nothing wrong mustn't depart, since that would also hide its real faults.
+import random
+import ./band { Band }
+import ./baseline { Boiling }
+import ./departure { Departure }
+import ./matching
+import ./sensors { Amount, Conditions, Reading, Sensor }
+import ./synthetic { Fault, Plan, Wait, any_pace, zeros }
+
+// Its six batches have their own speeds and rates of readings, and the reference may have a gap.
+fn any_band(edit rng: random.Rng) -> Band {
+  var plans = List.filled_by(6, _ => any_pace(edit rng, 15))
+  if rng.below(2) == 0 { plans[0] = plans[0].with_gap(edit rng) }
+  members = List.filled_by(6, i => plans[i].boiling("good-{i}", true))
+  Band(members[0], members)
+}
+
+// The departure that it would have while boiling, with its readings up to this second.
+fn departure_at(band: Band, plan: Plan, second: Int) -> Departure? {
+  batch = Boiling { id: "b", grade: none, profile: plan.profile_at(second) }
+  reached = matching.reached(batch.profile, band.reference.profile)
+  departure.first_of(departure.all_lasting(band, batch, reached))
+}
+
+fn expect_no_departure(edit rng: random.Rng, band: Band, plan: Plan) {
+  expect departure.first_lasting(band, plan.boiling("b", false)) is none
+  expect departure_at(band, plan, 120 + rng.below(plan.seconds())) is none
+}
+
+test "a batch that goes through good conditions doesn't depart, wherever it's read or waits" (
+  seed: Int,
+) {
+  var rng = random.new(seed)
+  band = any_band(edit rng)
+  for _ in 0..3 {
+    var plan = any_pace(edit rng, 70)
+    corner = plan.stage_seconds[..rng.below(7)].sum()
+    from = [corner, plan.any_second(edit rng)][rng.below(2)]
+    plan.wait = Wait { from, seconds: rng.below(1500) }
+    expect_no_departure(edit rng, band, plan)
+    expect departure_at(band, plan, max(from + plan.wait.seconds, 120)) is none
+  }
+}
+
+test "what a batch reads before the reference's start or after its end makes no departure" (
+  seed: Int,
+) {
+  var rng = random.new(seed), plan = any_pace(edit rng, 15)
+  band = any_band(edit rng)
+  plan.wait = Wait { from: [0, plan.seconds()][rng.below(2)], seconds: 300 + rng.below(900) }
+
+  // The pan is switched off, or washed with water.
+  washing = Conditions {
+    level: Amount(rng.below(100)),
+    vacuum: 0,
+    concentration: Amount(rng.below(50)),
+  }
+
+  conditions = [zeros, washing][rng.below(2)]
+  plan.strays = plan.readings()
+    .filter(one => plan.wait.from <= one.second < plan.wait.from + plan.wait.seconds)
+    .map(one => Reading { ..one, conditions })
+  expect departure.first_lasting(band, plan.boiling("b", false)) is none
+}
+
+test "a leak is the first departure, wherever its batch was read or waited before it" (seed: Int) {
+  var rng = random.new(seed), plan = any_pace(edit rng, 15)
+  band = any_band(edit rng)
+  plan.wait = Wait { from: rng.below(2000), seconds: rng.below(900) }
+  from = 3900 + rng.below(1500)
+  plan.faults = [Fault { sensor: :vacuum, offset: -3.0, from, to: from + 900 }]
+  expect departure.first_lasting(band, plan.boiling("b", false)) is some(found)
+    and (found.sensor, found.side) == (:vacuum, :below)
+    and (found.second - from).abs() <= 60
+}
+
+test "a fault in charging isn't blamed on a sensor that was only read between two points" {
+  exact = Plan { noise: 0.0 }
+  band = Band(exact.boiling("ref", true), List.filled_by(5, i => exact.boiling("good-{i}", true)))
+  sensor = each(Sensor.all)
+  offset = F64(sensor.tolerance) * each(-8.0, 8.0)
+  plan = Plan {
+    ..exact,
+    first_second: each(10, 15),
+    faults: [Fault { sensor, offset, from: 120, to: 540 }],
+  }
+
+  expect departure.first_lasting(band, plan.boiling("b", false)) is some(found)
+    and (found.sensor, found.second) == (sensor, 120 + plan.first_second)
+}
