@@ -85,6 +85,14 @@ None.
   one of its points matches several, or within ten minutes of a gap in the reference. At the batch's start or
   end, those are an estimate.
 - Where one point of a judged batch matches several, it's judged by a range that spans all of theirs.
+- A point that's out there is still normal if it's on the good batches' course, between the places of the normal
+  points around it and in their order. That's within 0.15 of a tolerance of their values, on a straight line
+  between two of the band's points, or of one of those normal points. In a gap of the reference's, the course
+  follows what the band's other batches read. A departure's `normal` is still the range where it's matched.
+- If two or three sensors are out, only those count that are also out at the nearby spot where two agree best.
+- Points that are matched to the reference's first or last point aren't judged, but for the innermost. Nor are
+  any outside the batch's first or last normal point, if that's within five minutes of the reference's end and
+  one of them has two sensors out. Either applies once they span the reference's median gap.
 - The reference itself is never judged. Any other finished batch can be, whatever its grade.
 - A departure is lasting if one sensor stays out on one side for five minutes and three points, even
   if they span a silence. Of two that begin together, the longer is named.

@@ -2,7 +2,8 @@
 import error
 import json { Json }
 import ./baseline { Boiling }
-import ./sensors { Amount, Conditions, Sensor }
+import ./course { Spot }
+import ./sensors { Amount, Conditions, Reading, Sensor }
 import ./stretching { Given }
 import ./warping
 
@@ -11,11 +12,24 @@ pub const min_members = 5
 
 pub data Range is Json { low: Amount, high: Amount }
 
+fn Range.holds(self, value: Amount) -> Bool { @low <= value <= @high }
+
+fn Range.middle(self) -> Amount { (@low + @high).div(2, :half_even) }
+
 pub data BandPoint is Json {
   reference_second: Int,
   level: Range,
   vacuum: Range,
   concentration: Range,
+}
+
+pub fn BandPoint.new(reference_second: Int, range: fn(Sensor) -> Range) -> BandPoint {
+  BandPoint {
+    reference_second,
+    level: range(:level),
+    vacuum: range(:vacuum),
+    concentration: range(:concentration),
+  }
 }
 
 pub fn BandPoint.range(self, sensor: Sensor) -> Range {
@@ -26,11 +40,32 @@ pub fn BandPoint.range(self, sensor: Sensor) -> Range {
   }
 }
 
-// It has one point for each of the reference's.
+pub fn BandPoint.holds(self, conditions: Conditions) -> Bool {
+  Sensor.all.all(sensor => @range(sensor).holds(conditions.value(sensor)))
+}
+
+pub fn BandPoint.sensors_out(self, conditions: Conditions) -> List<Sensor> {
+  Sensor.all.filter(sensor => not @range(sensor).holds(conditions.value(sensor)))
+}
+
+pub fn BandPoint.middle(self) -> Reading {
+  Reading {
+    second: @reference_second,
+    conditions: Conditions {
+      level: @level.middle(),
+      vacuum: @vacuum.middle(),
+      concentration: @concentration.middle(),
+    },
+  }
+}
+
+// It has one point for each of the reference's. Its course has those, and more in the reference's
+// gaps.
 pub type Band {
   pub readonly reference: Boiling,
   pub readonly members: List<Text>,
   pub readonly points: List<BandPoint>,
+  pub readonly course: List<BandPoint>,
 }
   claim each_once(@members)
 
@@ -52,26 +87,26 @@ pub fn Band.new(reference: Boiling, members: [Boiling]) -> Band {
   }
 
   histories = members.map(member => stretching.onto(member.profile, reference.profile))
-  points = List.filled_by(reference.profile.points.size, at => {
-    reference_second = reference.profile.points[at].second
+  var points = List<BandPoint>()
+  for at, there in reference.profile.points {
     given = histories.filter_map(history => history[at])
     if given.size < min_members {
       fail error.conflict(
-        "The band needs {min_members} passed batches that weren't silent at the reference's second {reference_second}.",
+        "The band needs {min_members} passed batches that weren't silent at the reference's second {there.second}.",
         code: "too_few_passed",
       )
     }
 
-    seen = values_to_use(given, reference.profile.points[at].conditions)
-    BandPoint {
-      reference_second,
-      level: normal_range(seen, :level, members.size),
-      vacuum: normal_range(seen, :vacuum, members.size),
-      concentration: normal_range(seen, :concentration, members.size),
-    }
-  })
+    seen = values_to_use(given, there.conditions)
+    points.push(BandPoint(there.second, sensor => normal_range(seen, sensor, members.size)))
+  }
 
-  Band { reference, members: members.map(member => member.id), points }
+  Band {
+    reference,
+    members: members.map(member => member.id),
+    course: fill_gaps(points, reference.profile.usual_gap(), members, histories),
+    points,
+  }
 }
 
 // A glitch can't be told from what's normal with fewer values than this.
@@ -85,6 +120,42 @@ fn values_to_use(given: [Given], target: Conditions) -> List<Conditions> {
   [all.min_by(one => warping.distance_between(one, target)) else panic("some were given")]
 }
 
+// A gap of five minutes then has a point for every 30 seconds.
+const max_parts = 10
+
+// Adds points where the reference missed readings, since the boiling may turn a corner there.
+// They're made of what the members read on their way from one side of the gap to the other.
+fn fill_gaps(
+  points: [BandPoint],
+  usual_gap: Int,
+  members: [Boiling],
+  histories: [List<Given?>],
+) -> List<BandPoint> {
+  var filled: List<BandPoint> = [points[0]]
+  for at in 1..points.size {
+    (from, to) = (points[at - 1].reference_second, points[at].reference_second)
+    parts = min((to - from) / usual_gap, max_parts)
+    for part in 1..parts {
+      var seen = List<Conditions>()
+      for i, member in members {
+        (start, end) = (histories[i][at - 1] else continue, histories[i][at] else continue)
+        if start.is_estimate or end.is_estimate { continue }
+        second = start.moment.second + (end.moment.second - start.moment.second) * part / parts
+        spot = course.at_second(member.profile.points, second) else panic("it's between two points")
+        seen.push(spot.reading(member.profile.points).conditions)
+      }
+
+      if seen.size < min_values { break }
+      reference_second = from + (to - from) * part / parts
+      filled.push(BandPoint(reference_second, sensor => normal_range(seen, sensor, members.size)))
+    }
+
+    filled.push(points[at])
+  }
+
+  filled
+}
+
 // The highest and lowest twentieth are left out, and always at least one of each, so that a glitch
 // in one good batch doesn't make that glitch normal. That's a twentieth of all the members, or a
 // gap in one could let another's glitch in.
@@ -95,4 +166,21 @@ fn normal_range(seen: [Conditions], sensor: Sensor, members: Int) -> Range {
     low: values[left_out] - sensor.tolerance,
     high: values[values.size - 1 - left_out] + sensor.tolerance,
   }
+}
+
+// The positions on the course of the band's points `first` to `last`, and of any gap beside them.
+pub fn Band.on_course(self, first: Int, last: Int) -> (Int, Int) {
+  before = if first > 0 { @points[first - 1].reference_second } else { -1 }
+  after = @points.get(last + 1)?.reference_second else Int.max_value()
+  (
+    @course.partition_point(point => point.reference_second <= before),
+    @course.partition_point(point => point.reference_second < after) - 1,
+  )
+}
+
+pub fn Band.at(self, spot: Spot) -> BandPoint {
+  BandPoint(@course[spot.at].reference_second, sensor => Range {
+    low: spot.amount(at => @course[at].range(sensor).low),
+    high: spot.amount(at => @course[at].range(sensor).high),
+  })
 }

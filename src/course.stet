@@ -22,6 +22,15 @@ pub fn Spot.reading(self, points: [Reading]) -> Reading {
   }
 }
 
+// There's none before the first point, or after the last.
+pub fn at_second(points: [Reading], second: Int) -> Spot? {
+  at = try points.find_last_where(point => point.second <= second)
+  from = points[at].second
+  if from == second { return Spot { at } }
+  next = try points.get(at + 1)
+  Spot { at, part: second - from, parts: next.second - from }
+}
+
 // The spot that's most like the target, among the points from `first` to `last` and the steps to
 // and from them. Along a step, the best spot is one where some sensor agrees exactly.
 pub fn nearest(

@@ -2,7 +2,7 @@
 import json { Json }
 import ./band { Band, Range }
 import ./baseline { Boiling }
-import ./matching
+import ./judging
 import ./sensors { Amount, Second, Sensor }
 
 // A departure lasts if it spans this long. It also needs a few points, or two stray readings on
@@ -44,15 +44,13 @@ pub fn going_on(departures: [Departure], batch: Boiling) -> List<Departure> {
 pub fn all_lasting(band: Band, batch: Boiling, until: Second) -> List<Departure> {
   proved require not band.includes(batch.id)
 
-  points = batch.profile.points
-  matched = matching.pairs(batch.profile, band.reference.profile, until)
-    .chunks_by(pair => pair.batch)
-    .list()
+  verdicts = judging.verdicts(band, batch.profile, until)
   departures = Sensor.all.flat_map(sensor => {
-    samples = List.filled_by(points.size, at => Sample {
-      second: points[at].second,
-      value: points[at].conditions.value(sensor),
-      normal: widest(matched[at].map(pair => band.points[pair.reference].range(sensor))),
+    samples = verdicts.map(verdict => Sample {
+      second: verdict.point.second,
+      value: verdict.point.conditions.value(sensor),
+      normal: verdict.normal.range(sensor),
+      is_excused: not verdict.out.has(sensor),
     })
 
     lasting_runs(sensor, samples)
@@ -61,19 +59,10 @@ pub fn all_lasting(band: Band, batch: Boiling, until: Second) -> List<Departure>
   departures.sorted_by(departure => departure.second)
 }
 
-// Where a batch hurried, one of its points stands for several of the reference's.
-fn widest(ranges: [Range]) -> Range {
-  var all = ranges[0]
-  for range in ranges {
-    all = Range { low: min(all.low, range.low), high: max(all.high, range.high) }
-  }
-
-  all
-}
-
-data Sample { second: Int, value: Amount, normal: Range }
+data Sample { second: Int, value: Amount, normal: Range, is_excused: Bool = false }
 
 fn Sample.side(self) -> Side? {
+  if @is_excused { return none }
   if @value > @normal.high { :above } else if @value < @normal.low { :below } else { none }
 }
 
@@ -83,7 +72,7 @@ fn lasting_runs(sensor: Sensor, samples: [Sample]) -> List<Departure> {
     (first, last) = (run[0], run[run.size - 1])
     side = first.side() else continue
     if run.size >= lasting_points and last.second - first.second >= lasting_seconds {
-      Sample { second, value, normal } = first
+      Sample { second, value, normal, .. } = first
       lasting.push(Departure { sensor, side, second, until_second: last.second, value, normal })
     }
   }

@@ -154,8 +154,8 @@ test "a point that matches several of the reference's is judged by the widest of
   expect found?.second == 0 and found?.normal == Range { low: 73, high: 87 }
 }
 
-// Every lasting departure, found by trying each stretch of each sensor, on each side. It shares
-// only the path with the real code.
+// Every lasting departure, found by trying each stretch of each sensor, on each side. It shares the
+// path with the real code, and which points are let off for being normal somewhere else.
 fn plain_departures(
   band: Band,
   batch: Boiling,
@@ -163,8 +163,11 @@ fn plain_departures(
 ) -> List<Departure> {
   points = batch.profile.points
   path = warping.best_path(points, band.reference.profile.points.filter(one => one.second <= until))
+  verdicts = judging.verdicts(band, batch.profile, until)
   var all = List<Departure>()
   for sensor in Sensor.all {
+    is_let_off =
+      points.map(point => not verdicts.any(one => one.point == point and one.out.has(sensor)))
     values = points.map(point => {
       Amount(
         [point.conditions.level, point.conditions.vacuum, point.conditions.concentration][Int(
@@ -187,8 +190,8 @@ fn plain_departures(
 
     for side in Side.all {
       is_out = List.filled_by(points.size, at => match side {
-        :above => values[at] > normals[at].high
-        :below => values[at] < normals[at].low
+        :above => values[at] > normals[at].high and not is_let_off[at]
+        :below => values[at] < normals[at].low and not is_let_off[at]
       })
 
       for from in 0..points.size {
@@ -292,4 +295,20 @@ test "sensors that go dead and stay dead are found, though zeros are like the en
     List.filled_by(181, i => sensors.Reading { second: 3000 + 30 * i, conditions: synthetic.zeros })
   found = first_lasting(exact_band(), Plan { noise: 0.0, strays }.boiling("b", false))
   expect found?.second == 3000
+}
+
+test "a value that no point of the band allows is never let off" (seed: Int) {
+  var rng = random.new(seed)
+  usual = random_values(edit rng, 10)
+  band = Band(hand_made("ref", usual), List.filled_by(5, i => hand_made("good-{i}", usual)))
+  for _ in 0..20 {
+    for verdict in judging.verdicts(band, a_little_off(edit rng).profile, sensors.max_seconds) {
+      for sensor in Sensor.all {
+        value = verdict.point.conditions.value(sensor)
+        is_beyond = band.points.all(point => value < point.range(sensor).low)
+          or band.points.all(point => value > point.range(sensor).high)
+        if is_beyond { expect verdict.out.has(sensor) }
+      }
+    }
+  }
 }
