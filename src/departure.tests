@@ -59,14 +59,7 @@ test "one sensor that's far off while growing is named, and doesn't move the mat
 
 test "a batch whose sensors are all half a tolerance off doesn't depart" {
   offsets = [each(-0.5, 0.5), each(-0.5, 0.5), each(-0.5, 0.5)]
-  faults = Sensor.all.map(sensor => Fault {
-    sensor,
-    offset: offsets[Int(sensor)] * F64(sensor.tolerance),
-    from: 0,
-    to: sensors.max_seconds,
-  })
-
-  expect judge(Plan { ..varied(each(0..4)), faults }) is none
+  expect judge(varied(each(0..4)).with_offsets(offsets)) is none
 }
 
 test "a brief fault is passed over, and the earlier of two lasting ones is named" {

@@ -1,4 +1,5 @@
 // The owner's cases of departures that were false or hidden, which have exact answers.
+import arrays
 import server/scenarios { Reply }
 import ./exact_boilings { ask, on_day, usual, with_good_batches }
 import ./refinery { boil, choose_reference, with_server }
@@ -151,5 +152,19 @@ test "a slow charge doesn't depart before the reference's first reading" {
     expect choose_reference("g7").status() == 200
     slow = Plan { ..usual(), stage_seconds: [1500, 1200, 600, 4800, 900, 300] }
     expect judge("slow", without_last_reading(slow)) == "null"
+  })
+}
+
+test "a pan whose sensors are within tolerance only departs if it leaks" {
+  with_good_batches(() => {
+    high = usual().with_offsets([0.6, 0.6, 0.6])
+    expect judge("high", high) == "null"
+    expect fields(watch("open", high, 2250), "departure out_now") == "null []"
+    expect judge("leak", with_fault(high, :vacuum, -6.0, 3000, 6000))
+      == "vacuum below grow 3000 6000"
+    for signs in 0..8 {
+      offsets = arrays.map([1, 2, 4], bit => if (signs & bit) == 0 { -0.8 } else { 0.8 })
+      expect judge("off-{signs}", usual().with_offsets(offsets)) == "null"
+    }
   })
 }

@@ -84,6 +84,18 @@ pub fn Plan.with_gap(self, edit rng: random.Rng) -> Plan {
   Plan { ..self, more_outages: [Outage { from, to: from + seconds }] }
 }
 
+// The pan's sensors are off by these many tolerances throughout.
+pub fn Plan.with_offsets(self, offsets: [F64; 3]) -> Plan {
+  faults = Sensor.all.map(sensor => Fault {
+    sensor,
+    offset: offsets[Int(sensor)] * F64(sensor.tolerance),
+    from: 0,
+    to: sensors.max_seconds,
+  })
+
+  Plan { ..self, faults: @faults + faults }
+}
+
 pub fn Plan.readings(self) -> List<Reading> {
   var rng = random.new(@seed), readings = List<Reading>()
   for second in @first_second..=@seconds() by @interval {
