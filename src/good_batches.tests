@@ -1,9 +1,11 @@
 // A batch that does nothing wrong mustn't depart, since that would also hide its real faults.
+import arrays
 import random
 import ./band { Band }
 import ./baseline { Boiling }
 import ./departure { Departure }
 import ./matching
+import ./profiles { Profile }
 import ./sensors { Amount, Conditions, Reading, Sensor }
 import ./synthetic { Fault, Plan, Wait, any_pace, zeros }
 
@@ -87,4 +89,54 @@ test "a fault in charging isn't blamed on a sensor that was only read between tw
 
   expect departure.first_lasting(band, plan.boiling("b", false)) is some(found)
     and (found.sensor, found.second) == (sensor, 120 + plan.first_second)
+}
+
+test "a batch whose every reading is inside the band at its own second doesn't depart" (seed: Int) {
+  var rng = random.new(seed)
+  band = any_band(edit rng)
+  for _ in 0..3 {
+    // Each sensor keeps to some part of its range for a while, and that's often an edge.
+    var quarters = [0; 3], readings = List<Reading>()
+    for at, point in band.points {
+      if at == 0 or rng.below(30) == 0 {
+        for edit quarter in quarters { quarter = (rng.below(9) - 2).clamp(0, 4) }
+      }
+
+      values = Sensor.all.map(sensor => {
+        range = point.range(sensor)
+        range.low + ((range.high - range.low) * quarters[Int(sensor)]).div(4, :half_even)
+      })
+
+      conditions = Conditions { level: values[0], vacuum: values[1], concentration: values[2] }
+      readings.push(Reading { second: point.reference_second, conditions })
+    }
+
+    profile = Profile { seconds: band.reference.profile.seconds, points: readings }
+    expect departure.first_lasting(band, Boiling { id: "b", grade: none, profile }) is none
+  }
+}
+
+test "a noisy pan that's within tolerance has only its leak, at any speed" (seed: Int) {
+  var rng = random.new(seed)
+  members = List.filled_by(6, i => {
+    plan = Plan { ..any_pace(edit rng, 15), interval: 30, first_second: 0 }
+    Plan { ..plan, noise: 0.1, seed: rng.below(1_000_000) }.boiling("good-{i}", true)
+  })
+
+  band = Band(members[0], members)
+  for _ in 0..3 {
+    offsets = arrays.map([0; 3], _ => [-0.8, 0.8, rng.float() * 1.6 - 0.8][rng.below(3)])
+    var plan = Plan {
+      ..any_pace(edit rng, 15),
+      noise: 0.1,
+      seed: rng.below(1_000_000),
+    }.with_offsets(offsets)
+
+    expect_no_departure(edit rng, band, plan)
+
+    plan.faults.push(Fault { sensor: :vacuum, offset: -6.0, from: 3600, to: 4800 })
+    expect departure.first_lasting(band, plan.boiling("b", false)) is some(found)
+      and (found.sensor, found.side) == (:vacuum, :below)
+      and (found.second - 3600).abs() <= 120
+  }
 }
