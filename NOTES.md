@@ -85,10 +85,12 @@ None.
   one of its points matches several, or within ten minutes of a gap in the reference. At the batch's start or
   end, those are an estimate.
 - Where one point of a judged batch matches several, it's judged by a range that spans all of theirs.
-- A point that's out there is still normal if it's on the good batches' course, between the places of the normal
-  points around it and in their order. That's within 0.15 of a tolerance of their values, on a straight line
-  between two of the band's points, or of one of those normal points. In a gap of the reference's, the course
-  follows what the band's other batches read. A departure's `normal` is still the range where it's matched.
+- A point that's out there is still normal if all three sensors are inside the band at its own second, or if
+  it's on the good batches' course, between the places of the normal points around it and in their order. So
+  is one that's within 0.15 of a tolerance of one of those. A departure's `normal` is the range where it's matched.
+- The course runs straight between the band's points, and in a gap of the reference's it follows what the other
+  batches read. A point may be 0.15 of a tolerance from the good batches' values on it, and three times the
+  median of what the batch's normal points are off by as well, up to one tolerance in all.
 - If two or three sensors are out, only those count that are also out at the nearby spot where two agree best.
 - Points that are matched to the reference's first or last point aren't judged, but for the innermost. Nor are
   any outside the batch's first or last normal point, if that's within five minutes of the reference's end and

@@ -1,5 +1,6 @@
 // Says which of a batch's sensors were out of the band at each of its points. The match alone can't
-// tell, since it only has the reference's points to choose from, and spreads a wait over several.
+// tell. It only has the reference's points to choose from, it spreads a wait over several of them,
+// and a sensor that reads a little off pulls it to where another one looks out.
 import ./band { Band, BandPoint, Range }
 import ./course
 import ./matching
@@ -52,6 +53,7 @@ fn by_match(band: Band, batch: Profile, until: Second) -> List<Matched> {
 // band where it's matched has that place. Each of the others may be anywhere between the two such
 // places around it, so long as they stay in order.
 fn places_on_course(band: [BandPoint], all: [Matched]) -> List<Int?> {
+  margin = margin_of(all)
   conditions = all.map(one => one.verdict.point.conditions)
   inside = List.filled_by(all.size, at => {
     Matched { first, last, .. } = all[at]
@@ -75,7 +77,7 @@ fn places_on_course(band: [BandPoint], all: [Matched]) -> List<Int?> {
     }
 
     for step in from..to {
-      if is_on_step(here, band[step], band[step + 1], least_margin) {
+      if is_on_step(here, band[step], band[step + 1], margin) {
         (places[at], from) = (step, step)
         break
       }
@@ -96,6 +98,26 @@ fn places_on_course(band: [BandPoint], all: [Matched]) -> List<Int?> {
 
 // It allows for rounding, and for a corner between two points. It's in hundredths of a tolerance.
 const least_margin = 15
+
+// How far from the good batches' values a point may be, away from where it's matched. That's as far
+// as this batch's sensors seem to be off, up to a tolerance. If every batch had all of that, a
+// small fault in one whose sensors are right would pass for a change of speed.
+fn margin_of(all: [Matched]) -> Int {
+  var offsets = List<Int>()
+  for Matched { verdict, .. } in all {
+    if not verdict.out.is_empty() { continue }
+    room = Sensor.all.map(sensor => {
+      (range, value) =
+        (verdict.normal.range(sensor), Amount(verdict.point.conditions.value(sensor)))
+      sensor.in_tolerances(min(value - range.low, range.high - value))
+    })
+
+    offsets.push(max(100 - (room.min() else panic("there are sensors")), 0))
+  }
+
+  // The match makes up for much of an offset, so more is there than shows.
+  min(least_margin + 3 * (offsets.sorted().get(offsets.size / 2) else 0), 100)
+}
 
 // Whether some spot between two points has every sensor within the margin of the good batches.
 fn is_on_step(conditions: Conditions, from: BandPoint, to: BandPoint, margin: Int) -> Bool {
@@ -118,7 +140,12 @@ fn is_on_step(conditions: Conditions, from: BandPoint, to: BandPoint, margin: In
 // The sensors to blame for a point that has no place on the course.
 fn still_out(band: Band, middle: [Reading], matched: Matched) -> List<Sensor> {
   Verdict { point, out, .. } = matched.verdict
-  if out.size < 2 { return out }
+  if out.is_empty() { return [] }
+  if course.at_second(middle, point.second) is some(own) and band.at(own).holds(point.conditions) {
+    return []
+  }
+
+  if out.size == 1 { return out }
 
   // One sensor may be at fault, and another only be out for having been read between two points.
   spot = course.nearest(middle, matched.first, matched.last, point.conditions, distance_of_best_two)
