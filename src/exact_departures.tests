@@ -168,3 +168,22 @@ test "a pan whose sensors are within tolerance only departs if it leaks" {
     }
   })
 }
+
+test "a boiling batch that was quick is ahead, though it reports less often than the reference" {
+  with_server(() => {
+    for day in 1..=6 {
+      boil("g{day}", Plan { ..usual(), interval: 10 }, true, at: on_day(day))
+    }
+
+    expect choose_reference("g1").status() == 200
+    for (stage, seconds, until, place) in [(0, 240, 540, 900), (1, 300, 1500, 2400)] {
+      var quick = Plan { ..usual(), interval: 60 }
+      quick.stage_seconds[stage] = seconds
+      so_far = watch("quick-{stage}", quick, until)
+      expect (so_far.int_at("reference_second") - place).abs() <= 60
+      expect fields(so_far, "departure out_now") == "null []"
+    }
+
+    expect ask("/batches/quick-0/progress").text_at("stage") == "concentrate"
+  })
+}
