@@ -1,6 +1,6 @@
 import random
 import ./sensors { Sensor }
-import ./synthetic { Fault, Outage, Plan, hand_made, usual_seconds }
+import ./synthetic { Fault, Outage, Plan, any_pace, hand_made, usual_seconds, zeros }
 
 // The second of the usual boiling that this one of the plan's is like.
 fn true_place(plan: Plan, second: Int) -> Int {
@@ -44,6 +44,28 @@ test "a slow or quick batch is placed within three minutes, whatever the rates o
   var rng = random.new(seed)
   (reference, plan) = (any_reference(edit rng), varied(edit rng))
   expect error_at(plan, rng.below(plan.seconds()), reference) <= 180
+}
+
+test "a batch with a stage at up to six times the speed is placed, during that and after it" (
+  seed: Int,
+) {
+  var rng = random.new(seed)
+  reference = Plan { ..any_pace(edit rng, 0), first_second: 0 }.profile()
+  for stage in 0..6 {
+    var plan = any_pace(edit rng, 15)
+    plan.stage_seconds[stage] = usual_seconds[stage] * (17 + rng.below(40)) / 100
+    into = rng.below(plan.stage_seconds[stage] + 600)
+    expect error_at(plan, max(plan.stage_seconds[..stage].sum() + into, 120), reference) <= 120
+  }
+}
+
+test "one stray reading doesn't carry a batch off to a later stage" {
+  plan = Plan { noise: 0.0, interval: each(30, 60) }
+  reference = Plan { noise: 0.0 }
+  conditions =
+    each(zeros, reference.readings()[7500 / 30].conditions, reference.readings()[280].conditions)
+  strays = [Reading { second: each(2940, 3000), conditions }]
+  expect error_at(Plan { ..plan, strays: copy strays }, 3000, reference.profile()) <= 120
 }
 
 // The sensor has been three to eight tolerances off since some earlier moment of growing.
