@@ -55,7 +55,13 @@ test "a batch with a stage at up to six times the speed is placed, during that a
     var plan = any_pace(edit rng, 15)
     plan.stage_seconds[stage] = usual_seconds[stage] * (17 + rng.below(40)) / 100
     into = rng.below(plan.stage_seconds[stage] + 600)
-    expect error_at(plan, max(plan.stage_seconds[..stage].sum() + into, 120), reference) <= 120
+    second = max(plan.stage_seconds[..stage].sum() + into, 120)
+
+    // The way round a corner doesn't lie between the readings on its two sides. And in discharging,
+    // a reading between two of the reference's is almost as unlike those as it is the rest.
+    starts = List.filled_by(6, at => plan.stage_seconds[..at].sum())
+    is_unsure = second > starts[5] or starts.any(start => 0 <= second - start < 2 * plan.interval)
+    expect error_at(plan, second, reference) <= if is_unsure { 300 } else { 120 }
   }
 }
 

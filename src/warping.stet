@@ -1,5 +1,6 @@
 // Dynamic time warping, which pairs the similar moments of two batches that ran at different
 // speeds.
+import arrays
 import ./sensors { Conditions, Reading, Sensor }
 
 // A point of the batch and a point of the reference, by their positions.
@@ -136,7 +137,9 @@ pub fn best_places(batch: [Reading], reference: [Reading]) -> List<Int> {
 // place. If pairs cost what they do in `best_path`, stopping short would be cheap just for having
 // fewer of them, and a pan that reports seldom or has a faulty sensor would seem to have stalled.
 // So a path may skip as much of the reference as the time between two of the batch's points, and a
-// pair costs only what it differs by beyond that point's closest match.
+// pair costs only what it differs by beyond that point's closest match. A quick batch gets
+// further than that between two points, so the path may also pass over what lies on the way from
+// one to the next.
 pub fn best_end(batch: [Reading], reference: [Reading]) -> Int {
   require not reference.is_empty()
   claim 0 <= result < reference.size
@@ -150,17 +153,35 @@ pub fn best_end(batch: [Reading], reference: [Reading]) -> Int {
     distances = columns.map(there => distance(here, there))
     closest = distances.min() else panic("the reference has a point")
     elapsed = point.second - if row == 0 { 0 } else { batch[row - 1].second }
+    before = if row == 0 { columns[0] } else { scaled(batch[row - 1].conditions) }
+    detours = columns.map(there => distance(nearest_between(before, here, there), there))
+    least_detour = detours.min() else panic("the reference has a point")
     above = copy totals
-    var from = 0
+
+    // `passed` is the cheapest total that has left the previous place behind.
+    var from = 0, passed = unreached
     for column, there in reference {
       while from < column - 1 and there.second - reference[from].second > elapsed { from += 1 }
-      var best = above[from..column + 1].min() else panic("a path can stay in its place")
-      if column > 0 { best = min(best, totals[column - 1]) }
+      best = min(passed, above[from..column + 1].min() else panic("a path can stay in its place"))
       totals[column] = best + distances[column] - closest
+      step = (reference.get(column + 1)?.second else there.second) - there.second
+      haste = haste_cost * step / max(elapsed, 1)
+      passed = min(totals[column], best + detours[column] - least_detour + haste)
     }
   }
 
   totals.find_min_by(total => total) else panic("the reference has a point")
+}
+
+// What it costs to pass over as much of the reference again as the time between two points. If that
+// were free, one stray reading could move a batch to any later stage.
+const haste_cost = 100
+
+// Each sensor's value that's closest to the target's, of those from `a` to `b`.
+fn nearest_between(a: Scaled, b: Scaled, target: Scaled) -> Scaled {
+  arrays.map([0, 1, 2], sensor => {
+    target[sensor].clamp(min(a[sensor], b[sensor]), max(a[sensor], b[sensor]))
+  })
 }
 
 // It's more than any path costs.
