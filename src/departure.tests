@@ -1,7 +1,8 @@
 import random
 import ./alignment { Alignment }
+import ./matching
 import ./stages
-import ./synthetic { Fault, Plan, hand_made, random_values, usual_stages }
+import ./synthetic { Fault, Plan, hand_made, odd_profile, random_values, usual_stages }
 import ./warping
 
 // Each stage takes from 80% to 130% of its usual time.
@@ -302,6 +303,39 @@ test "a value that no point of the band allows is never let off" (seed: Int) {
           or band.points.all(point => value > point.range(sensor).high)
         if is_beyond { expect verdict.out.has(sensor) }
       }
+    }
+  }
+}
+
+// Its readings are a few seconds to ten minutes apart, so it may have any gaps and silences.
+fn odd_boiling(edit rng: random.Rng, id: Str) -> Boiling {
+  var second = 0, readings = List<sensors.Reading>()
+  longest = [3, 60, 300, 600][rng.below(4)]
+  for point in hand_made(id, random_values(edit rng, 30)).profile.points {
+    second += 1 + rng.below([30, longest][rng.below(2)])
+    readings.push(sensors.Reading { ..point, second })
+  }
+
+  Boiling {
+    ..hand_made(id, [(0, 0, 0)]),
+    profile: odd_profile(readings[0], readings[1..], u8(rng.below(256))),
+  }
+}
+
+test "any histories can be judged, and only silences get a band refused" (seed: Int) {
+  var rng = random.new(seed)
+  for _ in 0..10 {
+    reference = odd_boiling(edit rng, "ref")
+    members = List.filled_by(7, i => odd_boiling(edit rng, "good-{i}"))
+    band = Band(reference, members) catch _ {
+      expect members.count(one => one.profile.silent_seconds(reference.profile) == 0) < 5
+      continue
+    }
+
+    batch = odd_boiling(edit rng, "judged")
+    for until in [reference.profile.seconds, matching.reached(batch.profile, reference.profile)] {
+      expect all_lasting(band, batch, until)
+        .all(one => one.value < one.normal.low or one.value > one.normal.high)
     }
   }
 }

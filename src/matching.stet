@@ -68,12 +68,8 @@ pub fn pairs_around_gaps(batch: Profile, reference: [Reading], allowed: Int) -> 
 pub fn reached(batch: Profile, reference: Profile) -> Second {
   claim reference.points[0].second <= result <= reference.seconds
 
-  var kept = List<Reading>(), from = 0
-  for Side { first, last } in sides(batch, reference.points, reference.allowed_gap()) {
-    kept.extend(reference.points[max(from, first.reference)..last.reference + 1])
-    from = last.reference + 1
-  }
-
+  kept = sides(batch, reference.points, reference.allowed_gap())
+    .flat_map(side => copy reference.points[side.first.reference..side.last.reference + 1])
   kept[warping.best_end(batch.points, kept)].second
 }
 
