@@ -121,13 +121,19 @@ fn margin_of(all: [Matched]) -> Int {
 
 // Whether some spot between two points has every sensor within the margin of the good batches.
 fn is_on_step(conditions: Conditions, from: BandPoint, to: BandPoint, margin: Int) -> Bool {
+  // This rules out most steps, and is quick to see.
+  for sensor in Sensor.all {
+    (a, b, value) = (from.range(sensor), to.range(sensor), conditions.value(sensor))
+    if value < min(a.low, b.low) or value > max(a.high, b.high) { return false }
+  }
+
   // These are shares of the way along the step.
   var earliest = 0.0, latest = 1.0
   for sensor in Sensor.all {
     (a, b, value) = (from.range(sensor), to.range(sensor), Amount(conditions.value(sensor)))
+    unused = Amount.units(sensor.tolerance.units * (100 - margin) / 100)
     for rooms in [(value - a.low, value - b.low), (a.high - value, b.high - value)] {
-      start = sensor.in_tolerances(rooms.0) - (100 - margin)
-      end = sensor.in_tolerances(rooms.1) - (100 - margin)
+      (start, end) = (rooms.0 - unused, rooms.1 - unused)
       if start < 0 and end < 0 { return false }
       if start < 0 { earliest = max(earliest, F64(start) / F64(start - end)) }
       if end < 0 { latest = min(latest, F64(start) / F64(start - end)) }
