@@ -89,8 +89,8 @@ None.
   it's on the good batches' course, between the places of the normal points around it and in their order. So
   is one that's within 0.15 of a tolerance of one of those. A departure's `normal` is the range where it's matched.
 - The course runs straight between the band's points, and in a gap of the reference's it follows what the other
-  batches read. A point may be 0.15 of a tolerance from the good batches' values on it, and three times the
-  median of what the batch's normal points are off by as well, up to one tolerance in all.
+  batches read. A point may be 0.15 of a tolerance from the good batches' values on it. If the batch's normal
+  points are typically off those by over 0.1, it gets four times the excess as well, up to one tolerance in all.
 - If two or three sensors are out, only those count that are also out at the nearby spot where two agree best.
 - Points that are matched to the reference's first or last point aren't judged, but for the innermost. Nor are
   any outside the batch's first or last normal point, if that's within five minutes of the reference's end and

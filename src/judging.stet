@@ -99,6 +99,9 @@ fn places_on_course(band: [BandPoint], all: [Matched]) -> List<Int?> {
 // It allows for rounding, and for a corner between two points. It's in hundredths of a tolerance.
 const least_margin = 15
 
+// Readings scatter by about this many hundredths of a tolerance, even if their sensors are right.
+const noise = 10
+
 // How far from the good batches' values a point may be, away from where it's matched. That's as far
 // as this batch's sensors seem to be off, up to a tolerance. If every batch had all of that, a
 // small fault in one whose sensors are right would pass for a change of speed.
@@ -116,7 +119,8 @@ fn margin_of(all: [Matched]) -> Int {
   }
 
   // The match makes up for much of an offset, so more is there than shows.
-  min(least_margin + 3 * (offsets.sorted().get(offsets.size / 2) else 0), 100)
+  shown = offsets.sorted().get(offsets.size / 2) else return least_margin
+  min(least_margin + 4 * max(shown - noise, 0), 100)
 }
 
 // Whether some spot between two points has every sensor within the margin of the good batches.
