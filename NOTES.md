@@ -85,9 +85,10 @@ None.
   one of its points matches several, or within ten minutes of a gap in the reference. At the batch's start or
   end, those are an estimate.
 - Where one point of a judged batch matches several, it's judged by a range that spans all of theirs.
-- A point that's out there is still normal if all three sensors are inside the band at its own second, or if
-  it's on the good batches' course, between the places of the normal points around it and in their order. So
-  is one that's within 0.15 of a tolerance of one of those. A departure's `normal` is the range where it's matched.
+- A point that's out there is still normal if it's on the good batches' course, between the places of the normal
+  points around it and in their order, or within 0.15 of a tolerance of one of those points. So is one that's inside
+  the band at its own second, until the batch has been outside it by that measure for five minutes. A departure's
+  `normal` is the range where it's matched.
 - The course runs straight between the band's points, and in a gap of the reference's it follows what the other
   batches read. A point may be 0.15 of a tolerance from the good batches' values on it. If the batch's normal
   points are typically off those by over 0.1, it gets four times the excess as well, up to one tolerance in all.

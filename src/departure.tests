@@ -58,6 +58,17 @@ test "one sensor that's far off while growing is named, and doesn't move the mat
   }
 }
 
+test "a high level isn't let off in a late batch, where it's what an on-time one would read" {
+  plan = Plan {
+    noise: 0.0,
+    stage_seconds: [600, 1560, 600, 4800, 900, 300],
+    faults: [Fault { sensor: :level, offset: 6.0, from: 3600, to: 5101 }],
+  }
+
+  expect judge(plan) is some(found)
+    and (found.sensor, found.second, found.until_second) == (:level, 3600, 5100)
+}
+
 test "a batch whose sensors are all half a tolerance off doesn't depart" {
   offsets = [each(-0.5, 0.5), each(-0.5, 0.5), each(-0.5, 0.5)]
   expect judge(varied(each(0..4)).with_offsets(offsets)) is none

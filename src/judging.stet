@@ -19,8 +19,10 @@ pub fn verdicts(band: Band, batch: Profile, until: Second) -> List<Verdict> {
   var all = by_match(band, batch, until)
   places = places_on_course(band.course, all)
   middle = band.course.map(point => point.middle())
+  is_on_time = inside_on_time(band, middle, batch.points)
   for at, place in places {
-    all[at].verdict.out = if place is none { still_out(band, middle, all[at]) } else { [] }
+    is_normal = place is not none or is_on_time[at]
+    all[at].verdict.out = if is_normal { [] } else { still_out(band, middle, all[at]) }
   }
 
   from = count_beyond(band, all, places, 0)
@@ -147,15 +149,27 @@ fn is_on_step(conditions: Conditions, from: BandPoint, to: BandPoint, margin: In
   earliest <= latest
 }
 
+// A batch that's outside the band at its own seconds for this long has lost or gained time.
+const off_time_seconds = 300
+
+// Whether each point is inside the band at its own second, in a batch that has been on time so far.
+// In one that's late, a sensor that reads high could put it back inside by chance.
+fn inside_on_time(band: Band, middle: [Reading], points: [Reading]) -> List<Bool> {
+  var is_inside = List.filled(points.size, false), outside_since: Int? = none
+  for at, point in points {
+    own = course.at_second(middle, point.second) else continue
+    is_inside[at] = band.at(own).holds(point.conditions)
+    outside_since = if is_inside[at] { none } else { outside_since else point.second }
+    if outside_since is some(since) and point.second - since >= off_time_seconds { break }
+  }
+
+  is_inside
+}
+
 // The sensors to blame for a point that has no place on the course.
 fn still_out(band: Band, middle: [Reading], matched: Matched) -> List<Sensor> {
   Verdict { point, out, .. } = matched.verdict
-  if out.is_empty() { return [] }
-  if course.at_second(middle, point.second) is some(own) and band.at(own).holds(point.conditions) {
-    return []
-  }
-
-  if out.size == 1 { return out }
+  if out.size < 2 { return out }
 
   // One sensor may be at fault, and another only be out for having been read between two points.
   spot = course.nearest(middle, matched.first, matched.last, point.conditions, distance_of_best_two)
