@@ -1,7 +1,8 @@
 # Notes
 
 ## Open questions
-None.
+- Does a reference that's read from second 0 have a part "before its first reading"? It's taken to, so a pan
+  that idles with odd readings before it starts charging doesn't depart, even if its vacuum pump has failed.
 
 ## Rules that must always hold
 1. An alignment never runs backward in time.
@@ -22,6 +23,10 @@ None.
     batch started or was passed.
 13. Only a supervisor freezes or unfreezes a band, and neither changes a batch, a reference or another
     product's band.
+14. A batch that only goes through the good batches' conditions, in their order, doesn't depart, wherever
+    it's read or waits.
+15. A finished batch whose every reading is inside the band at its own second doesn't depart.
+16. A gap in a passed batch's readings doesn't widen the band, and nor does one stray reading beside a silence.
 
 ## Other rules
 - The pan chooses a batch's id, which is unique across pans. Ids and products are 1 to 64 letters,

@@ -73,36 +73,67 @@ has the finer rules, such as what counts as normal and as lasting.
 The match may stop at any point of the reference, and `reference_second` is where it fits the readings so
 far best, or the earliest such point. So that stopping short isn't favored, each of the batch's points
 counts only by how much worse it fits than it would at its best place, and the match may skip as much of
-the reference as the time since the point before. The batch is then compared with that much of the
-reference, just as a finished one is with all of it.
+the reference as the time since the point before. For a small cost it may skip more, if that lies on the
+way from one point to the next. The batch is then compared with that much of the reference, just as a
+finished one is with all of it.
 
-The readings can't always settle it, and later ones may revise the answer:
+The readings can't always settle it, and progress doesn't say when they can't. Later ones may revise it:
 - Where the reference holds still, a batch that's on time looks like one that has stalled. It's put at the
   start of that stretch, or with noise anywhere in it, until its readings move on.
 - A fault that looks like another part of the boiling can move the answer, and then another sensor may be
   blamed. In made-up boilings, one far-off sensor in growing moved it by over 200 seconds for about 1 batch
   in 650, and by 11 minutes at most. Two such sensors, or one in another stage, can move it much further.
+- One reading after a silence may move it anywhere, until more arrive. Without a silence, a latest reading
+  that's just like a later moment can move it by up to about half an hour.
+- A stage at several times the usual speed may be placed up to five minutes short, at its first readings or
+  in discharging.
 - It's always one of the reference's averaged points, so `lost_seconds` is no finer than their spacing.
+
+## Two simple rules
+
+**What a batch does before the reference's first reading, or after its last, makes no departure.** The match
+says where those parts are, and the clock doesn't.
+- So a real fault there goes unseen: in a pan that never gets past the reference's first conditions, or that has
+  reached its last. A reference that starts late or stops early leaves that much of every boiling unjudged.
+- So does a fault in two sensors that's confined to the reference's first or last five minutes, and reaches that
+  end of the batch.
+- `unjudged_seconds` doesn't count those parts, and they still count as time lost.
+
+**One reading alone doesn't decide where a finished batch's silence falls, if there are others on its side.**
+- A reading that's alone on its side still does, and so can two strays in a row. Readings that are averaged into
+  one point count as one. None of those shapes the band.
+- Among just two or three readings, a stray that's like another moment of the boiling may be believed.
+- A stray that's within four readings of its true moment passes for speed, and can move a stage by that much. A
+  batch that really runs at over three times the reference's speed beside a silence is placed a little short.
 
 ## Limits
 
-- One sensor that's far off doesn't pull the match away from two that agree, because it never counts
-  for more than 2.2 tolerances. Far off is three tolerances or more: 6 in level, 3 in vacuum or 1.5 in
-  concentration. The other two have to show the stage's progress, as they do in growing. A smaller
-  fault may go unseen or be blamed on another sensor, and so may two sensors that are off together.
-- Pans' sensors are expected to read within a tolerance of one another. Beyond that, the rule above can
-  give a good batch a false departure in charging, where conditions change fastest. With made-up batches
-  up to 1 tolerance apart, almost none departed. At 1.5 it was 3%, and at 2 it was 17%, where a match
-  without the rule gave 1% and 9%.
+- One sensor that's far off doesn't pull the match away from two that agree with the reference, because it
+  never counts for more than 2.2 tolerances. Far off is three tolerances or more: 6 in level, 3 in vacuum or
+  1.5 in concentration. The other two have to show the stage's progress, as they do in growing. If they differ
+  even slightly from the reference's, the far-off sensor may be blamed on another, and move a boiling batch's
+  place. Half a tolerance is enough. A smaller fault may go unseen or be blamed on another sensor, and so may
+  two sensors that are off together.
+- Pans' sensors are expected to read within a tolerance of the good batches'. Of made-up good batches that
+  were up to 0.8 of one off, with noise, about 1 in 1,000 departed. A pan that reads off is given more room,
+  so a fault of up to three tolerances passes for a change of speed more easily there.
+- The band can't show a corner that the boiling turns between two of the reference's usual readings. A good
+  batch that waits just there can depart, if its sensors or the reference's are also off. With a reference
+  that's up to a tolerance off, that was about 1 in 500 made-up batches.
+- One normal reading ends a departure, so a fault that lets up every few minutes has none.
+- Where fewer than three of the band's batches had readings, it's put around just one batch's values.
 - A wait between two stages may be charged to either, since the sensors look the same at the end of
   one and the start of the next.
-- A stage may run at any speed. So a fault in the only sensor that shows a stage's progress, as
-  concentration does before seeding, may pass for a change of speed. It then shows as time lost or
-  gained, or not at all.
+- A stage may run at any speed, so a fault may pass for a change of speed. That's likeliest in the only sensor
+  that shows a stage's progress, as concentration does before seeding. It then shows as time lost or gained,
+  or not at all.
+- An abandoned batch counts as time gained until it's withdrawn. A batch that's closed late is charged for that
+  time, silent or not.
 - Pans are expected to report at least once a minute. Mixing much slower reports with those can get a
-  band refused, or make good batches depart. A batch with a silence can't be the reference.
-- If a long silence ends just as the pan begins to empty, the next reading can look like an earlier
-  stage's. That gave wrong stage starts for about 1 in 3,000 made-up outages.
+  band refused, or make good batches depart.
+- A batch with a silence can't be the reference, but the reference itself sets what a silence is. So one whose
+  readings are all far apart is accepted, and gives poor answers until it's replaced.
+- An unknown query name is ignored, so a misspelled `from` gives all of a product's batches.
 - `/boiling` takes about 0.3 s for 20 batches that each have three hours of readings, one a second, with a
   full band of 100. Each further product on the page adds about 0.1 s for its band. It doesn't hold up the
   pans: beside four supervisors who refreshed without a pause, a post took 3 ms, and at worst 11 ms.
@@ -111,8 +142,9 @@ The readings can't always settle it, and later ones may revise the answer:
   be read, the whole request fails, as on other routes.
 - A frozen band loses a batch while that's failed or withdrawn, and gains none. With fewer than five left
   it's refused, until they're back or a supervisor unfreezes it. A band that's frozen on just five can't
-  judge one of its own.
-- Freezing a full band takes about 0.15 s. The pans only wait for that if the band changes meanwhile.
+  judge one of its own. There's no warning before it runs short.
+- A frozen band may take a reference from outside its freeze, which can move its ranges.
+- Freezing a full band takes about 0.15 s, or twice that if all its batches missed readings. The pans only wait for that if the band changes meanwhile.
 - A release from before freezes won't start while any product is frozen. Unfreeze them all to go back.
 
 ## How sure it is
@@ -187,17 +219,21 @@ Who may change what:
 **Only tested**
 - The alignment is the closest match, compared with a search of every path on small inputs. The
   proofs above would hold for a poor match too.
-- A gap in a batch's readings doesn't widen the band, make a departure or hide one elsewhere, and a
-  reference with a long gap is refused. `unjudged_seconds` adds up the silences. Those are tried with
-  random outages in made-up boilings, but the band's width isn't checked in charging or discharging.
-  There, a gap of up to five minutes does widen it, and can hide or make a departure (REVIEWS.md).
+- A gap in passed batches doesn't widen the band, and only a silence can get it refused. A stray reading beside
+  a silence neither widens it nor moves the stages. Those are tried with random gaps anywhere in made-up
+  boilings. Where the batches are read at other seconds than the reference, a gap can shift a range by up to a
+  tolerance. A reference with a silence is refused, and `unjudged_seconds` adds up the silences.
+- A batch that goes through the good batches' conditions doesn't depart, wherever it's read or waits, and nor
+  does one that's inside the band at its own seconds. Those are tried on random made-up boilings, within the
+  limits above.
 - The band's edges, and which departure is the first lasting one, are compared with plain versions on
-  small random histories.
+  small random histories. The plain version takes the real code's word for which points are let off.
 - On made-up boilings, stage starts and faults of about half an hour are found to within two minutes.
   So is one sensor that's far off for any ten minutes or more of growing. It hasn't seen a real pan's
   data.
 - How far a boiling batch has come, and `out_now`, are compared with plain versions on small inputs.
-  Made-up batches that are only slow or quick are placed to within three minutes.
+  Made-up batches that are only slow or quick are placed to within three minutes, or five with a stage at
+  up to six times the speed.
 - `/boiling` has each unfinished batch that isn't withdrawn exactly once, in order, with the right problem.
   That's compared with the plain server, and tried on random readings and references. `quiet_seconds` and
   `expected_end` are tried on examples.

@@ -1,5 +1,8 @@
 # Reviews
 
+Each says what the program did at that commit. Bugs 2 to 6 have since been fixed. The owner has settled bug 1
+and the other points, which README.md gives as limits.
+
 ## 2027-01-08, at 864a4ee
 
 All of this was seen in the built program. "Usual" is the ticket's boiling, read every 30 seconds from 0

@@ -1,6 +1,6 @@
 // Pairs a batch's points with the reference's, passing over the times when the batch was silent.
 // Otherwise the readings on either side of a silence would be stretched across it, as if the pan
-// had stood still and then jumped.
+// had stood still and then jumped. The band passes over shorter gaps in the same way.
 import ./profiles { Profile }
 import ./sensors { Reading, Second, max_seconds }
 import ./warping { Pair }
