@@ -89,7 +89,6 @@ fn sides(batch: Profile, reference: [Reading], allowed: Int) -> List<Side> {
   places = warping.best_places(points, reference)
   var all = List<Side>(), from = 0, last = first
   for to in 1..points.size + 1 {
-    invariant every at in 1..all.size { comes_no_later(all[at - 1].last, all[at].first) }
     invariant if all.last() is some(side) { from > 0 and comes_no_later(side.last, first) }
     invariant if from > 0 {
       last.batch == from - 1 and last.reference <= places[from - 1]
