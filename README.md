@@ -144,7 +144,8 @@ says where those parts are, and the clock doesn't.
   it's refused, until they're back or a supervisor unfreezes it. A band that's frozen on just five can't
   judge one of its own. There's no warning before it runs short.
 - A frozen band may take a reference from outside its freeze, which can move its ranges.
-- Freezing a full band takes about 0.15 s, or twice that if all its batches missed readings. The pans only wait for that if the band changes meanwhile.
+- Freezing a full band takes about 0.15 s, or twice that if all its batches missed readings. The pans only
+  wait for that if the band changes meanwhile.
 - A release from before freezes won't start while any product is frozen. Unfreeze them all to go back.
 
 ## How sure it is

@@ -1,5 +1,4 @@
 // The owner's cases of departures that were false or hidden, which have exact answers.
-import arrays
 import server/scenarios { Reply }
 import ./exact_boilings { ask, on_day, usual, with_good_batches }
 import ./refinery { boil, choose_reference, with_server }
@@ -163,7 +162,11 @@ test "a pan whose sensors are within tolerance only departs if it leaks" {
     expect judge("leak", with_fault(high, :vacuum, -6.0, 3000, 6000))
       == "vacuum below grow 3000 6000"
     for signs in 0..8 {
-      offsets = arrays.map([1, 2, 4], bit => if (signs & bit) == 0 { -0.8 } else { 0.8 })
+      var offsets = [0.8; 3]
+      for at in 0..3 {
+        if ((signs >> at) & 1) == 0 { offsets[at] = -0.8 }
+      }
+
       expect judge("off-{signs}", usual().with_offsets(offsets)) == "null"
     }
   })

@@ -1,5 +1,4 @@
 // A batch that does nothing wrong mustn't depart, since that would also hide its real faults.
-import arrays
 import random
 import ./band { Band }
 import ./baseline { Boiling }
@@ -125,7 +124,8 @@ test "a noisy pan that's within tolerance has only its leak, at any speed" (seed
 
   band = Band(members[0], members)
   for _ in 0..3 {
-    offsets = arrays.map([0; 3], _ => [-0.8, 0.8, rng.float() * 1.6 - 0.8][rng.below(3)])
+    var offsets = [0.0; 3]
+    for edit offset in offsets { offset = [-0.8, 0.8, rng.float() * 1.6 - 0.8][rng.below(3)] }
     var plan = Plan {
       ..any_pace(edit rng, 15),
       noise: 0.1,

@@ -1,5 +1,4 @@
 // What a pan measures.
-import arrays
 import json { Json }
 
 // An exact amount in a sensor's own unit.
@@ -33,9 +32,11 @@ pub fn Sensor.in_tolerances(self, amount: Amount) -> Int { amount.units * 100 / 
 
 // How far apart each sensor's two values are, in hundredths of its tolerance.
 pub fn differences(a: Conditions, b: Conditions) -> [Int; 3] {
-  arrays.map(Sensor.all, sensor => {
-    sensor.in_tolerances(Amount(a.value(sensor)) - b.value(sensor)).abs()
-  })
+  [difference(a, b, :level), difference(a, b, :vacuum), difference(a, b, :concentration)]
+}
+
+fn difference(a: Conditions, b: Conditions, sensor: Sensor) -> Int {
+  sensor.in_tolerances(Amount(a.value(sensor)) - b.value(sensor)).abs()
 }
 
 pub const max_seconds = 24 * 60 * 60

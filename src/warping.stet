@@ -1,6 +1,5 @@
 // Dynamic time warping, which pairs the similar moments of two batches that ran at different
 // speeds.
-import arrays
 import ./sensors { Conditions, Reading, Sensor }
 
 // A point of the batch and a point of the reference, by their positions.
@@ -179,9 +178,12 @@ const haste_cost = 100
 
 // Each sensor's value that's closest to the target's, of those from `a` to `b`.
 fn nearest_between(a: Scaled, b: Scaled, target: Scaled) -> Scaled {
-  arrays.map([0, 1, 2], sensor => {
-    target[sensor].clamp(min(a[sensor], b[sensor]), max(a[sensor], b[sensor]))
-  })
+  var nearest = target
+  for sensor in 0..3 {
+    nearest[sensor] = target[sensor].clamp(min(a[sensor], b[sensor]), max(a[sensor], b[sensor]))
+  }
+
+  nearest
 }
 
 // It's more than any path costs.
