@@ -1,9 +1,5 @@
 # Notes
 
-## Open questions
-- Does a reference that's read from second 0 have a part "before its first reading"? It's taken to, so a pan
-  that idles with odd readings before it starts charging doesn't depart, even if its vacuum pump has failed.
-
 ## Rules that must always hold
 1. An alignment never runs backward in time.
 2. A batch's stage durations add up exactly to its length, and none is negative.

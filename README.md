@@ -92,7 +92,8 @@ The readings can't always settle it, and progress doesn't say when they can't. L
 ## Two simple rules
 
 **What a batch does before the reference's first reading, or after its last, makes no departure.** The match
-says where those parts are, and the clock doesn't.
+says where those parts are, and the clock doesn't. A reference that's read from second 0 also has a part before
+its first reading. So a pan that idles there doesn't depart, and a pump that fails while it idles goes unseen.
 - So a real fault there goes unseen: in a pan that never gets past the reference's first conditions, or that has
   reached its last. A reference that starts late or stops early leaves that much of every boiling unjudged.
 - So does a fault in two sensors that's confined to the reference's first or last five minutes, and reaches that
