@@ -2,7 +2,7 @@
 import server/scenarios { Reply }
 import ./exact_boilings { ask, on_day, usual, with_good_batches }
 import ./refinery { boil, choose_reference, with_server }
-import ./sensors { Reading, Sensor }
+import ./sensors { Conditions, Reading, Sensor }
 import ./synthetic { Fault, Outage, Plan, Wait, zeros }
 import ./watching { begin, fields, of_each }
 
@@ -189,4 +189,68 @@ test "a boiling batch that was quick is ahead, though it reports less often than
 
     expect ask("/batches/quick-0/progress").text_at("stage") == "concentrate"
   })
+}
+
+test "a pan that idles with no vacuum before charging loses that time, and doesn't depart" {
+  with_good_batches(() => {
+    idle = Conditions { level: 0, vacuum: 0, concentration: 66 }
+    plan = Plan {
+      ..usual(),
+      wait: Wait { seconds: 600 },
+      strays: List.filled_by(20, at => Reading { second: 30 * at, conditions: idle }),
+    }
+
+    expect judge("idle", without_last_reading(plan)) == "null"
+    expect ask("/batches/idle/departure").int_at("unjudged_seconds") == 0
+    expect of_each(ask("/batches/idle/stages"), "stages", "lost_seconds")
+      == ["600", "0", "0", "0", "0", "0"]
+  })
+}
+
+// Judges a poor batch that has no silence by the usual boilings.
+fn expect_departure(plan: Plan, expected: Str) {
+  with_good_batches(() => {
+    expect judge("poor", plan, "sensor side stage second until_second value") == expected
+    expect ask("/batches/poor/departure").int_at("unjudged_seconds") == 0
+  })
+}
+
+test "a batch that runs backward along the course departs" {
+  readings = usual().readings()
+  strays = readings
+    .filter(one => 3000 <= one.second <= 4200)
+    .map(one => Reading { ..readings[(7200 - one.second) / 30], second: one.second })
+  expect_departure(Plan { ..usual(), strays }, "level below grow 3840 4200 41.80")
+}
+
+test "two sensors that are out from the start until well into the boiling are judged" {
+  plan = with_fault(with_fault(usual(), :level, 8.0, 0, 900), :vacuum, -8.0, 0, 900)
+  expect_departure(plan, "level above charge 0 900 8.00")
+}
+
+test "one sensor that's out at the start of a slow charge is judged" {
+  slow = Plan { ..usual(), stage_seconds: [1500, 1200, 600, 4800, 900, 300] }
+  expect_departure(
+    with_fault(without_last_reading(slow), :vacuum, -8.0, 0, 600),
+    "vacuum below charge 30 600 13.24",
+  )
+}
+
+test "a brief fault doesn't stop a batch from being on time" {
+  var plan = with_fault(usual(), :vacuum, -6.0, 900, 1020)
+  for sensor in Sensor.all {
+    plan = with_fault(plan, sensor, -0.8 * F64(sensor.tolerance), 1500, 2400)
+  }
+
+  expect_departure(plan, "null")
+}
+
+test "an offset that's no more than noise doesn't hide a small fault" {
+  plan = with_fault(usual().with_offsets([0.1, 0.0, 0.0]), :vacuum, -1.2, 120, 480)
+  expect_departure(plan, "vacuum below charge 120 480 31.20")
+}
+
+test "a pan that reports more often than the reference is judged to its last reading" {
+  plan = with_fault(Plan { ..usual(), interval: 20 }, :concentration, -2.0, 7500, 8400)
+  expect_departure(plan, "concentration below tighten 7500 8380 88.33")
 }

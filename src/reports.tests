@@ -52,6 +52,15 @@ test "a period includes its start and not its end" {
   })
 }
 
+test "a misspelled query name is ignored" {
+  with_server(() => {
+    boil_a_week()
+    expect report("batches").int_at("batches.size") == 4
+    expect report("batches?form=2030-01-01T00:00:00Z").body == report("batches").body
+    expect report("batches?from=2030-01-01T00:00:00Z").json_at("batches") == "[]"
+  })
+}
+
 test "batches are listed newest first, however odd their dates" {
   with_server(() => {
     _ = start_batch("pan-1", "now")
