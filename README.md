@@ -229,7 +229,7 @@ Who may change what:
   does one that's inside the band at its own seconds. Those are tried on random made-up boilings, within the
   limits above.
 - The band's edges, and which departure is the first lasting one, are compared with plain versions on
-  small random histories. The plain version takes the real code's word for which points are let off.
+  small random histories. So is which sensors are blamed at each point, on made-up boilings too.
 - On made-up boilings, stage starts and faults of about half an hour are found to within two minutes.
   So is one sensor that's far off for any ten minutes or more of growing. It hasn't seen a real pan's
   data.

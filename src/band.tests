@@ -1,4 +1,5 @@
 import random
+import ./plain_spots { plain_conditions, plain_spots, plain_tolerances, plain_value }
 import ./synthetic { Outage, Plan, hand_made, random_values }
 import ./warping
 
@@ -50,40 +51,6 @@ test "a member that lingered at a point of the reference gives its average there
   ]
 }
 
-// Each point from `first` to `last`, and then each spot on the steps around them at which a sensor
-// agrees with the target. They come with the position of their point, or of the one before.
-fn plain_spots(
-  own: [Conditions],
-  first: Int,
-  last: Int,
-  target: Conditions,
-) -> List<(Int, Conditions)> {
-  var spots = List.filled_by(last + 1 - first, i => (first + i, own[first + i]))
-  for at in max(first - 1, 0)..min(last + 1, own.size - 1) {
-    for agreeing in Sensor.all {
-      (from, to) = (plain_value(own[at], agreeing), plain_value(own[at + 1], agreeing))
-      value = plain_value(target, agreeing)
-      if not (from < value < to or to < value < from) { continue }
-      spots.push(
-        (
-          at,
-          plain_conditions(sensor => {
-            (start, end) = (plain_value(own[at], sensor), plain_value(own[at + 1], sensor))
-            start
-              + ((end - start).mul_div(
-                (value - from).units.abs(),
-                (to - from).units.abs(),
-                :half_even,
-              ) else panic("it fits"))
-          }),
-        )
-      )
-    }
-  }
-
-  spots
-}
-
 // What a hand-made batch gives at a point of the reference, and whether that's more than an
 // estimate.
 fn plain_given(reference: Boiling, member: Boiling, at: Int) -> (Conditions, Bool) {
@@ -108,10 +75,10 @@ fn plain_given(reference: Boiling, member: Boiling, at: Int) -> (Conditions, Boo
 
   if is_close and not is_shared and there.size > 1 { return (average, true) }
   (first, last) = (matched[0].batch, matched[matched.size - 1].batch)
-  (position, closest) = plain_spots(own, first, last, target)
-      .min_by(spot => warping.distance_between(spot.1, target))
+  closest = plain_spots(own, first, last, target)
+      .min_by(spot => warping.distance_between(spot.conditions(own), target))
     else panic("some point is matched")
-  (closest, min(first, position) > 0 and last < own.size - 1)
+  (closest.conditions(own), min(first, closest.at) > 0 and last < own.size - 1)
 }
 
 // One range of the band, as NOTES.md words it. It shares only the matching with the real code.
@@ -130,19 +97,10 @@ fn plain_range(reference: Boiling, members: [Boiling], at: Int, sensor: Sensor) 
     dropped += 1
   }
 
-  tolerances: [Amount; 3] = [2, 1, 0.5]
   Range {
-    low: values[0] - tolerances[Int(sensor)],
-    high: values[values.size - 1] + tolerances[Int(sensor)],
+    low: values[0] - plain_tolerances[Int(sensor)],
+    high: values[values.size - 1] + plain_tolerances[Int(sensor)],
   }
-}
-
-fn plain_conditions(value: fn(Sensor) -> Amount) -> Conditions {
-  Conditions { level: value(:level), vacuum: value(:vacuum), concentration: value(:concentration) }
-}
-
-fn plain_value(conditions: Conditions, sensor: Sensor) -> Amount {
-  [conditions.level, conditions.vacuum, conditions.concentration][Int(sensor)]
 }
 
 test "a band is what a plain version makes of the same batches" (seed: Int) {

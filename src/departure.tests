@@ -1,9 +1,10 @@
 import random
 import ./alignment { Alignment }
 import ./matching
+import ./plain_judging { plain_verdicts }
+import ./plain_spots { plain_value }
 import ./stages
 import ./synthetic { Fault, Plan, hand_made, odd_profile, random_values, usual_stages }
-import ./warping
 
 // Each stage takes from 80% to 130% of its usual time.
 fn varied(seed: Int) -> Plan {
@@ -159,49 +160,30 @@ test "a point that matches several of the reference's is judged by the widest of
   expect found?.second == 0 and found?.normal == Range { low: 73, high: 87 }
 }
 
-// Every lasting departure, found by trying each stretch of each sensor, on each side. It shares the
-// path with the real code, and which points are let off for being normal somewhere else.
+// Every lasting departure, found by trying each stretch of each sensor, on each side. It shares
+// only the path with the real code.
 fn plain_departures(
   band: Band,
   batch: Boiling,
   until: Int = sensors.max_seconds,
 ) -> List<Departure> {
-  points = batch.profile.points
-  path = warping.best_path(points, band.reference.profile.points.filter(one => one.second <= until))
-  verdicts = judging.verdicts(band, batch.profile, until)
+  verdicts = plain_verdicts(band, batch.profile, until)
   var all = List<Departure>()
   for sensor in Sensor.all {
-    is_let_off =
-      points.map(point => not verdicts.any(one => one.point == point and one.out.has(sensor)))
-    values = points.map(point => {
-      Amount(
-        [point.conditions.level, point.conditions.vacuum, point.conditions.concentration][Int(
-          sensor
-        )]
-      )
-    })
-
-    normals = List.filled_by(points.size, at => {
-      ranges = path.filter(pair => pair.batch == at).map(pair => {
-        there = band.points[pair.reference]
-        [there.level, there.vacuum, there.concentration][Int(sensor)]
-      })
-
-      Range {
-        low: ranges.map(range => range.low).min() else panic("every point is matched"),
-        high: ranges.map(range => range.high).max() else panic("every point is matched"),
-      }
-    })
-
+    values = verdicts.map(one => plain_value(one.point.conditions, sensor))
+    ranges = verdicts.map(one => one.ranges[Int(sensor)])
     for side in Side.all {
-      is_out = List.filled_by(points.size, at => match side {
-        :above => values[at] > normals[at].high and not is_let_off[at]
-        :below => values[at] < normals[at].low and not is_let_off[at]
-      })
+      is_out = List.filled_by(
+        verdicts.size,
+        at => verdicts[at].blamed.has(sensor) and match side {
+          :above => values[at] > ranges[at].high
+          :below => values[at] < ranges[at].low
+        },
+      )
 
-      for from in 0..points.size {
-        for to in from + 2..points.size {
-          (second, until_second) = (points[from].second, points[to].second)
+      for from in 0..verdicts.size {
+        for to in from + 2..verdicts.size {
+          (second, until_second) = (verdicts[from].point.second, verdicts[to].point.second)
           if is_out[from..to + 1].has(false) or until_second - second < 300 { continue }
           all.push(Departure {
             sensor,
@@ -209,7 +191,7 @@ fn plain_departures(
             second,
             until_second,
             value: values[from],
-            normal: normals[from],
+            normal: ranges[from],
           })
         }
       }

@@ -102,7 +102,9 @@ pub fn Plan.readings(self) -> List<Reading> {
     if ([@outage] + @more_outages).any(one => one.from <= second < one.to) { continue }
     values = Sensor.all.map(sensor => {
       noisy = @true_value(sensor, second) + rng.normal() * F64(sensor.tolerance) * @noise
-      Amount.from_float(noisy, :half_even) else panic("it's finite")
+
+      // A sensor stops at the ends of its scale, and the service refuses anything beyond them.
+      Amount.from_float(noisy.clamp(-10.0, 110.0), :half_even) else panic("it's finite")
     })
 
     conditions = Conditions { level: values[0], vacuum: values[1], concentration: values[2] }
