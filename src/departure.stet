@@ -2,7 +2,7 @@
 import json { Json }
 import ./band { Band, Range }
 import ./baseline { Boiling }
-import ./judging
+import ./judging { Verdict }
 import ./sensors { Amount, Second, Sensor }
 
 // A departure lasts if it spans this long. It also needs a few points, or two stray readings on
@@ -45,37 +45,32 @@ pub fn all_lasting(band: Band, batch: Boiling, until: Second) -> List<Departure>
   proved require not band.includes(batch.id)
 
   verdicts = judging.verdicts(band, batch.profile, until)
-  departures = Sensor.all.flat_map(sensor => {
-    samples = verdicts.map(verdict => Sample {
-      second: verdict.point.second,
-      value: verdict.point.conditions.value(sensor),
-      normal: verdict.normal.range(sensor),
-      is_excused: not verdict.out.has(sensor),
-    })
-
-    lasting_runs(sensor, samples)
-  })
-
-  departures.sorted_by(departure => departure.second)
+  Sensor.all.flat_map(sensor => lasting_runs(sensor, verdicts)).sorted_by(one => one.second)
 }
 
-data Sample { second: Int, value: Amount, normal: Range, is_excused: Bool = false }
-
-fn Sample.side(self) -> Side? {
-  if @is_excused { return none }
-  if @value > @normal.high { :above } else if @value < @normal.low { :below } else { none }
-}
-
-fn lasting_runs(sensor: Sensor, samples: [Sample]) -> List<Departure> {
+fn lasting_runs(sensor: Sensor, verdicts: [Verdict]) -> List<Departure> {
   var lasting = List<Departure>()
-  for run in samples.chunks_by(sample => sample.side()) {
-    (first, last) = (run[0], run[run.size - 1])
-    side = first.side() else continue
+  for run in verdicts.chunks_by(verdict => side_blamed(verdict, sensor)) {
+    side = side_blamed(run[0], sensor) else continue
+    (first, last) = (run[0].point, run[run.size - 1].point)
     if run.size >= lasting_points and last.second - first.second >= lasting_seconds {
-      Sample { second, value, normal, .. } = first
-      lasting.push(Departure { sensor, side, second, until_second: last.second, value, normal })
+      lasting.push(Departure {
+        sensor,
+        side,
+        second: first.second,
+        until_second: last.second,
+        value: first.conditions.value(sensor),
+        normal: run[0].ranges.range(sensor),
+      })
     }
   }
 
   lasting
+}
+
+// The side of its range that the sensor is on, if it's to blame.
+fn side_blamed(verdict: Verdict, sensor: Sensor) -> Side? {
+  if not verdict.blamed.has(sensor) { return none }
+  is_high = verdict.point.conditions.value(sensor) > verdict.ranges.range(sensor).high
+  if is_high { :above } else { :below }
 }

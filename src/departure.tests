@@ -1,10 +1,12 @@
 import random
 import ./alignment { Alignment }
+import ./band { BandPoint }
 import ./matching
 import ./plain_judging { plain_verdicts }
 import ./plain_spots { plain_value }
+import ./sensors { Conditions, Reading }
 import ./stages
-import ./synthetic { Fault, Plan, hand_made, odd_profile, random_values, usual_stages }
+import ./synthetic { Fault, Plan, hand_made, odd_profile, random_values, usual_stages, zeros }
 
 // Each stage takes from 80% to 130% of its usual time.
 fn varied(seed: Int) -> Plan {
@@ -92,16 +94,22 @@ test "a brief fault is passed over, and the earlier of two lasting ones is named
 type Offset = Int where -2 <= it <= 2
 type Pace = Int where 1 <= it <= 4
 
-fn samples_of(steps: [(Pace, Offset)]) -> List<Sample> {
-  List.filled_by(steps.size, at => Sample {
-    second: steps[..at + 1].sum(step => step.0 * 50),
-    value: Amount(steps[at].1),
-    normal: Range { low: -1, high: 1 },
-  })
+// The level is blamed if it's out, and the other sensors are normal.
+fn verdict_at(second: Int, level: Int) -> Verdict {
+  ranges = BandPoint(second, _ => Range { low: -1, high: 1 })
+  conditions = Conditions { ..zeros, level: Amount(level) }
+  Verdict { point: Reading { second, conditions }, ranges, blamed: ranges.sensors_out(conditions) }
+}
+
+fn verdicts_of(steps: [(Pace, Offset)]) -> List<Verdict> {
+  List.filled_by(
+    steps.size,
+    at => verdict_at(steps[..at + 1].sum(step => step.0 * 50), steps[at].1),
+  )
 }
 
 fn start_of_run(steps: [(Pace, Offset)]) -> Int? {
-  lasting_runs(:level, samples_of(steps)).first()?.second
+  lasting_runs(:level, verdicts_of(steps)).first()?.second
 }
 
 expect start_of_run([(1, 2), (3, 2), (3, 2)]) == 50
@@ -110,21 +118,19 @@ expect start_of_run([(1, 1), (3, 1), (3, 1), (1, -1), (3, -1), (3, -1)]) is none
 expect start_of_run([(1, 2), (3, -2), (3, 2)]) is none
 
 test "two readings aren't lasting, however far apart" {
-  ends = [0, 5000].map(second => Sample { second, value: 9, normal: Range { low: -1, high: 1 } })
+  ends = [0, 5000].map(second => verdict_at(second, 9))
   expect lasting_runs(:level, ends).is_empty()
 }
 
 test "the run that's found is the first that a search of every stretch finds" (
   steps: List<(Pace, Offset)>,
 ) {
-  samples = samples_of(steps)
+  seconds = verdicts_of(steps).map(verdict => Int(verdict.point.second))
   var starts = List<Int>()
   for from in 0..steps.size {
     for to in from + 2..steps.size {
       is_out = [2, -2].any(out => steps[from..to + 1].all(step => step.1 == out))
-      if is_out and samples[to].second - samples[from].second >= 300 {
-        starts.push(samples[from].second)
-      }
+      if is_out and seconds[to] - seconds[from] >= 300 { starts.push(seconds[from]) }
     }
   }
 
@@ -271,15 +277,13 @@ test "a small fault in a pan whose sensors are right doesn't pass for a change o
 test "a batch that goes through usual conditions in the wrong order departs" {
   usual = Plan { noise: 0.0 }.readings()
   jump = each(-1500, 1500)
-  strays =
-    List.filled_by(20, i => sensors.Reading { ..usual[140 + jump / 30 + i], second: 4200 + 30 * i })
+  strays = List.filled_by(20, i => Reading { ..usual[140 + jump / 30 + i], second: 4200 + 30 * i })
   found = first_lasting(exact_band(), Plan { noise: 0.0, strays }.boiling("b", false))
   expect found?.second == 4200
 }
 
 test "sensors that go dead and stay dead are found, though zeros are like the end" {
-  strays =
-    List.filled_by(181, i => sensors.Reading { second: 3000 + 30 * i, conditions: synthetic.zeros })
+  strays = List.filled_by(181, i => Reading { second: 3000 + 30 * i, conditions: zeros })
   found = first_lasting(exact_band(), Plan { noise: 0.0, strays }.boiling("b", false))
   expect found?.second == 3000
 }
@@ -294,7 +298,7 @@ test "a value that no point of the band allows is never let off" (seed: Int) {
         value = verdict.point.conditions.value(sensor)
         is_beyond = band.points.all(point => value < point.range(sensor).low)
           or band.points.all(point => value > point.range(sensor).high)
-        if is_beyond { expect verdict.out.has(sensor) }
+        if is_beyond { expect verdict.blamed.has(sensor) }
       }
     }
   }
@@ -302,11 +306,11 @@ test "a value that no point of the band allows is never let off" (seed: Int) {
 
 // Its readings are a few seconds to ten minutes apart, so it may have any gaps and silences.
 fn odd_boiling(edit rng: random.Rng, id: Str) -> Boiling {
-  var second = 0, readings = List<sensors.Reading>()
+  var second = 0, readings = List<Reading>()
   longest = [3, 60, 300, 600][rng.below(4)]
   for point in hand_made(id, random_values(edit rng, 30)).profile.points {
     second += 1 + rng.below([30, longest][rng.below(2)])
-    readings.push(sensors.Reading { ..point, second })
+    readings.push(Reading { ..point, second })
   }
 
   Boiling {

@@ -1,101 +1,122 @@
-// Says which of a batch's sensors were out of the band at each of its points. The match alone can't
-// tell. It only has the reference's points to choose from, it spreads a wait over several of them,
-// and a sensor that reads a little off pulls it to where another one looks out.
+// Says which of a batch's sensors are to blame at each of its points. A sensor is *out* if it's
+// outside the band where its point is matched, but that alone isn't enough to *blame* it. The match
+// only has the reference's points to choose from, it spreads a wait over several of them, and a
+// sensor that reads a little off pulls it to where another one looks out.
 import ./band { Band, BandPoint, Range }
 import ./course
 import ./matching
 import ./profiles { Profile }
 import ./sensors { Amount, Conditions, Reading, Second, Sensor }
 
-// `normal` spans the band at the points of the reference that this one is matched with.
-pub data Verdict { point: Reading, normal: BandPoint, out: List<Sensor> }
-
-// It's matched with the band's course from position `first` to `last`.
-data Matched { verdict: Verdict, first: Int, last: Int }
+// `ranges` spans the band at the points of the reference that this one is matched with.
+pub data Verdict { point: Reading, ranges: BandPoint, blamed: List<Sensor> }
 
 // Judges the batch by its match with the reference as far as second `until`. It leaves out the
 // points that come before the reference's first reading, or after its last.
 pub fn verdicts(band: Band, batch: Profile, until: Second) -> List<Verdict> {
-  var all = by_match(band, batch, until)
-  places = places_on_course(band.course, all)
+  matched = by_match(band, batch, until)
+  places = places_on_course(band.course, matched)
   middle = band.course.map(point => point.middle())
   is_on_time = inside_on_time(band, middle, batch.points)
-  for at, place in places {
-    is_normal = place is not none or is_on_time[at]
-    all[at].verdict.out = if is_normal { [] } else { still_out(band, middle, all[at]) }
-  }
+  all = List.filled_by(matched.size, at => {
+    is_normal = places[at] is not none or is_on_time[at]
+    blamed = if is_normal { [] } else { to_blame(band, middle, matched[at]) }
+    Judged { matched: matched[at], place: places[at], blamed }
+  })
 
-  from = count_beyond(band, all, places, 0)
-  to = all.size - count_beyond(band, all.reversed(), places.reversed(), band.course.size - 1)
-  all[from..max(from, to)].map(one => one.verdict)
+  from = count_beyond(band, all, 0)
+  to = all.size - count_beyond(band, all.reversed(), band.course.size - 1)
+  all[from..max(from, to)].map(one => Verdict {
+    point: one.matched.point,
+    ranges: one.matched.ranges,
+    blamed: one.blamed,
+  })
 }
+
+// The point is matched with the band's course from position `first` to `last`.
+data Matched { point: Reading, ranges: BandPoint, first: Int, last: Int }
+
+// `place` is the position on the course at which the point is normal, if there is one.
+data Judged { matched: Matched, place: Int?, blamed: List<Sensor> }
 
 fn by_match(band: Band, batch: Profile, until: Second) -> List<Matched> {
   path = matching.pairs(batch, band.reference.profile, until)
   path.chunks_by(pair => pair.batch).map(pairs => {
-    point = batch.points[pairs[0].batch]
-    there = band.points[pairs[0].reference..pairs[pairs.size - 1].reference + 1]
+    (from, to) = (pairs[0].reference, pairs[pairs.size - 1].reference)
+    there = band.points[from..to + 1]
 
     // Where a batch hurried, one of its points stands for several of the reference's.
-    normal = BandPoint(there[0].reference_second, sensor => Range {
+    ranges = BandPoint(there[0].reference_second, sensor => Range {
       low: there.map(one => one.range(sensor).low).min() else panic("it's matched"),
       high: there.map(one => one.range(sensor).high).max() else panic("it's matched"),
     })
 
-    (first, last) = band.on_course(pairs[0].reference, pairs[pairs.size - 1].reference)
-    Matched {
-      verdict: Verdict { point, normal, out: normal.sensors_out(point.conditions) },
-      first,
-      last,
-    }
+    (first, last) = band.on_course(from, to)
+    Matched { point: batch.points[pairs[0].batch], ranges, first, last }
   })
 }
 
-// Where on the band's course each point is normal, if it is anywhere. A point that's inside the
-// band where it's matched has that place. Each of the others may be anywhere between the two such
-// places around it, so long as they stay in order.
-fn places_on_course(band: [BandPoint], all: [Matched]) -> List<Int?> {
+// A point that's inside the band where it's matched, at this position on the course.
+data Anchor { conditions: Conditions, place: Int }
+
+// Where on the course each point is normal, if it is anywhere. An anchor has its own place, and the
+// other points have to find one between the anchors around them.
+fn places_on_course(course: [BandPoint], all: [Matched]) -> List<Int?> {
   margin = margin_of(all)
-  conditions = all.map(one => one.verdict.point.conditions)
-  inside = List.filled_by(all.size, at => {
-    Matched { first, last, .. } = all[at]
-    band[first..last + 1].find_where(there => there.holds(conditions[at])).map(i => first + i)
-  })
-
-  var places = copy inside, from = 0
-  for at, here in conditions {
-    if inside[at] is not none { continue }
-
-    // The points around it could be wherever they stay inside the band.
-    if at > 0 and inside[at - 1] is some(place) {
-      from = band[..place].find_last_where(there => not there.holds(conditions[at - 1])) else 0
-    }
-
-    var to = band.size - 1
-    next = inside[at..].find_where(place => place is not none).map(i => at + i)
-    if next is some(later) and inside[later] is some(place) {
-      to = band[place..].find_where(there => not there.holds(conditions[later])).map(i => place + i)
-        else to
-    }
-
-    for step in from..to {
-      if is_on_step(here, band[step], band[step + 1], margin) {
-        (places[at], from) = (step, step)
-        break
-      }
-    }
-
-    // A batch that waits is as normal as it was when it stopped, and as it is when it goes on.
-    for other in [inside[..at].find_last_where(place => place is not none), next] {
-      if places[at] is none
-          and other is some(i)
-          and sensors.differences(here, conditions[i]).all(one => one <= least_margin) {
-        places[at] = inside[i]
-      }
+  anchors = all.map(one => as_anchor(course, one))
+  var places = List<Int?>()
+  for run in anchors.chunks_by(anchor => anchor is none) {
+    (from, to) = (places.size, places.size + run.size)
+    if run[0] is none {
+      (before, after) = (anchors.get(from - 1) else none, anchors.get(to) else none)
+      places.append(places_between(course, all[from..to], before, after, margin))
+    } else {
+      places.append(run.map(anchor => anchor?.place))
     }
   }
 
   places
+}
+
+fn as_anchor(course: [BandPoint], matched: Matched) -> Anchor? {
+  Matched { point, first, last, .. } = matched
+  into = try course[first..last + 1].find_where(there => there.holds(point.conditions))
+  Anchor { conditions: point.conditions, place: first + into }
+}
+
+// Each point of the run takes the first step that it's on, so long as they stay in order. One
+// that's on none may still be waiting at an anchor.
+fn places_between(
+  course: [BandPoint],
+  run: [Matched],
+  before: Anchor?,
+  after: Anchor?,
+  margin: Int,
+) -> List<Int?> {
+  var from = before?.last_out_before(course) else 0
+  to = after?.first_out_after(course) else course.size - 1
+  run.map(one => {
+    here = one.point.conditions
+    step = first_step_with(here, course, from, to, margin)
+    from = step else from
+    step else place_of_wait(here, before) else place_of_wait(here, after)
+  })
+}
+
+// An anchor could be wherever it stays inside the band, so these two bound the points beside it.
+fn Anchor.last_out_before(self, course: [BandPoint]) -> Int? {
+  course[..@place].find_last_where(there => not there.holds(@conditions))
+}
+
+fn Anchor.first_out_after(self, course: [BandPoint]) -> Int? {
+  @place + try course[@place..].find_where(there => not there.holds(@conditions))
+}
+
+// A batch that waits is as normal as it was when it stopped, and as it is when it goes on.
+fn place_of_wait(conditions: Conditions, neighbor: Anchor?) -> Int? {
+  anchor = try neighbor
+  is_waiting = sensors.differences(conditions, anchor.conditions).all(one => one <= least_margin)
+  if is_waiting { anchor.place } else { none }
 }
 
 // It allows for rounding, and for a corner between two points. It's in hundredths of a tolerance.
@@ -108,21 +129,40 @@ const noise = 10
 // as this batch's sensors seem to be off, up to a tolerance. If every batch had all of that, a
 // small fault in one whose sensors are right would pass for a change of speed.
 fn margin_of(all: [Matched]) -> Int {
-  var offsets = List<Int>()
-  for Matched { verdict, .. } in all {
-    if not verdict.out.is_empty() { continue }
-    room = Sensor.all.map(sensor => {
-      (range, value) =
-        (verdict.normal.range(sensor), Amount(verdict.point.conditions.value(sensor)))
-      sensor.in_tolerances(min(value - range.low, range.high - value))
-    })
-
-    offsets.push(max(100 - (room.min() else panic("there are sensors")), 0))
-  }
+  offsets = all.filter_map(one => offset_of(one)).sorted()
 
   // The match makes up for much of an offset, so more is there than shows.
-  shown = offsets.sorted().get(offsets.size / 2) else return least_margin
+  shown = offsets.get(offsets.size / 2) else return least_margin
   min(least_margin + 4 * max(shown - noise, 0), 100)
+}
+
+// How far the point's worst sensor is from the good batches' values, which lie a tolerance inside
+// the band's edges. A point that has a sensor out says nothing about the pan's usual offset.
+fn offset_of(matched: Matched) -> Int? {
+  Matched { point, ranges, .. } = matched
+  if not ranges.holds(point.conditions) { return none }
+  var offset = 0
+  for sensor in Sensor.all {
+    (range, value) = (ranges.range(sensor), Amount(point.conditions.value(sensor)))
+    offset = max(offset, 100 - sensor.in_tolerances(min(value - range.low, range.high - value)))
+  }
+
+  offset
+}
+
+// A step runs from its own position on the course to the next.
+fn first_step_with(
+  conditions: Conditions,
+  course: [BandPoint],
+  from: Int,
+  to: Int,
+  margin: Int,
+) -> Int? {
+  for step in from..to {
+    if is_on_step(conditions, course[step], course[step + 1], margin) { return step }
+  }
+
+  none
 }
 
 // Whether some spot between two points has every sensor within the margin of the good batches.
@@ -133,13 +173,21 @@ fn is_on_step(conditions: Conditions, from: BandPoint, to: BandPoint, margin: In
     if value < min(a.low, b.low) or value > max(a.high, b.high) { return false }
   }
 
-  // These are shares of the way along the step.
+  // Each edge of each range may rule out the start of the step or its end. What's left runs from
+  // `earliest` to `latest`, which are shares of the way along it.
   var earliest = 0.0, latest = 1.0
   for sensor in Sensor.all {
     (a, b, value) = (from.range(sensor), to.range(sensor), Amount(conditions.value(sensor)))
-    unused = Amount.units(sensor.tolerance.units * (100 - margin) / 100)
-    for rooms in [(value - a.low, value - b.low), (a.high - value, b.high - value)] {
-      (start, end) = (rooms.0 - unused, rooms.1 - unused)
+
+    // An edge is a whole tolerance from the good batches' values, and the margin is only part of
+    // that. So the value has to stay this far inside it.
+    inset = Amount.units(sensor.tolerance.units * (100 - margin) / 100)
+
+    // A clearance is how much further inside an edge the value is than it has to be. It changes
+    // evenly along the step, and rules out the part where it's negative.
+    low_clearance = (value - a.low - inset, value - b.low - inset)
+    high_clearance = (a.high - value - inset, b.high - value - inset)
+    for (start, end) in [low_clearance, high_clearance] {
       if start < 0 and end < 0 { return false }
       if start < 0 { earliest = max(earliest, F64(start) / F64(start - end)) }
       if end < 0 { latest = min(latest, F64(start) / F64(start - end)) }
@@ -166,13 +214,14 @@ fn inside_on_time(band: Band, middle: [Reading], points: [Reading]) -> List<Bool
   is_inside
 }
 
-// The sensors to blame for a point that has no place on the course.
-fn still_out(band: Band, middle: [Reading], matched: Matched) -> List<Sensor> {
-  Verdict { point, out, .. } = matched.verdict
+// The sensors to blame for a point that isn't normal.
+fn to_blame(band: Band, middle: [Reading], matched: Matched) -> List<Sensor> {
+  Matched { point, ranges, first, last } = matched
+  out = ranges.sensors_out(point.conditions)
   if out.size < 2 { return out }
 
   // One sensor may be at fault, and another only be out for having been read between two points.
-  spot = course.nearest(middle, matched.first, matched.last, point.conditions, distance_of_best_two)
+  spot = course.nearest(middle, first, last, point.conditions, distance_of_best_two)
   out.filter(sensor => band.at(spot).sensors_out(point.conditions).has(sensor))
 }
 
@@ -181,26 +230,32 @@ fn distance_of_best_two(a: Conditions, b: Conditions) -> Int {
   differences.sum() - (differences.max() else panic("there are sensors"))
 }
 
+// How many of these points, which run inward from one end of the batch, are beyond the position
+// `end` of the course.
+fn count_beyond(band: Band, inward: [Judged], end: Int) -> Int {
+  count = max(count_piled_up(inward, end), count_unplaceable(band.course, inward, end))
+
+  // A pan that reports more often than the reference always has a few points at the end.
+  innermost = inward.get(count) else inward[inward.size - 1]
+  seconds = (innermost.matched.point.second - inward[0].matched.point.second).abs()
+  if seconds < band.reference.profile.usual_gap() { 0 } else { count }
+}
+
+// The match piles up the points that are beyond the end, together with the one that belongs there.
+fn count_piled_up(inward: [Judged], end: Int) -> Int {
+  piled =
+    inward.find_where(one => not (one.matched.first <= end <= one.matched.last)) else inward.size
+  max(piled - 1, 0)
+}
+
 // A batch that's read seldom may be last seen this far from the end of the course.
 const end_seconds = 300
 
-// How many of these points, which run inward from one end of the batch, are beyond the position
-// `end` of the course.
-fn count_beyond(band: Band, all: [Matched], places: [Int?], end: Int) -> Int {
-  // The match piles them up there, with the one that belongs.
-  piled = all.find_where(one => not (one.first <= end <= one.last)) else all.size
-  var count = max(piled - 1, 0)
-
-  // But it can't place a point that has two sensors out, and may put those further in.
-  unplaced = places.find_where(place => place is not none) else all.size
-  inner = min(unplaced, all.size - 1)
-  from_end = band.course[places[inner] else all[inner].first].reference_second
-    - band.course[end].reference_second
-  if from_end.abs() <= end_seconds and all[..unplaced].any(one => one.verdict.out.size > 1) {
-    count = max(count, unplaced)
-  }
-
-  // A pan that reports more often than the reference always has a few points at the end.
-  seconds = all[min(count, all.size - 1)].verdict.point.second - all[0].verdict.point.second
-  if seconds.abs() < band.reference.profile.usual_gap() { 0 } else { count }
+// The match can't place a point that has two sensors to blame, and may put it further in. So the
+// points outside the first one that has a place are beyond the end too, if that one is near it.
+fn count_unplaceable(course: [BandPoint], inward: [Judged], end: Int) -> Int {
+  count = inward.find_where(one => one.place is not none) else inward.size
+  place = inward.get(count)?.place else inward[inward.size - 1].matched.first
+  is_near_end = (course[place].reference_second - course[end].reference_second).abs() <= end_seconds
+  if is_near_end and inward[..count].any(one => one.blamed.size > 1) { count } else { 0 }
 }

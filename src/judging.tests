@@ -5,8 +5,8 @@ import ./synthetic { Fault, Plan, Wait, any_pace, hand_made, random_values, zero
 fn expect_plain_verdicts(band: Band, batch: Profile, until: Second) {
   found = verdicts(band, batch, until).map(verdict => PlainVerdict {
     point: verdict.point,
-    ranges: Sensor.all.map(sensor => verdict.normal.range(sensor)),
-    blamed: verdict.out,
+    ranges: Sensor.all.map(sensor => verdict.ranges.range(sensor)),
+    blamed: verdict.blamed,
   })
 
   expect found == plain_verdicts(band, batch, until)
