@@ -3,6 +3,7 @@ import error
 import json { Json }
 import ./baseline { Boiling }
 import ./course { Spot }
+import ./profiles { Profile }
 import ./sensors { Amount, Conditions, Reading, Sensor }
 import ./stretching { Given }
 import ./warping
@@ -60,7 +61,7 @@ pub fn BandPoint.middle(self) -> Reading {
 }
 
 // It has one point for each of the reference's. Its course has those, and more in the reference's
-// gaps.
+// lapses.
 pub type Band {
   pub readonly reference: Boiling,
   pub readonly members: List<Text>,
@@ -104,7 +105,7 @@ pub fn Band.new(reference: Boiling, members: [Boiling]) -> Band {
   Band {
     reference,
     members: members.map(member => member.id),
-    course: fill_gaps(points, reference.profile.usual_gap(), members, histories),
+    course: course_through(points, reference.profile, members, histories),
     points,
   }
 }
@@ -120,34 +121,31 @@ fn values_to_use(given: [Given], target: Conditions) -> List<Conditions> {
   [all.min_by(one => warping.distance_between(one, target)) else panic("some were given")]
 }
 
-// A gap of five minutes then has a point for every 30 seconds.
+// A lapse of five minutes then has a point for every 30 seconds.
 const max_parts = 10
 
-// Adds points where the reference missed readings, since the boiling may turn a corner there.
-// They're made of what the members read on their way from one side of the gap to the other.
-fn fill_gaps(
+// The band's points, with more in the reference's lapses, since the boiling may turn a corner
+// there. Those are made of what the members read on their way from one side of the lapse to the
+// other.
+fn course_through(
   points: [BandPoint],
-  usual_gap: Int,
+  reference: Profile,
   members: [Boiling],
   histories: [List<Given?>],
 ) -> List<BandPoint> {
+  (usual_gap, lapse_threshold) = (reference.usual_gap(), reference.lapse_threshold(reference))
   var filled: List<BandPoint> = [points[0]]
   for at in 1..points.size {
-    (from, to) = (points[at - 1].reference_second, points[at].reference_second)
-    parts = min((to - from) / usual_gap, max_parts)
-    for part in 1..parts {
-      var seen = List<Conditions>()
-      for i, member in members {
-        (start, end) = (histories[i][at - 1] else continue, histories[i][at] else continue)
-        if start.is_estimate or end.is_estimate { continue }
-        second = start.moment.second + (end.moment.second - start.moment.second) * part / parts
-        spot = course.at_second(member.profile.points, second) else panic("it's between two points")
-        seen.push(spot.reading(member.profile.points).conditions)
+    from = points[at - 1].reference_second
+    gap = points[at].reference_second - from
+    if gap > lapse_threshold {
+      parts = min(gap / usual_gap, max_parts)
+      for part in 1..parts {
+        seen = seen_on_the_way(members, histories, Spot { at: at - 1, part, parts })
+        if seen.size < min_values { break }
+        second = from + gap * part / parts
+        filled.push(BandPoint(second, sensor => normal_range(seen, sensor, members.size)))
       }
-
-      if seen.size < min_values { break }
-      reference_second = from + (to - from) * part / parts
-      filled.push(BandPoint(reference_second, sensor => normal_range(seen, sensor, members.size)))
     }
 
     filled.push(points[at])
@@ -156,9 +154,24 @@ fn fill_gaps(
   filled
 }
 
+// The members' conditions at a spot between two points of the reference. One that has no more than
+// an estimate at either point is left out.
+fn seen_on_the_way(members: [Boiling], histories: [List<Given?>], way: Spot) -> List<Conditions> {
+  var seen = List<Conditions>()
+  for i, member in members {
+    (start, end) = (histories[i][way.at] else continue, histories[i][way.at + 1] else continue)
+    if start.is_estimate or end.is_estimate { continue }
+    second = start.moment.second + (end.moment.second - start.moment.second) * way.part / way.parts
+    spot = course.at_second(member.profile.points, second) else panic("it's between two points")
+    seen.push(spot.reading(member.profile.points).conditions)
+  }
+
+  seen
+}
+
 // The highest and lowest twentieth are left out, and always at least one of each, so that a glitch
 // in one good batch doesn't make that glitch normal. That's a twentieth of all the members, or a
-// gap in one could let another's glitch in.
+// lapse in one could let another's glitch in.
 fn normal_range(seen: [Conditions], sensor: Sensor, members: Int) -> Range {
   values = seen.map(conditions => Amount(conditions.value(sensor))).sorted()
   left_out = min(members.ceil_div(20), (values.size - 1) / 2)
@@ -168,7 +181,7 @@ fn normal_range(seen: [Conditions], sensor: Sensor, members: Int) -> Range {
   }
 }
 
-// The positions on the course of the band's points `first` to `last`, and of any gap beside them.
+// The positions on the course of the band's points `first` to `last`, and of any lapse beside them.
 pub fn Band.on_course(self, first: Int, last: Int) -> (Int, Int) {
   before = if first > 0 { @points[first - 1].reference_second } else { -1 }
   after = @points.get(last + 1)?.reference_second else Int.max_value()

@@ -67,7 +67,7 @@ fn plain_given(reference: Boiling, member: Boiling, at: Int) -> (Conditions, Boo
     (plain_value(average, sensor) - plain_value(target, sensor)).abs() <= sensor.tolerance
   })
 
-  // A history of one point has a gap after it, and a reference like that is all gaps. Such a
+  // A history of one point has a lapse after it, and a reference like that is all lapses. Such a
   // batch's point only matches its own place.
   if own.size == 1 and there.size > 1 {
     return (own[0], is_close and warping.best_places(member.profile.points, there) == [at])

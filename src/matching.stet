@@ -1,6 +1,6 @@
 // Pairs a batch's points with the reference's, passing over the times when the batch was silent.
 // Otherwise the readings on either side of a silence would be stretched across it, as if the pan
-// had stood still and then jumped. The band passes over shorter gaps in the same way.
+// had stood still and then jumped. The band passes over every lapse in the same way.
 import ./profiles { Profile }
 import ./sensors { Reading, Second, max_seconds }
 import ./warping { Pair }
@@ -19,7 +19,7 @@ pub fn pairs(batch: Profile, reference: Profile, until: Second = max_seconds) ->
   claim goes_forward(result)
 
   size = reference.points.find_where(point => point.second > until) else reference.points.size
-  pairs_around_gaps(batch, reference.points[..size], reference.allowed_gap())
+  pairs_in_segments(batch, reference.points[..size], reference.silence_threshold())
 }
 
 spec fn goes_forward(path: [Pair]) -> Bool {
@@ -30,9 +30,9 @@ spec fn comes_no_later(a: Pair, b: Pair) -> Bool {
   a.batch <= b.batch and a.reference <= b.reference
 }
 
-// Pairs the points on each side of a gap of over `allowed` seconds with their own part of the
-// reference.
-pub fn pairs_around_gaps(batch: Profile, reference: [Reading], allowed: Int) -> List<Pair> {
+// Cuts the batch at each gap of over `threshold` seconds, and pairs the points between two cuts
+// with their own part of the reference.
+pub fn pairs_in_segments(batch: Profile, reference: [Reading], threshold: Int) -> List<Pair> {
   require not reference.is_empty()
   claim every pair in result {
     0 <= pair.batch < batch.points.size and 0 <= pair.reference < reference.size
@@ -41,7 +41,7 @@ pub fn pairs_around_gaps(batch: Profile, reference: [Reading], allowed: Int) -> 
   claim goes_forward(result)
 
   var all = List<Pair>()
-  found = sides(batch, reference, allowed)
+  found = sides(batch, reference, threshold)
   for at, Side { first, last } in found {
     invariant if at == 0 {
       all.is_empty()
@@ -68,23 +68,23 @@ pub fn pairs_around_gaps(batch: Profile, reference: [Reading], allowed: Int) -> 
 pub fn reached(batch: Profile, reference: Profile) -> Second {
   claim reference.points[0].second <= result <= reference.seconds
 
-  kept = sides(batch, reference.points, reference.allowed_gap())
+  kept = sides(batch, reference.points, reference.silence_threshold())
     .flat_map(side => copy reference.points[side.first.reference..side.last.reference + 1])
   kept[warping.best_end(batch.points, kept)].second
 }
 
-// A run of the batch's points between two gaps, and the part of the reference that it covers.
+// A run of the batch's points between two cuts, and the part of the reference that it covers.
 data Side { first: Pair, last: Pair }
 
-fn sides(batch: Profile, reference: [Reading], allowed: Int) -> List<Side> {
+fn sides(batch: Profile, reference: [Reading], threshold: Int) -> List<Side> {
   claim result.size > 0
   claim every at in 1..result.size { comes_no_later(result[at - 1].last, result[at].first) }
 
   points = batch.points
-  is_gap = profiles.gaps(points, batch.seconds).map(gap => gap > allowed)
+  is_cut = profiles.gaps(points, batch.seconds).map(gap => gap > threshold)
   end = Pair { batch: points.size - 1, reference: reference.size - 1 }
   var first = Pair { batch: 0, reference: 0 }
-  if not is_gap.has(true) { return [Side { first, last: end }] }
+  if not is_cut.has(true) { return [Side { first, last: end }] }
 
   places = warping.best_places(points, reference)
   var all = List<Side>(), from = 0, last = first
@@ -94,12 +94,12 @@ fn sides(batch: Profile, reference: [Reading], allowed: Int) -> List<Side> {
       last.batch == from - 1 and last.reference <= places[from - 1]
     }
 
-    if to < points.size and not is_gap[to] { continue }
+    if to < points.size and not is_cut[to] { continue }
     (run, placed) = (points[from..to], places[from..to])
-    if is_gap[from] {
+    if is_cut[from] {
       next = Pair { batch: from, reference: place_of_edge(run, placed, reference, 0) }
 
-      // A gap that holds none of the reference's points doesn't part anything.
+      // A cut that holds none of the reference's points doesn't part anything.
       if from == 0 {
         first = next
       } else if next.reference > last.reference + 1 {
@@ -112,14 +112,14 @@ fn sides(batch: Profile, reference: [Reading], allowed: Int) -> List<Side> {
     from = to
   }
 
-  all.push(Side { first, last: if is_gap[points.size] { last } else { end } })
+  all.push(Side { first, last: if is_cut[points.size] { last } else { end } })
   all
 }
 
 // A point that seems to have moved at over this many times the reference's speed is a stray.
 const max_speed = 3
 
-// Where the point at one edge of a side belongs. The gap leaves it free to match wherever it likes,
+// Where the point at one edge of a side belongs. The cut leaves it free to match wherever it likes,
 // so it only keeps its own place if a point further in bears that out.
 fn place_of_edge(side: [Reading], places: [Int], reference: [Reading], edge: Int) -> Int {
   claim if places.is_sorted() { places[0] <= result <= places[places.size - 1] }

@@ -39,6 +39,15 @@ test "a silence is over five minutes, at either end or in the middle" {
   expect has_silence([0], gap) == (gap == 301)
 }
 
+fn read_every(seconds: Int) -> Profile {
+  Profile { seconds: 2 * seconds, points: [0, 1, 2].map(at => reading(at * seconds, 0)) }
+}
+
+test "a lapse is twice the batch's usual gap, or 90 seconds and twice the reference's" {
+  (own, reference, shortest) = each((30, 30, 60), (10, 60, 20), (60, 10, 90), (600, 120, 240))
+  expect read_every(own).lapse_threshold(read_every(reference)) == shortest - 1
+}
+
 test "a pan that reports seldom is silent after three times its usual gap" {
   expect not has_silence([0, 600, 1200, 3000], 3000)
   expect has_silence([0, 600, 1200, 3001], 3001)

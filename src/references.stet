@@ -54,7 +54,7 @@ pub fn not_passed() -> error.Error {
 pub fn require_no_silence(reference: Profile) {
   if reference.has_silence() {
     fail error.conflict(
-      "The reference can't go over {reference.allowed_gap()} seconds without a reading.",
+      "The reference can't go over {reference.silence_threshold()} seconds without a reading.",
       code: "reference_has_silence",
     )
   }
