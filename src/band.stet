@@ -3,10 +3,10 @@ import error
 import json { Json }
 import ./baseline { Boiling }
 import ./course { Spot }
+import ./likeness
 import ./profiles { Profile }
 import ./sensors { Amount, Conditions, Reading, Sensor }
 import ./stretching { Given }
-import ./warping
 
 // With fewer batches than this, a band says little about what's normal.
 pub const min_members = 5
@@ -118,7 +118,7 @@ fn values_to_use(given: [Given], target: Conditions) -> List<Conditions> {
   read = given.filter(one => not one.is_estimate).map(one => one.moment.conditions)
   if read.size >= min_values { return read }
   all = given.map(one => one.moment.conditions)
-  [all.min_by(one => warping.distance_between(one, target)) else panic("some were given")]
+  [all.min_by(one => likeness.distance_between(one, target)) else panic("some were given")]
 }
 
 // A lapse of five minutes then has a point for every 30 seconds.

@@ -1,4 +1,5 @@
 import random
+import ./placing
 import ./plain_spots { plain_conditions, plain_spots, plain_tolerances, plain_value }
 import ./synthetic { Outage, Plan, hand_made, random_values }
 import ./warping
@@ -70,13 +71,13 @@ fn plain_given(reference: Boiling, member: Boiling, at: Int) -> (Conditions, Boo
   // A history of one point has a lapse after it, and a reference like that is all lapses. Such a
   // batch's point only matches its own place.
   if own.size == 1 and there.size > 1 {
-    return (own[0], is_close and warping.best_places(member.profile.points, there) == [at])
+    return (own[0], is_close and placing.best_places(member.profile.points, there) == [at])
   }
 
   if is_close and not is_shared and there.size > 1 { return (average, true) }
   (first, last) = (matched[0].batch, matched[matched.size - 1].batch)
   closest = plain_spots(own, first, last, target)
-      .min_by(spot => warping.distance_between(spot.conditions(own), target))
+      .min_by(spot => likeness.distance_between(spot.conditions(own), target))
     else panic("some point is matched")
   (closest.conditions(own), min(first, closest.at) > 0 and last < own.size - 1)
 }
@@ -87,7 +88,8 @@ fn plain_range(reference: Boiling, members: [Boiling], at: Int, sensor: Sensor) 
   var values = given.filter(one => one.1).map(one => plain_value(one.0, sensor)).sorted()
   if values.size < 3 {
     target = reference.profile.points[at].conditions
-    closest = given.min_by(one => warping.distance_between(one.0, target)) else panic("it has some")
+    closest =
+      given.min_by(one => likeness.distance_between(one.0, target)) else panic("it has some")
     values = [plain_value(closest.0, sensor)]
   }
 

@@ -4,6 +4,7 @@
 // sensor that reads a little off pulls it to where another one looks out.
 import ./band { Band, BandPoint, Range }
 import ./course
+import ./likeness
 import ./matching
 import ./profiles { Profile }
 import ./sensors { Amount, Conditions, Reading, Second, Sensor }
@@ -115,8 +116,7 @@ fn Anchor.first_out_after(self, course: [BandPoint]) -> Int? {
 // A batch that waits is as normal as it was when it stopped, and as it is when it goes on.
 fn place_of_wait(conditions: Conditions, neighbor: Anchor?) -> Int? {
   anchor = try neighbor
-  is_waiting = sensors.differences(conditions, anchor.conditions).all(one => one <= least_margin)
-  if is_waiting { anchor.place } else { none }
+  if likeness.are_within(conditions, anchor.conditions, least_margin) { anchor.place } else { none }
 }
 
 // It allows for rounding, and for a corner between two points. It's in hundredths of a tolerance.
@@ -221,13 +221,8 @@ fn to_blame(band: Band, middle: [Reading], matched: Matched) -> List<Sensor> {
   if out.size < 2 { return out }
 
   // One sensor may be at fault, and another only be out for having been read between two points.
-  spot = course.nearest(middle, first, last, point.conditions, distance_of_best_two)
+  spot = course.nearest(middle, first, last, point.conditions, likeness.distance_of_best_two)
   out.filter(sensor => band.at(spot).sensors_out(point.conditions).has(sensor))
-}
-
-fn distance_of_best_two(a: Conditions, b: Conditions) -> Int {
-  differences = sensors.differences(a, b)
-  differences.sum() - (differences.max() else panic("there are sensors"))
 }
 
 // How many of these points, which run inward from one end of the batch, are beyond the position

@@ -1,6 +1,8 @@
 // Pairs a batch's points with the reference's, passing over the times when the batch was silent.
 // Otherwise the readings on either side of a silence would be stretched across it, as if the pan
 // had stood still and then jumped. The band passes over every lapse in the same way.
+import ./open_end
+import ./placing
 import ./profiles { Profile }
 import ./sensors { Reading, Second, max_seconds }
 import ./warping { Pair }
@@ -70,7 +72,7 @@ pub fn reached(batch: Profile, reference: Profile) -> Second {
 
   kept = sides(batch, reference.points, reference.silence_threshold())
     .flat_map(side => copy reference.points[side.first.reference..side.last.reference + 1])
-  kept[warping.best_end(batch.points, kept)].second
+  kept[open_end.best_end(batch.points, kept)].second
 }
 
 // A run of the batch's points between two cuts, and the part of the reference that it covers.
@@ -86,7 +88,7 @@ fn sides(batch: Profile, reference: [Reading], threshold: Int) -> List<Side> {
   var first = Pair { batch: 0, reference: 0 }
   if not is_cut.has(true) { return [Side { first, last: end }] }
 
-  places = warping.best_places(points, reference)
+  places = placing.best_places(points, reference)
   var all = List<Side>(), from = 0, last = first
   for to in 1..points.size + 1 {
     invariant if all.last() is some(side) { from > 0 and comes_no_later(side.last, first) }

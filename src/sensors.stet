@@ -30,15 +30,6 @@ pub fn Conditions.value(self, sensor: Sensor) -> Value {
 // In hundredths of the sensor's tolerance, which makes the sensors comparable.
 pub fn Sensor.in_tolerances(self, amount: Amount) -> Int { amount.units * 100 / @tolerance.units }
 
-// How far apart each sensor's two values are, in hundredths of its tolerance.
-pub fn differences(a: Conditions, b: Conditions) -> [Int; 3] {
-  [difference(a, b, :level), difference(a, b, :vacuum), difference(a, b, :concentration)]
-}
-
-fn difference(a: Conditions, b: Conditions, sensor: Sensor) -> Int {
-  sensor.in_tolerances(Amount(a.value(sensor)) - b.value(sensor)).abs()
-}
-
 pub const max_seconds = 24 * 60 * 60
 
 // A time within a batch, counted from its start.

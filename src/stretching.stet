@@ -1,5 +1,6 @@
 // Stretches a passed batch onto the reference, to find what it gives the band at each point.
 import ./course
+import ./likeness
 import ./matching
 import ./profiles { Profile }
 import ./sensors { Conditions, Reading }
@@ -80,7 +81,7 @@ fn counterparts_of(path: [Pair], batch_size: Size, reference_size: Size) -> List
 // The moment that's most like the target, around the lapse before the point `next`.
 fn estimate_in_lapse(points: [Reading], next: Int, target: Conditions) -> Given {
   (first, last) = (max(next - 1, 0), min(next, points.size - 1))
-  spot = course.nearest(points, first, last, target, warping.distance_between)
+  spot = course.nearest(points, first, last, target, likeness.distance_between)
   Given { moment: spot.reading(points), is_estimate: true }
 }
 
@@ -89,7 +90,7 @@ fn average_if_like(points: [Reading], is_edge: [Bool], span: Span, target: Condi
   Span { first, last, is_shared } = span
   if is_shared { return none }
   average = profiles.average(points[first..last + 1])
-  if sensors.differences(average.conditions, target).any(one => one > 100) { return none }
+  if not likeness.are_within(average.conditions, target, 100) { return none }
   Given { moment: average, is_estimate: is_edge[first..last + 1].has(true) }
 }
 
@@ -104,7 +105,7 @@ fn closest_around(
   Span { first, last, .. } = span
   from = points.partition_point(point => point.second < points[first].second - reach)
   to = points.partition_point(point => point.second <= points[last].second + reach)
-  spot = course.nearest(points, from, to - 1, target, warping.distance_between)
+  spot = course.nearest(points, from, to - 1, target, likeness.distance_between)
   (before, after) = (min(first, spot.at) - 1, max(last, spot.at) + 1)
   Given {
     moment: spot.reading(points),
