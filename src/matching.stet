@@ -32,8 +32,8 @@ spec fn comes_no_later(a: Pair, b: Pair) -> Bool {
   a.batch <= b.batch and a.reference <= b.reference
 }
 
-// Cuts the batch at each gap of over `threshold` seconds, and pairs the points between two cuts
-// with their own part of the reference.
+// Cuts the batch at each gap of over `threshold` seconds, and pairs each segment with its own part
+// of the reference.
 pub fn pairs_in_segments(batch: Profile, reference: [Reading], threshold: Int) -> List<Pair> {
   require not reference.is_empty()
   claim every pair in result {
@@ -43,8 +43,8 @@ pub fn pairs_in_segments(batch: Profile, reference: [Reading], threshold: Int) -
   claim goes_forward(result)
 
   var all = List<Pair>()
-  found = sides(batch, reference, threshold)
-  for at, Side { first, last } in found {
+  found = segments(batch, reference, threshold)
+  for at, Segment { first, last } in found {
     invariant if at == 0 {
       all.is_empty()
     } else {
@@ -70,74 +70,98 @@ pub fn pairs_in_segments(batch: Profile, reference: [Reading], threshold: Int) -
 pub fn reached(batch: Profile, reference: Profile) -> Second {
   claim reference.points[0].second <= result <= reference.seconds
 
-  kept = sides(batch, reference.points, reference.silence_threshold())
-    .flat_map(side => copy reference.points[side.first.reference..side.last.reference + 1])
+  kept = segments(batch, reference.points, reference.silence_threshold())
+    .flat_map(one => copy reference.points[one.first.reference..one.last.reference + 1])
   kept[open_end.best_end(batch.points, kept)].second
 }
 
-// A run of the batch's points between two cuts, and the part of the reference that it covers.
-data Side { first: Pair, last: Pair }
+// Some of the batch's points in a row, and the part of the reference that they cover.
+data Segment { first: Pair, last: Pair }
 
-fn sides(batch: Profile, reference: [Reading], threshold: Int) -> List<Side> {
-  claim result.size > 0
-  claim every at in 1..result.size { comes_no_later(result[at - 1].last, result[at].first) }
+spec fn are_in_order(all: [Segment]) -> Bool {
+  all.size > 0 and every at in 1..all.size { comes_no_later(all[at - 1].last, all[at].first) }
+}
 
-  points = batch.points
-  is_cut = profiles.gaps(points, batch.seconds).map(gap => gap > threshold)
-  end = Pair { batch: points.size - 1, reference: reference.size - 1 }
-  var first = Pair { batch: 0, reference: 0 }
-  if not is_cut.has(true) { return [Side { first, last: end }] }
+// A segment ends at a cut that passes over some of the reference's points. The batch starts and
+// ends with the reference, unless it's cut there too.
+fn segments(batch: Profile, reference: [Reading], threshold: Int) -> List<Segment> {
+  claim are_in_order(result)
+
+  is_cut = profiles.gaps(batch.points, batch.seconds).map(gap => gap > threshold)
+  start = Pair { batch: 0, reference: 0 }
+  end = Pair { batch: batch.points.size - 1, reference: reference.size - 1 }
+  if not is_cut.has(true) { return [Segment { first: start, last: end }] }
+
+  var all = joined(between_cuts(batch.points, is_cut, reference))
+  if not is_cut[0] { all[0].first = start }
+  if not is_cut[batch.points.size] { all[all.size - 1].last = end }
+  all
+}
+
+// Each run of points from one cut to the next. `is_cut` says whether there's one before each point.
+fn between_cuts(points: [Reading], is_cut: [Bool], reference: [Reading]) -> List<Segment> {
+  require not points.is_empty()
+  claim are_in_order(result)
 
   places = placing.best_places(points, reference)
-  var all = List<Side>(), from = 0, last = first
+  var runs = List<Segment>(), from = 0
   for to in 1..points.size + 1 {
-    invariant if all.last() is some(side) { from > 0 and comes_no_later(side.last, first) }
-    invariant if from > 0 {
-      last.batch == from - 1 and last.reference <= places[from - 1]
+    invariant if runs.last() is some(run) {
+      are_in_order(runs) and run.last.batch < from and run.last.reference <= places[from - 1]
     }
 
     if to < points.size and not is_cut[to] { continue }
     (run, placed) = (points[from..to], places[from..to])
-    if is_cut[from] {
-      next = Pair { batch: from, reference: place_of_edge(run, placed, reference, 0) }
+    runs.push(Segment {
+      first: Pair { batch: from, reference: place_of_edge(run, placed, reference, 0) },
+      last: Pair { batch: to - 1, reference: place_of_edge(run, placed, reference, run.size - 1) },
+    })
 
-      // A cut that holds none of the reference's points doesn't part anything.
-      if from == 0 {
-        first = next
-      } else if next.reference > last.reference + 1 {
-        all.push(Side { first, last })
-        first = next
-      }
-    }
-
-    last = Pair { batch: to - 1, reference: place_of_edge(run, placed, reference, run.size - 1) }
     from = to
   }
 
-  all.push(Side { first, last: if is_cut[points.size] { last } else { end } })
+  runs
+}
+
+// A cut that holds none of the reference's points doesn't part anything.
+fn joined(runs: [Segment]) -> List<Segment> {
+  proved require are_in_order(runs)
+  claim are_in_order(result)
+
+  var all: List<Segment> = [runs[0]]
+  for at in 1..runs.size {
+    invariant are_in_order(all) and all[all.size - 1].last == runs[at - 1].last
+
+    if runs[at].first.reference > runs[at - 1].last.reference + 1 {
+      all.push(runs[at])
+    } else {
+      all[all.size - 1].last = runs[at].last
+    }
+  }
+
   all
 }
 
 // A point that seems to have moved at over this many times the reference's speed is a stray.
 const max_speed = 3
 
-// Where the point at one edge of a side belongs. The cut leaves it free to match wherever it likes,
+// Where the point at one edge of a run belongs. The cut leaves it free to match wherever it likes,
 // so it only keeps its own place if a point further in bears that out.
-fn place_of_edge(side: [Reading], places: [Int], reference: [Reading], edge: Int) -> Int {
+fn place_of_edge(run: [Reading], places: [Int], reference: [Reading], edge: Int) -> Int {
   claim if places.is_sorted() { places[0] <= result <= places[places.size - 1] }
 
-  // A stray can drag one neighbor along, but not two. A short side is judged by its middle, and if
+  // A stray can drag one neighbor along, but not two. A short run is judged by its middle, and if
   // that's two points, by the one that's closer to being on time.
-  witness = if side.size > 5 {
+  witness = if run.size > 5 {
     if edge == 0 { 2 } else { edge - 2 }
   } else {
-    [(side.size - 1) / 2, side.size / 2].min_by(
-      at => (side[at].second - reference[places[at]].second).abs()
+    [(run.size - 1) / 2, run.size / 2].min_by(
+      at => (run[at].second - reference[places[at]].second).abs()
     ) else panic("there are two")
   }
 
   (own, known) = (places[edge], places[witness])
-  elapsed = side[edge].second - side[witness].second
+  elapsed = run[edge].second - run[witness].second
   moved = reference[own].second - reference[known].second
   if moved.abs() <= max_speed * elapsed.abs() { return own }
 
