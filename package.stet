@@ -9,6 +9,6 @@ limits src/main.stet
   // No change may be left out of the proofs of `State.rules`.
   nobody may use saved_state.Tx.skip_proof
   // The claims about which batches shape a band are in this module.
-  only src/normal may use src/band.Band.new
+  only src/membership may use src/band.Band.new
   // Any other path would stretch readings across a silence.
   only src/matching may use src/warping.best_path

@@ -1,11 +1,11 @@
 // The normal band: what each sensor shows in good batches, at each point of the reference.
 import error
 import json { Json }
-import ./baseline { Boiling }
-import ./course { Spot }
+import ./baseline { ProfiledBatch }
 import ./likeness
 import ./profiles { Profile }
 import ./sensors { Amount, Conditions, Reading, Sensor }
+import ./spots { Spot }
 import ./stretching { Given }
 
 // With fewer batches than this, a band says little about what's normal.
@@ -63,7 +63,7 @@ pub fn BandPoint.middle(self) -> Reading {
 // It has one point for each of the reference's. Its course has those, and more in the reference's
 // lapses.
 pub type Band {
-  pub readonly reference: Boiling,
+  pub readonly reference: ProfiledBatch,
   pub readonly members: List<Text>,
   pub readonly points: List<BandPoint>,
   pub readonly course: List<BandPoint>,
@@ -79,7 +79,7 @@ pub spec fn each_once(ids: [Text]) -> Bool {
 // The reference counts, since every member is stretched to look like it.
 pub spec fn Band.includes(self, id: Str) -> Bool { @reference.id == id or @members.has(id) }
 
-pub fn Band.new(reference: Boiling, members: [Boiling]) -> Band {
+pub fn Band.new(reference: ProfiledBatch, members: [ProfiledBatch]) -> Band {
   require members.size >= min_members
   proved require reference.is_passed() and every member in members { member.is_passed() }
   proved require each_once(members.map(member => member.id))
@@ -99,7 +99,7 @@ pub fn Band.new(reference: Boiling, members: [Boiling]) -> Band {
     }
 
     seen = values_to_use(given, there.conditions)
-    points.push(BandPoint(there.second, sensor => normal_range(seen, sensor, members.size)))
+    points.push(BandPoint(there.second, sensor => range_around(seen, sensor, members.size)))
   }
 
   Band {
@@ -130,7 +130,7 @@ const max_parts = 10
 fn course_through(
   points: [BandPoint],
   reference: Profile,
-  members: [Boiling],
+  members: [ProfiledBatch],
   histories: [List<Given?>],
 ) -> List<BandPoint> {
   (usual_gap, lapse_threshold) = (reference.usual_gap(), reference.lapse_threshold(reference))
@@ -144,7 +144,7 @@ fn course_through(
         seen = seen_on_the_way(members, histories, Spot { at: at - 1, part, parts })
         if seen.size < min_values { break }
         second = from + gap * part / parts
-        filled.push(BandPoint(second, sensor => normal_range(seen, sensor, members.size)))
+        filled.push(BandPoint(second, sensor => range_around(seen, sensor, members.size)))
       }
     }
 
@@ -156,13 +156,17 @@ fn course_through(
 
 // The members' conditions at a spot between two points of the reference. One that has no more than
 // an estimate at either point is left out.
-fn seen_on_the_way(members: [Boiling], histories: [List<Given?>], way: Spot) -> List<Conditions> {
+fn seen_on_the_way(
+  members: [ProfiledBatch],
+  histories: [List<Given?>],
+  way: Spot,
+) -> List<Conditions> {
   var seen = List<Conditions>()
   for i, member in members {
     (start, end) = (histories[i][way.at] else continue, histories[i][way.at + 1] else continue)
     if start.is_estimate or end.is_estimate { continue }
     second = start.moment.second + (end.moment.second - start.moment.second) * way.part / way.parts
-    spot = course.at_second(member.profile.points, second) else panic("it's between two points")
+    spot = spots.at_second(member.profile.points, second) else panic("it's between two points")
     seen.push(spot.reading(member.profile.points).conditions)
   }
 
@@ -172,7 +176,7 @@ fn seen_on_the_way(members: [Boiling], histories: [List<Given?>], way: Spot) -> 
 // The highest and lowest twentieth are left out, and always at least one of each, so that a glitch
 // in one good batch doesn't make that glitch normal. That's a twentieth of all the members, or a
 // lapse in one could let another's glitch in.
-fn normal_range(seen: [Conditions], sensor: Sensor, members: Int) -> Range {
+fn range_around(seen: [Conditions], sensor: Sensor, members: Int) -> Range {
   values = seen.map(conditions => Amount(conditions.value(sensor))).sorted()
   left_out = min(members.ceil_div(20), (values.size - 1) / 2)
   Range {

@@ -10,20 +10,20 @@ fn at_levels(levels: [Int]) -> List<Conditions> {
 
 test "a range drops the extremes, and is widened by the sensor's tolerance" {
   five = at_levels([52, 0, 50, 110, 51])
-  expect normal_range(five, :level, 5) == Range { low: 48, high: 54 }
-  expect normal_range(five, :vacuum, 5) == Range { low: 79, high: 81 }
-  expect normal_range(five, :concentration, 5) == Range { low: 69.5, high: 70.5 }
-  expect normal_range(at_levels(List.filled_by(100, i => i + 1)), :level, 100)
+  expect range_around(five, :level, 5) == Range { low: 48, high: 54 }
+  expect range_around(five, :vacuum, 5) == Range { low: 79, high: 81 }
+  expect range_around(five, :concentration, 5) == Range { low: 69.5, high: 70.5 }
+  expect range_around(at_levels(List.filled_by(100, i => i + 1)), :level, 100)
     == Range { low: 4, high: 97 }
 }
 
 test "batches of different speeds make a narrow band around the reference" {
-  reference = Plan {}.boiling("ref", true)
+  reference = Plan {}.graded("ref", true)
   members = List.filled_by(5, i => {
-    Plan {
-      seed: i + 1,
-      stage_seconds: [600, 900 + 200 * i, 600, 6000 - 500 * i, 900, 300],
-    }.boiling("{i}", true)
+    Plan { seed: i + 1, stage_seconds: [600, 900 + 200 * i, 600, 6000 - 500 * i, 900, 300] }.graded(
+      "{i}",
+      true,
+    )
   })
 
   for at, point in Band(reference, members).points {
@@ -37,7 +37,7 @@ test "batches of different speeds make a narrow band around the reference" {
 
 test "the twentieth that's dropped is rounded up" {
   (count, dropped) = each((5, 1), (20, 1), (21, 2), (40, 2), (41, 3), (80, 4), (81, 5), (99, 5))
-  expect normal_range(at_levels(List.filled_by(count, i => count - i)), :level, count)
+  expect range_around(at_levels(List.filled_by(count, i => count - i)), :level, count)
     == Range { low: Amount(1 + dropped - 2), high: Amount(count - dropped + 2) }
 }
 
@@ -54,7 +54,7 @@ test "a member that lingered at a point of the reference gives its average there
 
 // What a hand-made batch gives at a point of the reference, and whether that's more than an
 // estimate.
-fn plain_given(reference: Boiling, member: Boiling, at: Int) -> (Conditions, Bool) {
+fn plain_given(reference: ProfiledBatch, member: ProfiledBatch, at: Int) -> (Conditions, Bool) {
   (own, there) = (member.profile.points.map(point => point.conditions), reference.profile.points)
   target = there[at].conditions
   path = warping.best_path(member.profile.points, there)
@@ -83,7 +83,12 @@ fn plain_given(reference: Boiling, member: Boiling, at: Int) -> (Conditions, Boo
 }
 
 // One range of the band, as NOTES.md words it. It shares only the matching with the real code.
-fn plain_range(reference: Boiling, members: [Boiling], at: Int, sensor: Sensor) -> Range {
+fn plain_range(
+  reference: ProfiledBatch,
+  members: [ProfiledBatch],
+  at: Int,
+  sensor: Sensor,
+) -> Range {
   given = members.map(member => plain_given(reference, member, at))
   var values = given.filter(one => one.1).map(one => plain_value(one.0, sensor)).sorted()
   if values.size < 3 {
@@ -106,7 +111,7 @@ fn plain_range(reference: Boiling, members: [Boiling], at: Int, sensor: Sensor) 
 }
 
 test "a band is what a plain version makes of the same batches" (seed: Int) {
-  var rng = random.new(seed), members = List<Boiling>()
+  var rng = random.new(seed), members = List<ProfiledBatch>()
   reference = hand_made("ref", random_values(edit rng, 4))
   for i in 0..5 + rng.below(20) { members.push(hand_made("{i}", random_values(edit rng, 6))) }
   expect Band(reference, members).points
@@ -119,9 +124,9 @@ test "a band is what a plain version makes of the same batches" (seed: Int) {
 }
 
 test "a member gives nothing where it was silent, and five others have to" {
-  reference = Plan {}.boiling("ref", true)
-  whole = List.filled_by(5, i => Plan { seed: i }.boiling("{i}", true))
-  patchy = [Plan { seed: 9, outage: Outage { from: 3000, to: 6000 } }.boiling("patchy", true)]
+  reference = Plan {}.graded("ref", true)
+  whole = List.filled_by(5, i => Plan { seed: i }.graded("{i}", true))
+  patchy = [Plan { seed: 9, outage: Outage { from: 3000, to: 6000 } }.graded("patchy", true)]
   expect Band(reference, whole + patchy).points[110..190] == Band(reference, whole).points[110..190]
   expect Band(reference, whole[1..] + patchy) fails error.Error { status: 409, .. }
 }

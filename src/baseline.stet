@@ -8,10 +8,10 @@ import ./references
 import ./stages { Stages, StageTime }
 import ./state { Grade, State }
 
-// A finished batch, or a boiling one as if it had ended at its latest reading.
-pub data Boiling { id: Text, grade: Grade?, profile: Profile }
+// A batch as it's compared. One that's still boiling is taken to have ended at its latest reading.
+pub data ProfiledBatch { id: Text, grade: Grade?, profile: Profile }
 
-pub fn Boiling.is_passed(self) -> Bool { @grade is some(grade) and grade.passed }
+pub fn ProfiledBatch.is_passed(self) -> Bool { @grade is some(grade) and grade.passed }
 
 pub spec fn was_passed(state: State, id: Str) -> Bool {
   state.batches.row(id) is some(batch) and batch.grade is some(grade) and grade.passed
@@ -35,17 +35,17 @@ pub spec fn may_be_in_band(state: State, id: Str, product: Str) -> Bool {
     and if state.freezes.row(product) is some(freeze) { freeze.batches.has(id) }
 }
 
-pub fn load(state: State, id: Str) -> Boiling {
+pub fn load(state: State, id: Str) -> ProfiledBatch {
   claim result.id == id and state.profiles.row(id) == some(result.profile)
   claim state.batches.row(id) is some(stored) and result.grade == stored.grade
   claim if state.is_valid() { state.length_of(id) == result.profile.seconds }
 
   batch = state.batches.get(id) else panic("the batch exists")
   profile = state.profiles.get(id) else panic("a finished batch has a profile")
-  Boiling { id, grade: batch.grade, profile }
+  ProfiledBatch { id, grade: batch.grade, profile }
 }
 
-pub fn load_so_far(state: State, id: Str) -> Boiling {
+pub fn load_so_far(state: State, id: Str) -> ProfiledBatch {
   claim if succeeds {
     state.batches.row(id) is some(stored) and stored.grade is none
   }
@@ -60,7 +60,7 @@ pub fn load_so_far(state: State, id: Str) -> Boiling {
   }
 
   readings = batches.enough_readings(state, id)
-  Boiling {
+  ProfiledBatch {
     id,
     grade: none,
     profile: Profile.of_readings(readings, readings[readings.size - 1].second),
@@ -68,7 +68,7 @@ pub fn load_so_far(state: State, id: Str) -> Boiling {
 }
 
 // What a product's batches are compared with.
-pub data Baseline { product: Text, reference: Boiling, stages: Stages }
+pub data Baseline { product: Text, reference: ProfiledBatch, stages: Stages }
 
 pub fn of_product(state: State, product: Str) -> Baseline {
   claim if succeeds {
@@ -96,11 +96,11 @@ pub fn of_product(state: State, product: Str) -> Baseline {
   Baseline { product, reference, stages: chosen.stages }
 }
 
-pub fn Baseline.align(self, batch: Boiling) -> Alignment {
+pub fn Baseline.align(self, batch: ProfiledBatch) -> Alignment {
   Alignment(batch.profile, @reference.profile)
 }
 
-pub fn Baseline.stage_times(self, batch: Boiling) -> List<StageTime> {
+pub fn Baseline.stage_times(self, batch: ProfiledBatch) -> List<StageTime> {
   claim result.sum(time => time.seconds) == batch.profile.seconds
   claim result.sum(time => time.lost_seconds) == batch.profile.seconds - @reference.profile.seconds
   claim every time in result { time.seconds >= 0 }

@@ -3,7 +3,7 @@ import json { Json }
 import server/http { Request }
 import server/verbs { Verbs }
 import ./alignment { Match }
-import ./baseline { Baseline, Boiling }
+import ./baseline { Baseline, ProfiledBatch }
 import ./batches
 import ./callers { Supervisor }
 import ./stages { StageTime }
@@ -14,7 +14,7 @@ pub fn add_routes(edit router: http.Router<Text>) {
   router.read("GET /batches/:id/stages", show_stages)
 }
 
-fn with_baseline(state: State, id: Str) -> (Boiling, Baseline) {
+fn with_baseline(state: State, id: Str) -> (ProfiledBatch, Baseline) {
   batch = batches.finished_batch(state, id)
   (baseline.load(state, id), baseline.of_product(state, batch.product))
 }

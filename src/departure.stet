@@ -1,7 +1,7 @@
 // Finds where a batch left the normal band and stayed out.
 import json { Json }
 import ./band { Band, Range }
-import ./baseline { Boiling }
+import ./baseline { ProfiledBatch }
 import ./judging { Verdict }
 import ./sensors { Amount, Second, Sensor }
 
@@ -12,7 +12,8 @@ const lasting_points = 3
 
 pub type Side = above | below
 
-// `value` and `normal` are at its first point. It's last seen at `until_second`.
+// `value` is at its first point, and so is the band's range, which replies call `normal`. It's last
+// seen at `until_second`.
 pub data Departure is Json {
   sensor: Sensor,
   side: Side,
@@ -22,7 +23,7 @@ pub data Departure is Json {
   normal: Range,
 }
 
-pub fn first_lasting(band: Band, batch: Boiling) -> Departure? {
+pub fn first_lasting(band: Band, batch: ProfiledBatch) -> Departure? {
   proved require not band.includes(batch.id)
 
   first_of(all_lasting(band, batch, band.reference.profile.seconds))
@@ -34,14 +35,14 @@ pub fn first_of(departures: [Departure]) -> Departure? {
 }
 
 // Those that go on to the batch's latest point.
-pub fn going_on(departures: [Departure], batch: Boiling) -> List<Departure> {
+pub fn going_on(departures: [Departure], batch: ProfiledBatch) -> List<Departure> {
   latest = batch.profile.points[batch.profile.points.size - 1]
   departures.filter(departure => departure.until_second == latest.second)
 }
 
 // Judges the batch by the band as far as the reference's second `until`. The earliest departure is
 // first, and ties are in the order of the sensors.
-pub fn all_lasting(band: Band, batch: Boiling, until: Second) -> List<Departure> {
+pub fn all_lasting(band: Band, batch: ProfiledBatch, until: Second) -> List<Departure> {
   proved require not band.includes(batch.id)
 
   verdicts = judging.verdicts(band, batch.profile, until)

@@ -16,8 +16,8 @@ fn varied(seed: Int) -> Plan {
 }
 
 fn judge(plan: Plan) -> Departure? {
-  members = List.filled_by(6, i => varied(1000 + i).boiling("good-{i}", true))
-  first_lasting(Band(Plan {}.boiling("ref", true), members), plan.boiling("judged", false))
+  members = List.filled_by(6, i => varied(1000 + i).graded("good-{i}", true))
+  first_lasting(Band(Plan {}.graded("ref", true), members), plan.graded("judged", false))
 }
 
 test "a batch that's only slow or quick doesn't depart" {
@@ -170,7 +170,7 @@ test "a point that matches several of the reference's is judged by the widest of
 // only the path with the real code.
 fn plain_departures(
   band: Band,
-  batch: Boiling,
+  batch: ProfiledBatch,
   until: Int = sensors.max_seconds,
 ) -> List<Departure> {
   verdicts = plain_verdicts(band, batch.profile, until)
@@ -208,7 +208,7 @@ fn plain_departures(
 }
 
 // Each sensor is a little off throughout, so that many of the batches depart.
-fn a_little_off(edit rng: random.Rng) -> Boiling {
+fn a_little_off(edit rng: random.Rng) -> ProfiledBatch {
   (level, vacuum, concentration) = (rng.below(9) - 4, rng.below(5) - 2, rng.below(3) - 1)
   judged = random_values(edit rng, 8).map(((a, b, c)) => (a + level, b + vacuum, c + concentration))
   hand_made("judged", judged)
@@ -254,7 +254,7 @@ test "those that are going on are each sensor's longest that reaches the latest 
 
 fn exact_band() -> Band {
   exact = Plan { noise: 0.0 }
-  Band(exact.boiling("ref", true), List.filled_by(5, i => exact.boiling("good-{i}", true)))
+  Band(exact.graded("ref", true), List.filled_by(5, i => exact.graded("good-{i}", true)))
 }
 
 // Each of these would be inside the band if it were a little earlier or later in the boiling.
@@ -270,7 +270,7 @@ test "a small fault in a pan whose sensors are right doesn't pass for a change o
   )
 
   batch = Plan { noise: 0.0, faults: [Fault { sensor, offset, from, to: to + 1 }] }
-  expect first_lasting(exact_band(), batch.boiling("b", false)) is some(found)
+  expect first_lasting(exact_band(), batch.graded("b", false)) is some(found)
     and (found.sensor, found.second, found.until_second) == (sensor, from, to)
 }
 
@@ -278,13 +278,13 @@ test "a batch that goes through usual conditions in the wrong order departs" {
   usual = Plan { noise: 0.0 }.readings()
   jump = each(-1500, 1500)
   strays = List.filled_by(20, i => Reading { ..usual[140 + jump / 30 + i], second: 4200 + 30 * i })
-  found = first_lasting(exact_band(), Plan { noise: 0.0, strays }.boiling("b", false))
+  found = first_lasting(exact_band(), Plan { noise: 0.0, strays }.graded("b", false))
   expect found?.second == 4200
 }
 
 test "sensors that go dead and stay dead are found, though zeros are like the end" {
   strays = List.filled_by(181, i => Reading { second: 3000 + 30 * i, conditions: zeros })
-  found = first_lasting(exact_band(), Plan { noise: 0.0, strays }.boiling("b", false))
+  found = first_lasting(exact_band(), Plan { noise: 0.0, strays }.graded("b", false))
   expect found?.second == 3000
 }
 
@@ -305,7 +305,7 @@ test "a value that no point of the band allows is never let off" (seed: Int) {
 }
 
 // Its readings are a few seconds to ten minutes apart, so it may have any gaps and silences.
-fn odd_boiling(edit rng: random.Rng, id: Str) -> Boiling {
+fn odd_batch(edit rng: random.Rng, id: Str) -> ProfiledBatch {
   var second = 0, readings = List<Reading>()
   longest = [3, 60, 300, 600][rng.below(4)]
   for point in hand_made(id, random_values(edit rng, 30)).profile.points {
@@ -313,7 +313,7 @@ fn odd_boiling(edit rng: random.Rng, id: Str) -> Boiling {
     readings.push(Reading { ..point, second })
   }
 
-  Boiling {
+  ProfiledBatch {
     ..hand_made(id, [(0, 0, 0)]),
     profile: odd_profile(readings[0], readings[1..], u8(rng.below(256))),
   }
@@ -322,14 +322,14 @@ fn odd_boiling(edit rng: random.Rng, id: Str) -> Boiling {
 test "any histories can be judged, and only silences get a band refused" (seed: Int) {
   var rng = random.new(seed)
   for _ in 0..10 {
-    reference = odd_boiling(edit rng, "ref")
-    members = List.filled_by(7, i => odd_boiling(edit rng, "good-{i}"))
+    reference = odd_batch(edit rng, "ref")
+    members = List.filled_by(7, i => odd_batch(edit rng, "good-{i}"))
     band = Band(reference, members) catch _ {
       expect members.count(one => one.profile.silent_seconds(reference.profile) == 0) < 5
       continue
     }
 
-    batch = odd_boiling(edit rng, "judged")
+    batch = odd_batch(edit rng, "judged")
     for until in [reference.profile.seconds, matching.reached(batch.profile, reference.profile)] {
       expect all_lasting(band, batch, until)
         .all(one => one.value < one.normal.low or one.value > one.normal.high)

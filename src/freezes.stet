@@ -4,7 +4,7 @@ import server/http { Request, Response }
 import server/verbs { Verbs }
 import ./baseline
 import ./callers { Supervisor }
-import ./normal
+import ./membership
 import ./state { database, Freeze, State }
 
 pub fn add_routes(edit router: http.Router<Text>) {
@@ -25,7 +25,7 @@ fn freeze(supervisor: Supervisor, request: Request, product: Str) -> Response {
   // A band is slow to make, and the pans' posts would wait for that inside the change.
   earlier = database.read(request, state => {
     if state.freezes.has(product) { return none }
-    some(normal.band_without(state, baseline.of_product(state, product), none))
+    some(membership.band_without(state, baseline.of_product(state, product), none))
   })
 
   database.write(request, supervisor.caller, (state, tx) => {
@@ -35,7 +35,7 @@ fn freeze(supervisor: Supervisor, request: Request, product: Str) -> Response {
         and if (old state).freezes.row(product) is some(known) {
           saved == known
         } else {
-          normal.are_members(old state, product, saved.batches)
+          membership.are_members(old state, product, saved.batches)
         }
     }
 
@@ -44,7 +44,7 @@ fn freeze(supervisor: Supervisor, request: Request, product: Str) -> Response {
       return http.json_of(200, FreezeView { frozen_by: known.by })
     }
 
-    batches = normal.members_now(state, product, earlier)
+    batches = membership.members_now(state, product, earlier)
     state.freezes.insert(product, Freeze { by: tx.user_id, batches })
     http.json_of(200, FreezeView { frozen_by: tx.user_id })
   })

@@ -1,7 +1,7 @@
 // A batch that does nothing wrong mustn't depart, since that would also hide its real faults.
 import random
 import ./band { Band }
-import ./baseline { Boiling }
+import ./baseline { ProfiledBatch }
 import ./departure { Departure }
 import ./matching
 import ./profiles { Profile }
@@ -12,19 +12,19 @@ import ./synthetic { Fault, Plan, Wait, any_pace, zeros }
 fn any_band(edit rng: random.Rng) -> Band {
   var plans = List.filled_by(6, _ => any_pace(edit rng, 15))
   if rng.below(2) == 0 { plans[0] = plans[0].with_gap(edit rng) }
-  members = List.filled_by(6, i => plans[i].boiling("good-{i}", true))
+  members = List.filled_by(6, i => plans[i].graded("good-{i}", true))
   Band(members[0], members)
 }
 
 // The departure that it would have while boiling, with its readings up to this second.
 fn departure_at(band: Band, plan: Plan, second: Int) -> Departure? {
-  batch = Boiling { id: "b", grade: none, profile: plan.profile_at(second) }
+  batch = ProfiledBatch { id: "b", grade: none, profile: plan.profile_at(second) }
   reached = matching.reached(batch.profile, band.reference.profile)
   departure.first_of(departure.all_lasting(band, batch, reached))
 }
 
 fn expect_no_departure(edit rng: random.Rng, band: Band, plan: Plan) {
-  expect departure.first_lasting(band, plan.boiling("b", false)) is none
+  expect departure.first_lasting(band, plan.graded("b", false)) is none
   expect departure_at(band, plan, 120 + rng.below(plan.seconds())) is none
 }
 
@@ -61,7 +61,7 @@ test "what a batch reads before the reference's start or after its end makes no 
   plan.strays = plan.readings()
     .filter(one => plan.wait.from <= one.second < plan.wait.from + plan.wait.seconds)
     .map(one => Reading { ..one, conditions })
-  expect departure.first_lasting(band, plan.boiling("b", false)) is none
+  expect departure.first_lasting(band, plan.graded("b", false)) is none
 }
 
 test "a leak is the first departure, wherever its batch was read or waited before it" (seed: Int) {
@@ -70,14 +70,14 @@ test "a leak is the first departure, wherever its batch was read or waited befor
   plan.wait = Wait { from: rng.below(2000), seconds: rng.below(900) }
   from = 3900 + rng.below(1500)
   plan.faults = [Fault { sensor: :vacuum, offset: -3.0, from, to: from + 900 }]
-  expect departure.first_lasting(band, plan.boiling("b", false)) is some(found)
+  expect departure.first_lasting(band, plan.graded("b", false)) is some(found)
     and (found.sensor, found.side) == (:vacuum, :below)
     and (found.second - from).abs() <= 60
 }
 
 test "a fault in charging isn't blamed on a sensor that was only read between two points" {
   exact = Plan { noise: 0.0 }
-  band = Band(exact.boiling("ref", true), List.filled_by(5, i => exact.boiling("good-{i}", true)))
+  band = Band(exact.graded("ref", true), List.filled_by(5, i => exact.graded("good-{i}", true)))
   sensor = each(Sensor.all)
   offset = F64(sensor.tolerance) * each(-8.0, 8.0)
   plan = Plan {
@@ -86,7 +86,7 @@ test "a fault in charging isn't blamed on a sensor that was only read between tw
     faults: [Fault { sensor, offset, from: 120, to: 540 }],
   }
 
-  expect departure.first_lasting(band, plan.boiling("b", false)) is some(found)
+  expect departure.first_lasting(band, plan.graded("b", false)) is some(found)
     and (found.sensor, found.second) == (sensor, 120 + plan.first_second)
 }
 
@@ -111,7 +111,7 @@ test "a batch whose every reading is inside the band at its own second doesn't d
     }
 
     profile = Profile { seconds: band.reference.profile.seconds, points: readings }
-    expect departure.first_lasting(band, Boiling { id: "b", grade: none, profile }) is none
+    expect departure.first_lasting(band, ProfiledBatch { id: "b", grade: none, profile }) is none
   }
 }
 
@@ -119,7 +119,7 @@ test "a noisy pan that's within tolerance has only its leak, at any speed" (seed
   var rng = random.new(seed)
   members = List.filled_by(6, i => {
     plan = Plan { ..any_pace(edit rng, 15), interval: 30, first_second: 0 }
-    Plan { ..plan, noise: 0.1, seed: rng.below(1_000_000) }.boiling("good-{i}", true)
+    Plan { ..plan, noise: 0.1, seed: rng.below(1_000_000) }.graded("good-{i}", true)
   })
 
   band = Band(members[0], members)
@@ -135,7 +135,7 @@ test "a noisy pan that's within tolerance has only its leak, at any speed" (seed
     expect_no_departure(edit rng, band, plan)
 
     plan.faults.push(Fault { sensor: :vacuum, offset: -6.0, from: 3600, to: 4800 })
-    expect departure.first_lasting(band, plan.boiling("b", false)) is some(found)
+    expect departure.first_lasting(band, plan.graded("b", false)) is some(found)
       and (found.sensor, found.side) == (:vacuum, :below)
       and (found.second - 3600).abs() <= 120
   }

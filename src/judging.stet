@@ -3,11 +3,11 @@
 // only has the reference's points to choose from, it spreads a wait over several of them, and a
 // sensor that reads a little off pulls it to where another one looks out.
 import ./band { Band, BandPoint, Range }
-import ./course
 import ./likeness
 import ./matching
 import ./profiles { Profile }
 import ./sensors { Amount, Conditions, Reading, Second, Sensor }
+import ./spots
 
 // `ranges` spans the band at the points of the reference that this one is matched with.
 pub data Verdict { point: Reading, ranges: BandPoint, blamed: List<Sensor> }
@@ -205,7 +205,7 @@ const off_time_seconds = 300
 fn inside_on_time(band: Band, middle: [Reading], points: [Reading]) -> List<Bool> {
   var is_inside = List.filled(points.size, false), outside_since: Int? = none
   for at, point in points {
-    own = course.at_second(middle, point.second) else continue
+    own = spots.at_second(middle, point.second) else continue
     is_inside[at] = band.at(own).holds(point.conditions)
     outside_since = if is_inside[at] { none } else { outside_since else point.second }
     if outside_since is some(since) and point.second - since >= off_time_seconds { break }
@@ -221,7 +221,7 @@ fn to_blame(band: Band, middle: [Reading], matched: Matched) -> List<Sensor> {
   if out.size < 2 { return out }
 
   // One sensor may be at fault, and another only be out for having been read between two points.
-  spot = course.nearest(middle, first, last, point.conditions, likeness.distance_of_best_two)
+  spot = spots.nearest(middle, first, last, point.conditions, likeness.distance_of_best_two)
   out.filter(sensor => band.at(spot).sensors_out(point.conditions).has(sensor))
 }
 

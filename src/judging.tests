@@ -39,8 +39,8 @@ test "a made-up boiling gets the plain version's verdicts, whether or not it has
   seed: Int,
 ) {
   var rng = random.new(seed)
-  reference = Plan { noise: 0.0, interval: 60 }.with_gap(edit rng).boiling("ref", true)
-  members = List.filled_by(5, i => any_pace(edit rng, 15).boiling("good-{i}", true))
+  reference = Plan { noise: 0.0, interval: 60 }.with_gap(edit rng).graded("ref", true)
+  members = List.filled_by(5, i => any_pace(edit rng, 15).graded("good-{i}", true))
   band = Band(reference, members)
   for _ in 0..3 {
     plan = any_poor_batch(edit rng)

@@ -11,13 +11,13 @@ import server/saved_state_disk
 import ./batches
 import ./callers
 import ./comparisons
-import ./departures
+import ./departure_routes
 import ./freezes
 import ./readings
 import ./references
 import ./reports
-import ./watching
 import ./state { database }
+import ./watching
 
 fn add_routes(edit router: http.Router<Text>) {
   // Every route but the health check needs a token.
@@ -36,7 +36,7 @@ fn add_routes(edit router: http.Router<Text>) {
   // These align up to thousands of batches, so they run long, behind the pans' requests.
   router.with(http.Options { slow: :cut }, group => {
     reports.add_routes(edit group)
-    departures.add_routes(edit group)
+    departure_routes.add_routes(edit group)
     watching.add_routes(edit group)
   })
 

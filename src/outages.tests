@@ -28,10 +28,10 @@ fn with_outage(edit rng: random.Rng) -> Plan {
 fn good_band(edit rng: random.Rng, reference: Plan, with_outages: Int = 0) -> Band {
   members = List.filled_by(5 + with_outages, i => {
     plan = if i < 5 { usual(edit rng) } else { with_outage(edit rng) }
-    plan.boiling("good-{i}", true)
+    plan.graded("good-{i}", true)
   })
 
-  Band(reference.boiling("ref", true), members)
+  Band(reference.graded("ref", true), members)
 }
 
 // A gap of up to five minutes is put up with, and can move a stage's start by that much.
@@ -52,7 +52,7 @@ test "any reference that's used finds nothing wrong with a usual batch" (seed: I
   }
 
   expect_usual_stages(batch, reference)
-  expect departure.first_lasting(good_band(edit rng, reference), batch.boiling("b", false)) is none
+  expect departure.first_lasting(good_band(edit rng, reference), batch.graded("b", false)) is none
 }
 
 test "whatever its outage, a usual batch starts each stage on time and doesn't depart" (seed: Int) {
@@ -60,7 +60,7 @@ test "whatever its outage, a usual batch starts each stage on time and doesn't d
   (reference, batch) = (usual(edit rng), with_outage(edit rng))
   expect_usual_stages(batch, reference)
   band = good_band(edit rng, reference, with_outages: 4)
-  expect departure.first_lasting(band, batch.boiling("b", false)) is none
+  expect departure.first_lasting(band, batch.graded("b", false)) is none
 }
 
 test "whatever their outages, usual batches make a narrow band" (seed: Int) {
@@ -80,7 +80,7 @@ test "whatever the outages, a leak is found if its batch had readings then" (see
   for from in 2400..=6000 by 1200 {
     leak = Fault { sensor: :vacuum, offset: -6.0, from, to: from + 900 }
     if batch.outage.from < leak.to and leak.from < batch.outage.to { continue }
-    judged = Plan { ..batch, faults: [leak] }.boiling("b", false)
+    judged = Plan { ..batch, faults: [leak] }.graded("b", false)
 
     // A departure can span a silence, so a leak that follows one at once may be dated from its
     // start.
@@ -150,8 +150,8 @@ test "of just two readings, the one that's closer to being on time is believed" 
 }
 
 fn band_of(reference: Plan, members: [Plan]) -> Band {
-  boilings = List.filled_by(members.size, i => members[i].boiling("good-{i}", true))
-  Band(reference.boiling("ref", true), boilings)
+  batches = List.filled_by(members.size, i => members[i].graded("good-{i}", true))
+  Band(reference.graded("ref", true), batches)
 }
 
 test "a stray reading beside a silence doesn't change the band, even if it's alone" (seed: Int) {

@@ -7,7 +7,7 @@ import ./band { BandPoint }
 import ./baseline
 import ./batches { BatchView }
 import ./callers { Supervisor }
-import ./normal
+import ./membership
 import ./paging { PageWanted, Period }
 import ./state { database, Batch, State }
 import ./time_lost { Loss, PanLoss, Tally }
@@ -113,16 +113,16 @@ BandView is Json { writes_null = true }
 fn show_band(_: Supervisor, request: Request, product: Str) -> BandView {
   database.read(request, state => {
     claim if succeeds {
-      normal.are_members(state, product, result.batches)
+      membership.are_members(state, product, result.batches)
         and result.frozen_by == state.freezes.row(product)?.by
     }
 
-    usual = normal.band_without(state, baseline.of_product(state, product), none)
+    band = membership.band_without(state, baseline.of_product(state, product), none)
     BandView {
-      reference: usual.reference.id,
-      batches: usual.members,
+      reference: band.reference.id,
+      batches: band.members,
       frozen_by: state.freezes.get(product)?.by,
-      points: usual.points,
+      points: band.points,
     }
   })
 }

@@ -1,9 +1,9 @@
 // Stretches a passed batch onto the reference, to find what it gives the band at each point.
-import ./course
 import ./likeness
 import ./matching
 import ./profiles { Profile }
 import ./sensors { Conditions, Reading }
+import ./spots
 import ./warping { Pair }
 
 // The batch's moment that's like a point of the reference. One that's in a lapse or beside it is
@@ -81,7 +81,7 @@ fn counterparts_of(path: [Pair], batch_size: Size, reference_size: Size) -> List
 // The moment that's most like the target, around the lapse before the point `next`.
 fn estimate_in_lapse(points: [Reading], next: Int, target: Conditions) -> Given {
   (first, last) = (max(next - 1, 0), min(next, points.size - 1))
-  spot = course.nearest(points, first, last, target, likeness.distance_between)
+  spot = spots.nearest(points, first, last, target, likeness.distance_between)
   Given { moment: spot.reading(points), is_estimate: true }
 }
 
@@ -105,7 +105,7 @@ fn closest_around(
   Span { first, last, .. } = span
   from = points.partition_point(point => point.second < points[first].second - reach)
   to = points.partition_point(point => point.second <= points[last].second + reach)
-  spot = course.nearest(points, from, to - 1, target, likeness.distance_between)
+  spot = spots.nearest(points, from, to - 1, target, likeness.distance_between)
   (before, after) = (min(first, spot.at) - 1, max(last, spot.at) + 1)
   Given {
     moment: spot.reading(points),

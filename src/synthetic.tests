@@ -1,6 +1,6 @@
 // Made-up boilings whose true stages and faults are known.
 import random
-import ./baseline { Boiling }
+import ./baseline { ProfiledBatch }
 import ./profiles { Profile }
 import ./sensors { Amount, Conditions, Reading, Sensor, Value }
 import ./stages { Stage, Stages }
@@ -123,8 +123,8 @@ pub fn Plan.profile_at(self, second: Int) -> Profile {
   Profile.of_readings(readings, readings[readings.size - 1].second)
 }
 
-pub fn Plan.boiling(self, id: Str, passed: Bool) -> Boiling {
-  Boiling { id, grade: Grade { label: "A", passed }, profile: @profile() }
+pub fn Plan.graded(self, id: Str, passed: Bool) -> ProfiledBatch {
+  ProfiledBatch { id, grade: Grade { label: "A", passed }, profile: @profile() }
 }
 
 fn Plan.true_value(self, sensor: Sensor, second: Int) -> F64 {
@@ -152,7 +152,7 @@ pub fn odd_profile(first: Reading, more: [Reading], tail: u8) -> Profile {
 
 // A passed batch with exactly these points, 150 seconds apart. Each is a level, a vacuum and a
 // concentration.
-pub fn hand_made(id: Str, values: [(Int, Int, Int)]) -> Boiling {
+pub fn hand_made(id: Str, values: [(Int, Int, Int)]) -> ProfiledBatch {
   points = List.filled_by(values.size, at => Reading {
     second: at * 150,
     conditions: Conditions {
@@ -163,7 +163,7 @@ pub fn hand_made(id: Str, values: [(Int, Int, Int)]) -> Boiling {
   })
 
   profile = Profile { seconds: values.size * 150, points }
-  Boiling { id, grade: Grade { label: "A", passed: true }, profile }
+  ProfiledBatch { id, grade: Grade { label: "A", passed: true }, profile }
 }
 
 // From 1 to `max_size` points, whose values are close enough together that paths often stretch.

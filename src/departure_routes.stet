@@ -5,11 +5,11 @@ import json { Json }
 import server/http { Request }
 import server/verbs { Verbs }
 import ./band { Band }
-import ./baseline { Baseline, Boiling, may_be_in_band }
+import ./baseline { Baseline, ProfiledBatch, may_be_in_band }
 import ./batches { BatchView }
 import ./callers { Supervisor }
 import ./departure { Departure }
-import ./normal
+import ./membership
 import ./paging { PageWanted, Period }
 import ./stages { StageTime }
 import ./state { database, Batch }
@@ -29,10 +29,10 @@ pub fn view(found: Departure, times: [StageTime], started_at: Moment) -> Departu
   }
 }
 
-fn judge(base: Baseline, usual: Band, batch: Boiling, started_at: Moment) -> DepartureView? {
-  proved require not usual.includes(batch.id)
+fn judge(base: Baseline, band: Band, batch: ProfiledBatch, started_at: Moment) -> DepartureView? {
+  proved require not band.includes(batch.id)
 
-  found = try departure.first_lasting(usual, batch)
+  found = try departure.first_lasting(band, batch)
   view(found, base.stage_times(batch), started_at)
 }
 
@@ -62,12 +62,12 @@ fn show(_: Supervisor, request: Request, id: Str) -> Judgment {
       fail error.conflict("The band is built around this batch.", code: "is_reference")
     }
 
-    usual = normal.band_without(state, base, id)
+    band = membership.band_without(state, base, id)
     batch = baseline.load(state, id)
     Judgment {
       reference: base.reference.id,
-      band_batches: usual.members,
-      departure: judge(base, usual, batch, stored.started_at),
+      band_batches: band.members,
+      departure: judge(base, band, batch, stored.started_at),
       unjudged_seconds: batch.profile.silent_seconds(base.reference.profile),
     }
   })
@@ -101,7 +101,7 @@ fn list_poor_batches(
     base = baseline.of_product(state, product)
 
     // No failed batch is in any band, so one serves for them all.
-    usual = normal.band_without(state, base, none)
+    band = membership.band_without(state, base, none)
     newest_first = state.batches.all_by(it => it.failed).from(from).before(to).reversed()
     page =
       newest_first.page(wanted.cursor, wanted.limit, (id, stored) => some((copy id, copy stored)))
@@ -111,14 +111,14 @@ fn list_poor_batches(
       if batch.is_passed() { panic("the index has only failed batches") }
       poor.push(PoorBatch {
         batch: batches.view(id, stored),
-        departure: judge(base, usual, batch, stored.started_at),
+        departure: judge(base, band, batch, stored.started_at),
         unjudged_seconds: batch.profile.silent_seconds(base.reference.profile),
       })
     }
 
     PoorBatches {
       reference: base.reference.id,
-      band_batches: usual.members,
+      band_batches: band.members,
       batches: poor,
       next: page.next,
     }

@@ -89,10 +89,10 @@ test "a start in the year 9999, which an earlier release may have stored, can be
   stored = with_passed_batches(5)
   base = baseline.of_product(stored, "white")
   leak = Fault { sensor: :vacuum, offset: -6.0, from: 3600, to: 6001 }
-  batch = Plan { interval: 1200, faults: [leak] }.boiling("leak", false)
+  batch = Plan { interval: 1200, faults: [leak] }.graded("leak", false)
   listed = PoorBatch {
     batch: batches.view("leak", Batch { pan: "pan-1", product: "white", started_at: at }),
-    departure: judge(base, normal.band_without(stored, base, "leak"), batch, at),
+    departure: judge(base, membership.band_without(stored, base, "leak"), batch, at),
     unjudged_seconds: 0,
   }
 
