@@ -126,7 +126,7 @@ test "a band is what a plain version makes of the same batches" (seed: Int) {
 test "a member gives nothing where it was silent, and five others have to" {
   reference = Plan {}.graded("ref", true)
   whole = List.filled_by(5, i => Plan { seed: i }.graded("{i}", true))
-  patchy = [Plan { seed: 9, outage: Outage { from: 3000, to: 6000 } }.graded("patchy", true)]
+  patchy = [Plan { seed: 9, outages: [Outage { from: 3000, to: 6000 }] }.graded("patchy", true)]
   expect Band(reference, whole + patchy).points[110..190] == Band(reference, whole).points[110..190]
   expect Band(reference, whole[1..] + patchy) fails error.Error { status: 409, .. }
 }

@@ -92,7 +92,7 @@ test "an outage doesn't move time from one stage to another" {
     each(Outage { from: 1500, to: 2700 }, Outage { to: 3000 }, Outage { from: 6000, to: 9000 })
   with_server(() => {
     boil("ref", Plan {}, true)
-    boil("same", Plan { seed: 1, outage }, none)
+    boil("same", Plan { seed: 1, outages: [outage] }, none)
     _ = choose_reference("ref")
     reply = read_as_supervisor("/batches/same/stages")
     for i in 0..6 { expect reply.int_at("stages.{i}.lost_seconds").abs() <= 120 }

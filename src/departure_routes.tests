@@ -136,7 +136,7 @@ test "a period of poor batches includes its start and not its end" {
 test "an outage in the batch that's chosen as reference doesn't make a good batch depart" {
   with_server(() => {
     boil_good_batches(6)
-    boil("patchy", Plan { interval: 120, outage: Outage { from: 3000, to: 6000 } }, true)
+    boil("patchy", Plan { interval: 120, outages: [Outage { from: 3000, to: 6000 }] }, true)
     chosen = choose_reference("patchy")
     expect departure_of("good-1").json_at("departure") == "null"
     expect chosen.text_at("error") == "reference_has_silence"
@@ -148,7 +148,7 @@ test "passed batches whose sensors went silent don't hide a leak" {
     boil_good_batches(5)
     boil("leak", leaking(), false)
     for id in ["cut-off", "twin"] {
-      boil(id, Plan { interval: 120, outage: Outage { from: 300, to: 9000 } }, true)
+      boil(id, Plan { interval: 120, outages: [Outage { from: 300, to: 9000 }] }, true)
     }
 
     expect poor_batches().int_at("batches.0.departure.second") == 3600
@@ -158,19 +158,19 @@ test "passed batches whose sensors went silent don't hide a leak" {
 test "whatever its outages, a batch's unjudged time is all of its silences" (seed: Int) {
   set_time_limit(120s)
   var rng = random.new(seed)
-  (reference_interval, allowed) = [(60, 300), (120, 360), (600, 1800)][rng.below(3)]
+  (reference_interval, threshold) = [(60, 300), (120, 360), (600, 1800)][rng.below(3)]
 
   // Outages may overlap or take in either end, and their gaps are often just about a silence.
-  more_outages = List.filled_by(rng.below(5), _ => {
-    from = [0, 8400 - allowed, rng.below(140) * 60][rng.below(3)]
-    Outage { from, to: from + [allowed - 60, allowed, 60 + rng.below(1500)][rng.below(3)] }
+  outages = List.filled_by(rng.below(5), _ => {
+    from = [0, 8400 - threshold, rng.below(140) * 60][rng.below(3)]
+    Outage { from, to: from + [threshold - 60, threshold, 60 + rng.below(1500)][rng.below(3)] }
   })
 
-  plan = Plan { ..leaking(), interval: 60, more_outages }
+  plan = Plan { ..leaking(), interval: 60, outages }
   seen = [0] + plan.readings().map(one => Int(one.second)) + [plan.seconds()]
   var silent = 0
   for at in 1..seen.size {
-    if seen[at] - seen[at - 1] > allowed { silent += seen[at] - seen[at - 1] }
+    if seen[at] - seen[at - 1] > threshold { silent += seen[at] - seen[at - 1] }
   }
 
   with_server(() => {

@@ -6,7 +6,7 @@ import ./synthetic { Fault, Outage, Plan }
 with scenarios
 
 // It has a reading every 30 seconds, from 0 to 8370.
-pub fn usual() -> Plan { Plan { noise: 0.0, outage: Outage { from: 8400, to: 8401 } } }
+pub fn usual() -> Plan { Plan { noise: 0.0, is_read_at_end: false } }
 
 pub fn on_day(day: Int) -> Text { "2027-02-{day.zero_pad(2)}T06:00:00Z" }
 
@@ -47,13 +47,8 @@ test "a concentration that's too low while growing isn't blamed on level" {
 
 // pan-2 loses 20 minutes on `slow`, and abandons `dropped`.
 fn boil_slow_and_dropped() {
-  slow = Plan {
-    ..usual(),
-    stage_seconds: [600, 1200, 600, 6000, 900, 300],
-    outage: Outage { from: 9600, to: 9601 },
-  }
-
-  dropped = Plan { ..usual(), outage: Outage { from: 2700, to: 8401 } }
+  slow = Plan { ..usual(), stage_seconds: [600, 1200, 600, 6000, 900, 300] }
+  dropped = Plan { ..usual(), outages: [Outage { from: 2700, to: 8401 }] }
   boil("slow", slow, true, pan: "pan-2", at: on_day(11))
   boil("dropped", dropped, false, pan: "pan-2", at: on_day(12), abandoned_at: 2700)
 }
@@ -123,8 +118,8 @@ test "a batch that nobody watched says how long it went unjudged" {
       Outage { from: 7801, to: 8400 },
     ]
 
-    boil("quiet", Plan { ..usual(), more_outages: quiet }, false, at: on_day(9))
-    boil("patchy", Plan { ..usual(), more_outages: patchy }, false, at: on_day(10))
+    boil("quiet", Plan { ..usual(), outages: quiet }, false, at: on_day(9))
+    boil("patchy", Plan { ..usual(), outages: patchy }, false, at: on_day(10))
     boil("watched", usual(), false, at: on_day(11))
     poor = ask("/products/white/departures")
     for at, (id, seconds) in [("watched", 0), ("patchy", 930), ("quiet", 3000)] {

@@ -3,15 +3,10 @@ import server/scenarios { Reply }
 import ./exact_boilings { ask, on_day, usual, with_good_batches }
 import ./refinery { boil, choose_reference, with_server }
 import ./sensors { Conditions, Reading, Sensor }
-import ./synthetic { Fault, Outage, Plan, Wait, zeros }
+import ./synthetic { Outage, Plan, Wait, zeros }
 import ./watching { begin, fields, of_each }
 
 with scenarios
-
-// The sensor is off from one second to another, and at both of them.
-fn with_fault(plan: Plan, sensor: Sensor, offset: F64, from: Int, to: Int) -> Plan {
-  Plan { ..plan, faults: plan.faults + [Fault { sensor, offset, from, to: to + 1 }] }
-}
 
 // The lab fails the batch, and this returns its departure, with which the poor batches agree.
 fn judge(id: Str, plan: Plan, names: Str = "sensor side stage second until_second") -> Text {
@@ -47,7 +42,7 @@ test "batches that read zeros as they lost power are on time, and hide no leak" 
     cut_off = Plan {
       ..usual(),
       strays: [Reading { second: 2700, conditions: zeros }],
-      outage: Outage { from: 2701, to: 8401 },
+      outages: [Outage { from: 2701, to: 8401 }],
     }
 
     for id in ["cut", "twin"] {
@@ -57,7 +52,7 @@ test "batches that read zeros as they lost power are on time, and hide no leak" 
     }
 
     expect range_at(6000, :level) == "69.50 73.50"
-    expect judge("leak", with_fault(usual(), :vacuum, -3.0, 5400, 6900))
+    expect judge("leak", usual().with_fault(:vacuum, -3.0, 5400, 6901))
       == "vacuum below grow 5400 6900"
   })
 }
@@ -67,12 +62,12 @@ test "a stale reading after a silence hides no fault" {
     stale = Plan {
       ..usual(),
       strays: [Reading { ..usual().readings()[2700 / 30], second: 6300 }],
-      more_outages: [Outage { from: 2701, to: 6300 }],
+      outages: [Outage { from: 2701, to: 6300 }],
     }
 
     for id in ["stale", "twin"] { boil(id, stale, true, at: on_day(7)) }
     expect range_at(4200, :level) == "49.25 53.25"
-    expect judge("low", with_fault(usual(), :level, -8.0, 3600, 4500))
+    expect judge("low", usual().with_fault(:level, -8.0, 3600, 4501))
       == "level below grow 3600 4500"
   })
 }
@@ -82,7 +77,7 @@ test "a batch whose late first reading is zeros is on time" {
     late = Plan {
       ..usual(),
       strays: [Reading { second: 3000, conditions: zeros }],
-      more_outages: [Outage { to: 3000 }],
+      outages: [Outage { to: 3000 }],
     }
 
     boil("late", late, false)
@@ -92,14 +87,14 @@ test "a batch whose late first reading is zeros is on time" {
 
 test "a gap of five minutes in two passed batches neither widens the band nor gets it refused" {
   with_server(() => {
-    gappy = Plan { ..usual(), more_outages: [Outage { from: 151, to: 450 }] }
+    gappy = Plan { ..usual(), outages: [Outage { from: 151, to: 450 }] }
     for day in 1..=6 {
       boil("g{day}", if day <= 4 { usual() } else { gappy }, true, at: on_day(day))
     }
 
     expect choose_reference("g1").status() == 200
     expect range_at(300, :vacuum) == "50.00 52.00"
-    expect judge("leak", with_fault(usual(), :vacuum, -8.0, 120, 480))
+    expect judge("leak", usual().with_fault(:vacuum, -8.0, 120, 481))
       == "vacuum below charge 120 480"
   })
 }
@@ -111,7 +106,7 @@ test "a fault while growing is found on its own sensor, whether or not the batch
       (Sensor.vacuum, -3.0, "below", "77.50"),
       (Sensor.concentration, -2.0, "below", "80.88"),
     ] {
-      plan = with_fault(usual(), sensor, offset, 3000, 6000)
+      plan = usual().with_fault(sensor, offset, 3000, 6001)
       expect judge(sensor.name, plan, "sensor side stage second until_second value")
         == "{sensor.name} {side} grow 3000 6000 {value}"
       so_far = watch("open-{sensor.name}", plan, 4200)
@@ -121,15 +116,10 @@ test "a fault while growing is found on its own sensor, whether or not the batch
   })
 }
 
-// Like the usual boiling, it has no reading at its last second.
-fn without_last_reading(plan: Plan) -> Plan {
-  Plan { ..plan, outage: Outage { from: plan.seconds(), to: plan.seconds() + 1 } }
-}
-
 test "a batch that waits doesn't depart, even between the reference's readings or after its last" {
   with_good_batches(() => {
     for (from, seconds) in [(8400, 360), (315, 600), (8115, 600)] {
-      waiting = without_last_reading(Plan { ..usual(), wait: Wait { from, seconds } })
+      waiting = Plan { ..usual(), wait: Wait { from, seconds } }
       expect judge("wait-{from}", waiting) == "null"
     }
   })
@@ -140,7 +130,7 @@ test "a batch that's read between the reference's readings only departs if it le
     between = Plan { ..usual(), first_second: 15 }
     expect judge("between", between) == "null"
     expect fields(watch("open", between, 555), "departure out_now") == "null []"
-    expect judge("leak", with_fault(between, :vacuum, -3.0, 3000, 6000))
+    expect judge("leak", between.with_fault(:vacuum, -3.0, 3000, 6001))
       == "vacuum below grow 3015 5985"
   })
 }
@@ -150,7 +140,7 @@ test "a slow charge doesn't depart before the reference's first reading" {
     boil("g7", Plan { ..usual(), first_second: 300 }, true, at: on_day(7))
     expect choose_reference("g7").status() == 200
     slow = Plan { ..usual(), stage_seconds: [1500, 1200, 600, 4800, 900, 300] }
-    expect judge("slow", without_last_reading(slow)) == "null"
+    expect judge("slow", slow) == "null"
   })
 }
 
@@ -159,7 +149,7 @@ test "a pan whose sensors are within tolerance only departs if it leaks" {
     high = usual().with_offsets([0.6, 0.6, 0.6])
     expect judge("high", high) == "null"
     expect fields(watch("open", high, 2250), "departure out_now") == "null []"
-    expect judge("leak", with_fault(high, :vacuum, -6.0, 3000, 6000))
+    expect judge("leak", high.with_fault(:vacuum, -6.0, 3000, 6001))
       == "vacuum below grow 3000 6000"
     for signs in 0..8 {
       var offsets = [0.8; 3]
@@ -200,7 +190,7 @@ test "a pan that idles with no vacuum before charging loses that time, and doesn
       strays: List.filled_by(20, at => Reading { second: 30 * at, conditions: idle }),
     }
 
-    expect judge("idle", without_last_reading(plan)) == "null"
+    expect judge("idle", plan) == "null"
     expect ask("/batches/idle/departure").int_at("unjudged_seconds") == 0
     expect of_each(ask("/batches/idle/stages"), "stages", "lost_seconds")
       == ["600", "0", "0", "0", "0", "0"]
@@ -224,33 +214,30 @@ test "a batch that runs backward along the course departs" {
 }
 
 test "two sensors that are out from the start until well into the boiling are judged" {
-  plan = with_fault(with_fault(usual(), :level, 8.0, 0, 900), :vacuum, -8.0, 0, 900)
+  plan = usual().with_fault(:level, 8.0, 0, 901).with_fault(:vacuum, -8.0, 0, 901)
   expect_departure(plan, "level above charge 0 900 8.00")
 }
 
 test "one sensor that's out at the start of a slow charge is judged" {
   slow = Plan { ..usual(), stage_seconds: [1500, 1200, 600, 4800, 900, 300] }
-  expect_departure(
-    with_fault(without_last_reading(slow), :vacuum, -8.0, 0, 600),
-    "vacuum below charge 30 600 13.24",
-  )
+  expect_departure(slow.with_fault(:vacuum, -8.0, 0, 601), "vacuum below charge 30 600 13.24")
 }
 
 test "a brief fault doesn't stop a batch from being on time" {
-  var plan = with_fault(usual(), :vacuum, -6.0, 900, 1020)
+  var plan = usual().with_fault(:vacuum, -6.0, 900, 1021)
   for sensor in Sensor.all {
-    plan = with_fault(plan, sensor, -0.8 * F64(sensor.tolerance), 1500, 2400)
+    plan = plan.with_fault(sensor, -0.8 * F64(sensor.tolerance), 1500, 2401)
   }
 
   expect_departure(plan, "null")
 }
 
 test "an offset that's no more than noise doesn't hide a small fault" {
-  plan = with_fault(usual().with_offsets([0.1, 0.0, 0.0]), :vacuum, -1.2, 120, 480)
+  plan = usual().with_offsets([0.1, 0.0, 0.0]).with_fault(:vacuum, -1.2, 120, 481)
   expect_departure(plan, "vacuum below charge 120 480 31.20")
 }
 
 test "a pan that reports more often than the reference is judged to its last reading" {
-  plan = with_fault(Plan { ..usual(), interval: 20 }, :concentration, -2.0, 7500, 8400)
+  plan = Plan { ..usual(), interval: 20 }.with_fault(:concentration, -2.0, 7500, 8400)
   expect_departure(plan, "concentration below tighten 7500 8380 88.33")
 }

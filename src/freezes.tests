@@ -147,7 +147,7 @@ test "a freeze gets the band's own refusal, and then freezes nothing" {
   code = each("too_few_passed", "reference_not_passed")
   with_server(() => {
     for day in 1..=4 { boil("g{day}", usual(), true, at: on_day(day)) }
-    boil("patchy", Plan { outage: Outage { from: 3000, to: 6000 } }, true, at: on_day(5))
+    boil("patchy", Plan { outages: [Outage { from: 3000, to: 6000 }] }, true, at: on_day(5))
     expect choose_reference("g1").status() == 200
     expect grade_batch("g1", code != "reference_not_passed").status() == 200
     refused = freeze_band("sue")

@@ -1,6 +1,6 @@
 import random
 import ./plain_judging { PlainVerdict, plain_verdicts }
-import ./synthetic { Fault, Plan, Wait, any_pace, hand_made, random_values, zeros }
+import ./synthetic { Fault, Plan, Wait, any_pace }
 
 fn expect_plain_verdicts(band: Band, batch: Profile, until: Second) {
   found = verdicts(band, batch, until).map(verdict => PlainVerdict {

@@ -114,7 +114,7 @@ test "nor does a leak in a batch that grows twice as fast as the reference" {
 
 test "the first reading after a gap places the batch, whether or not the gap is a silence" {
   (from, seconds) = (each(0, 151, 3001), each(269, 299, 1199))
-  plan = Plan { noise: 0.0, outage: Outage { from, to: from + seconds } }
+  plan = Plan { noise: 0.0, outages: [Outage { from, to: from + seconds }] }
   expect error_at(plan, from + seconds + 1, Plan { noise: 0.0 }.profile()) == 0
 }
 
@@ -122,7 +122,7 @@ test "a batch that hurried through a silence is placed by its readings, and not 
   plan = Plan {
     noise: 0.0,
     stage_seconds: [600, 1200, 600, 2400, 900, 300],
-    outage: Outage { from: 2401, to: 4200 },
+    outages: [Outage { from: 2401, to: 4200 }],
   }
 
   expect reached(plan.profile_at(4200), Plan { noise: 0.0 }.profile()) == 6000

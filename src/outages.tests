@@ -21,7 +21,7 @@ fn with_outage(edit rng: random.Rng) -> Plan {
   plan = usual(edit rng)
   seconds = rng.below([400, 2500, 8000][rng.below(3)])
   from = (rng.below(plan.seconds()) - seconds / 2).clamp(0, plan.seconds() + 1 - seconds)
-  Plan { ..plan, outage: Outage { from, to: from + seconds } }
+  Plan { ..plan, outages: [Outage { from, to: from + seconds }] }
 }
 
 // Five of its batches are whole.
@@ -47,7 +47,7 @@ test "any reference that's used finds nothing wrong with a usual batch" (seed: I
   (reference, batch) = (with_outage(edit rng), usual(edit rng))
   stored.profiles.put("0", reference.profile())
   _ = baseline.of_product(stored, "white") catch error.Error { status: 409, .. } {
-    expect reference.outage.to - reference.outage.from > 180
+    expect reference.outages[0].to - reference.outages[0].from > 180
     return
   }
 
@@ -77,15 +77,16 @@ test "whatever the outages, a leak is found if its batch had readings then" (see
   var rng = random.new(seed)
   (reference, batch) = (usual(edit rng), with_outage(edit rng))
   band = good_band(edit rng, reference, with_outages: 4)
+  outage = batch.outages[0]
   for from in 2400..=6000 by 1200 {
     leak = Fault { sensor: :vacuum, offset: -6.0, from, to: from + 900 }
-    if batch.outage.from < leak.to and leak.from < batch.outage.to { continue }
+    if outage.from < leak.to and leak.from < outage.to { continue }
     judged = Plan { ..batch, faults: [leak] }.graded("b", false)
 
     // A departure can span a silence, so a leak that follows one at once may be dated from its
     // start.
-    follows_outage = batch.outage.to <= from < batch.outage.to + batch.interval
-    starts: List<Int> = if follows_outage { [from, batch.outage.from] } else { [from] }
+    follows_outage = outage.to <= from < outage.to + batch.interval
+    starts: List<Int> = if follows_outage { [from, outage.from] } else { [from] }
     expect departure.first_lasting(band, judged) is some(found)
       and (found.sensor, found.side) == (:vacuum, :below)
       and starts.any(start => (found.second - start).abs() <= 120)
@@ -111,7 +112,7 @@ fn with_stray(edit rng: random.Rng, count: Int) -> Plan {
   inward = 30 * rng.below(min(count, 2))
   Plan {
     noise: 0.0,
-    more_outages: [
+    outages: [
       Outage { from: first - 300 - rng.below(4000), to: first },
       Outage { from: last + 1, to: last + 301 + rng.below(4000) },
     ],
@@ -142,7 +143,7 @@ test "of just two readings, the one that's closer to being on time is believed" 
   reference = Plan { noise: 0.0 }
   batch = Plan {
     ..reference,
-    more_outages: [Outage { from: 1501, to: 4500 }, Outage { from: 4531, to: 7500 }],
+    outages: [Outage { from: 1501, to: 4500 }, Outage { from: 4531, to: 7500 }],
     strays: [Reading { ..reference.readings()[like / 30], second }],
   }
 
@@ -204,6 +205,6 @@ test "nor do they widen it if the batches have their own speeds and rates of rea
 test "a gap in one of 21 batches doesn't let the glitches of two others into the band" {
   whole = Plan { noise: 0.0, interval: 60 }
   glitch = Plan { ..whole, faults: [Fault { sensor: :vacuum, offset: -6.0, from: 3000, to: 3300 }] }
-  gappy = Plan { ..whole, outage: Outage { from: 3001, to: each(3240, 6000) } }
+  gappy = Plan { ..whole, outages: [Outage { from: 3001, to: each(3240, 6000) }] }
   expect_narrow(band_of(whole, List.filled(18, whole) + [glitch, glitch, gappy]), 2)
 }

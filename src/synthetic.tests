@@ -23,11 +23,11 @@ const corners = [
   [0.0, 0.0, 93.0],
 ]
 
-// One sensor is off by this much, from one second up to another.
+// One sensor is off by this much, from one second up to but not including another.
 pub data Fault { sensor: Sensor, offset: F64, from: Int, to: Int }
 
-// The pan sends no readings from one second up to another.
-pub data Outage { from: Int = 0, to: Int = 0 }
+// The pan sends no readings from one second up to but not including another.
+pub data Outage { from: Int = 0, to: Int }
 
 // The boiling holds still from this second, and then goes on.
 pub data Wait { from: Int = 0, seconds: Int = 0 }
@@ -37,10 +37,10 @@ pub data Plan {
   stage_seconds: [Int; 6] = usual_seconds,
   interval: Int = 30,
   first_second: Int = 0,
+  is_read_at_end: Bool = true,
   wait: Wait = Wait {},
   faults: List<Fault> = [],
-  outage: Outage = Outage {},
-  more_outages: List<Outage> = [],
+  outages: List<Outage> = [],
 
   // These take the place of the true readings at their seconds.
   strays: List<Reading> = [],
@@ -81,7 +81,11 @@ pub fn Plan.with_gap(self, edit rng: random.Rng) -> Plan {
   inside =
     [0, @seconds(), @stage_seconds[..rng.below(6)].sum(), @any_second(edit rng)][rng.below(4)]
   from = inside - rng.below(seconds + 1)
-  Plan { ..self, more_outages: [Outage { from, to: from + seconds }] }
+  Plan { ..self, outages: [Outage { from, to: from + seconds }] }
+}
+
+pub fn Plan.with_fault(self, sensor: Sensor, offset: F64, from: Int, to: Int) -> Plan {
+  Plan { ..self, faults: @faults + [Fault { sensor, offset, from, to }] }
 }
 
 // The pan's sensors are off by these many tolerances throughout.
@@ -98,8 +102,9 @@ pub fn Plan.with_offsets(self, offsets: [F64; 3]) -> Plan {
 
 pub fn Plan.readings(self) -> List<Reading> {
   var rng = random.new(@seed), readings = List<Reading>()
-  for second in @first_second..=@seconds() by @interval {
-    if ([@outage] + @more_outages).any(one => one.from <= second < one.to) { continue }
+  last_second = if @is_read_at_end { @seconds() } else { @seconds() - 1 }
+  for second in @first_second..=last_second by @interval {
+    if @outages.any(one => one.from <= second < one.to) { continue }
     values = Sensor.all.map(sensor => {
       noisy = @true_value(sensor, second) + rng.normal() * F64(sensor.tolerance) * @noise
 

@@ -120,7 +120,7 @@ test "a leak shows once it has lasted, and doesn't hide later faults once it's p
 }
 
 fn gappy() -> Plan {
-  Plan { ..usual(), more_outages: [Outage { from: 3001, to: 4200 }] }
+  Plan { ..usual(), outages: [Outage { from: 3001, to: 4200 }] }
 }
 
 test "a silence goes unjudged until its readings arrive" {
