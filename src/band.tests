@@ -1,7 +1,7 @@
 import random
 import ./placing
 import ./plain_spots { plain_conditions, plain_spots, plain_tolerances, plain_value }
-import ./synthetic { Outage, Plan, hand_made, random_values }
+import ./synthetic { Outage, Plan, band_of, hand_made, random_values }
 import ./warping
 
 fn at_levels(levels: [Int]) -> List<Conditions> {
@@ -18,18 +18,16 @@ test "a range drops the extremes, and is widened by the sensor's tolerance" {
 }
 
 test "batches of different speeds make a narrow band around the reference" {
-  reference = Plan {}.graded("ref", true)
-  members = List.filled_by(5, i => {
-    Plan { seed: i + 1, stage_seconds: [600, 900 + 200 * i, 600, 6000 - 500 * i, 900, 300] }.graded(
-      "{i}",
-      true,
-    )
+  members = List.filled_by(5, i => Plan {
+    seed: i + 1,
+    stage_seconds: [600, 900 + 200 * i, 600, 6000 - 500 * i, 900, 300],
   })
 
-  for at, point in Band(reference, members).points {
+  band = band_of(Plan {}, members)
+  for at, point in band.points {
     for sensor in Sensor.all {
       Range { low, high } = point.range(sensor)
-      expect low <= reference.profile.points[at].conditions.value(sensor) <= high
+      expect low <= band.reference.profile.points[at].conditions.value(sensor) <= high
       expect high - low <= sensor.tolerance * 3
     }
   }
@@ -124,9 +122,9 @@ test "a band is what a plain version makes of the same batches" (seed: Int) {
 }
 
 test "a member gives nothing where it was silent, and five others have to" {
-  reference = Plan {}.graded("ref", true)
-  whole = List.filled_by(5, i => Plan { seed: i }.graded("{i}", true))
-  patchy = [Plan { seed: 9, outages: [Outage { from: 3000, to: 6000 }] }.graded("patchy", true)]
-  expect Band(reference, whole + patchy).points[110..190] == Band(reference, whole).points[110..190]
-  expect Band(reference, whole[1..] + patchy) fails error.Error { status: 409, .. }
+  (reference, whole) = (Plan {}, List.filled_by(5, seed => Plan { seed }))
+  patchy = [Plan { seed: 9, outages: [Outage { from: 3000, to: 6000 }] }]
+  expect band_of(reference, whole + patchy).points[110..190]
+    == band_of(reference, whole).points[110..190]
+  expect band_of(reference, whole[1..] + patchy) fails error.Error { status: 409, .. }
 }

@@ -6,29 +6,28 @@ import ./plain_judging { plain_verdicts }
 import ./plain_spots { plain_value }
 import ./sensors { Conditions, Reading }
 import ./stages
-import ./synthetic { Fault, Plan, hand_made, odd_profile, random_values, usual_stages, zeros }
-
-// Each stage takes from 80% to 130% of its usual time.
-fn varied(seed: Int) -> Plan {
-  var rng = random.new(seed), plan = Plan { seed }
-  for edit seconds in plan.stage_seconds { seconds = seconds * (80 + rng.below(51)) / 100 }
-  plan
+import ./synthetic {
+  Fault, Plan, band_of, exact_band, hand_made, hand_made_band, odd_profile, random_values,
+  usual_stages, varied, zeros,
 }
 
-fn judge(plan: Plan) -> Departure? {
-  members = List.filled_by(6, i => varied(1000 + i).graded("good-{i}", true))
-  first_lasting(Band(Plan {}.graded("ref", true), members), plan.graded("judged", false))
+fn judge_by_varied(plan: Plan) -> Departure? {
+  band = band_of(Plan {}, List.filled_by(6, i => varied(1000 + i)))
+  first_lasting(band, plan.graded("judged", false))
 }
 
 test "a batch that's only slow or quick doesn't depart" {
-  expect judge(Plan { ..varied(each(0..8)), interval: each(10, 60) }) is none
+  expect judge_by_varied(Plan { ..varied(each(0..8)), interval: each(10, 60) }) is none
 }
 
 test "a fault is found on its own sensor, when it began" {
   (sensor, side) = (each(Sensor.all), each(Side.all))
   offset = F64(sensor.tolerance) * if side is :above { 4.0 } else { -4.0 }
-  found =
-    judge(Plan { ..varied(each(0..2)), faults: [Fault { sensor, offset, from: 3600, to: 5100 }] })
+  found = judge_by_varied(Plan {
+    ..varied(each(0..2)),
+    faults: [Fault { sensor, offset, from: 3600, to: 5100 }],
+  })
+
   expect found is some(departure)
     and departure.sensor == sensor
     and departure.side == side
@@ -50,7 +49,7 @@ test "one sensor that's far off while growing is named, and doesn't move the mat
     to: from + seconds,
   })
 
-  expect judge(plan) is some(found)
+  expect judge_by_varied(plan) is some(found)
     and (found.sensor, found.side) == (sensor, side)
     and (found.second - from).abs() <= 120
     and (found.until_second - (from + seconds)).abs() <= 120
@@ -68,13 +67,13 @@ test "a high level isn't let off in a late batch, where it's what an on-time one
     faults: [Fault { sensor: :level, offset: 6.0, from: 3600, to: 5101 }],
   }
 
-  expect judge(plan) is some(found)
+  expect judge_by_varied(plan) is some(found)
     and (found.sensor, found.second, found.until_second) == (:level, 3600, 5100)
 }
 
 test "a batch whose sensors are all half a tolerance off doesn't depart" {
   offsets = [each(-0.5, 0.5), each(-0.5, 0.5), each(-0.5, 0.5)]
-  expect judge(varied(each(0..4)).with_offsets(offsets)) is none
+  expect judge_by_varied(varied(each(0..4)).with_offsets(offsets)) is none
 }
 
 test "a brief fault is passed over, and the earlier of two lasting ones is named" {
@@ -84,7 +83,7 @@ test "a brief fault is passed over, and the earlier of two lasting ones is named
     Fault { sensor: :level, offset: 20.0, from: 5000, to: 6500 },
   ]
 
-  expect judge(Plan { faults }) is some(departure)
+  expect judge_by_varied(Plan { faults }) is some(departure)
     and departure.sensor == :vacuum
     and departure.second == 3000
     and departure.until_second == 3570
@@ -137,10 +136,8 @@ test "the run that's found is the first that a search of every stretch finds" (
   expect start_of_run(steps) == starts.min()
 }
 
-// Judges a batch against five good ones that are just like the reference.
-fn judge_against(usual: [(Int, Int, Int)], judged: [(Int, Int, Int)]) -> Departure? {
-  members = List.filled_by(5, i => hand_made("good-{i}", usual))
-  first_lasting(Band(hand_made("ref", usual), members), hand_made("judged", judged))
+fn judge_against(good: [(Int, Int, Int)], judged: [(Int, Int, Int)]) -> Departure? {
+  first_lasting(hand_made_band(good), hand_made("judged", judged))
 }
 
 test "of two departures that begin together, the longer is named" {
@@ -161,8 +158,8 @@ test "a point that matches several of the reference's is judged by the widest of
   // The batch's first point matches the reference's first three, in whatever order their vacuums
   // are.
   hurried = each([74, 80, 86], [80, 86, 74], [86, 74, 80]).map(vacuum => (0, vacuum, 70))
-  usual = hurried + [(30, 80, 70), (60, 80, 70), (90, 80, 70)]
-  found = judge_against(usual, [0, 30, 60, 90].map(level => (level, 50, 70)))
+  good = hurried + [(30, 80, 70), (60, 80, 70), (90, 80, 70)]
+  found = judge_against(good, [0, 30, 60, 90].map(level => (level, 50, 70)))
   expect found?.second == 0 and found?.normal == Range { low: 73, high: 87 }
 }
 
@@ -218,8 +215,7 @@ test "the departure that's named is the first, and then the longest, of all that
   seed: Int,
 ) {
   var rng = random.new(seed)
-  usual = random_values(edit rng, 10)
-  band = Band(hand_made("ref", usual), List.filled_by(5, i => hand_made("good-{i}", usual)))
+  band = hand_made_band(random_values(edit rng, 10))
   for _ in 0..20 {
     batch = a_little_off(edit rng)
     all = plain_departures(band, batch)
@@ -239,10 +235,9 @@ test "those that are going on are each sensor's longest that reaches the latest 
   seed: Int,
 ) {
   var rng = random.new(seed)
-  usual = random_values(edit rng, 10)
-  band = Band(hand_made("ref", usual), List.filled_by(5, i => hand_made("good-{i}", usual)))
+  band = hand_made_band(random_values(edit rng, 10))
   for _ in 0..20 {
-    (batch, until) = (a_little_off(edit rng), rng.below(usual.size) * 150)
+    (batch, until) = (a_little_off(edit rng), rng.below(band.points.size) * 150)
     latest = (batch.profile.points.size - 1) * 150
     to_latest = plain_departures(band, batch, until).filter(one => one.until_second == latest)
     expected = Sensor.all
@@ -250,11 +245,6 @@ test "those that are going on are each sensor's longest that reaches the latest 
       .sorted_by(one => (one.second, Int(one.sensor)))
     expect going_on(all_lasting(band, batch, until), batch) == expected
   }
-}
-
-fn exact_band() -> Band {
-  exact = Plan { noise: 0.0 }
-  Band(exact.graded("ref", true), List.filled_by(5, i => exact.graded("good-{i}", true)))
 }
 
 // Each of these would be inside the band if it were a little earlier or later in the boiling.
@@ -275,9 +265,10 @@ test "a small fault in a pan whose sensors are right doesn't pass for a change o
 }
 
 test "a batch that goes through usual conditions in the wrong order departs" {
-  usual = Plan { noise: 0.0 }.readings()
+  readings = Plan { noise: 0.0 }.readings()
   jump = each(-1500, 1500)
-  strays = List.filled_by(20, i => Reading { ..usual[140 + jump / 30 + i], second: 4200 + 30 * i })
+  strays =
+    List.filled_by(20, i => Reading { ..readings[140 + jump / 30 + i], second: 4200 + 30 * i })
   found = first_lasting(exact_band(), Plan { noise: 0.0, strays }.graded("b", false))
   expect found?.second == 4200
 }
@@ -290,8 +281,7 @@ test "sensors that go dead and stay dead are found, though zeros are like the en
 
 test "a value that no point of the band allows is never let off" (seed: Int) {
   var rng = random.new(seed)
-  usual = random_values(edit rng, 10)
-  band = Band(hand_made("ref", usual), List.filled_by(5, i => hand_made("good-{i}", usual)))
+  band = hand_made_band(random_values(edit rng, 10))
   for _ in 0..20 {
     for verdict in judging.verdicts(band, a_little_off(edit rng).profile, sensors.max_seconds) {
       for sensor in Sensor.all {

@@ -1,12 +1,9 @@
 // Boilings without noise, for which the owner has given the exact answers.
 import server/scenarios { Reply, kill, start }
 import ./refinery { boil, caller, choose_reference, grade_batch, restore, with_server, withdraw }
-import ./synthetic { Fault, Outage, Plan }
+import ./synthetic { Fault, Outage, Plan, usual }
 
 with scenarios
-
-// It has a reading every 30 seconds, from 0 to 8370.
-pub fn usual() -> Plan { Plan { noise: 0.0, is_read_at_end: false } }
 
 pub fn on_day(day: Int) -> Text { "2027-02-{day.zero_pad(2)}T06:00:00Z" }
 

@@ -1,9 +1,9 @@
 // The owner's cases of departures that were false or hidden, which have exact answers.
 import server/scenarios { Reply }
-import ./exact_boilings { ask, on_day, usual, with_good_batches }
+import ./exact_boilings { ask, on_day, with_good_batches }
 import ./refinery { boil, choose_reference, with_server }
 import ./sensors { Conditions, Reading, Sensor }
-import ./synthetic { Outage, Plan, Wait, zeros }
+import ./synthetic { Outage, Plan, Wait, usual, zeros }
 import ./watching { begin, fields, of_each }
 
 with scenarios

@@ -1,11 +1,11 @@
 // The owner's cases for freezing a band, and what they leave out.
 import tasks
 import server/scenarios { Reply, kill, power_loss, start }
-import ./exact_boilings { ask, on_day, usual, with_good_batches }
+import ./exact_boilings { ask, on_day, with_good_batches }
 import ./refinery {
   boil, choose_reference, freeze_band, grade_batch, restore, unfreeze_band, with_server, withdraw,
 }
-import ./synthetic { Fault, Outage, Plan }
+import ./synthetic { Fault, Outage, Plan, usual }
 import ./watching { begin, expect_refused, fields, of_each }
 
 with scenarios
@@ -16,14 +16,14 @@ fn weak() -> Plan {
   Plan { ..usual(), faults: [Fault { sensor: :vacuum, offset: -3.0, from: 3000, to: 6001 }] }
 }
 
-fn band_of(product: Str = "white") -> Reply { ask("/products/{product}/band") }
+fn shown_band(product: Str = "white") -> Reply { ask("/products/{product}/band") }
 
 fn expect_frozen_by(reply: Reply, name: Str?) {
   expect reply.status() == 200 and reply.body == `{"frozen_by":` + json.encode(name) + "}"
 }
 
 fn vacuum_at_3000() -> Text {
-  fields(band_of(), "reference_second vacuum.low vacuum.high", "points.100.")
+  fields(shown_band(), "reference_second vacuum.low vacuum.high", "points.100.")
 }
 
 fn expect_poor_departs() {
@@ -43,18 +43,18 @@ test "a frozen band keeps weak batches from becoming normal, until it's unfrozen
     boil("old", weak(), none, at: "2027-01-31T06:00:00Z")
 
     // Case 1: freezing changes only `frozen_by`.
-    before = band_of()
+    before = shown_band()
     expect fields(before, "batches frozen_by") == "{six_good} null"
     expect vacuum_at_3000() == "3000 79.50 81.50"
     expect_frozen_by(freeze_band("sue"), "sue")
-    frozen = band_of()
+    frozen = shown_band()
     expect frozen.body == before.body.replace(`"frozen_by":null`, `"frozen_by":"sue"`)
 
     // Case 2: no batch joins, whenever it started.
     expect grade_batch("old", true).status() == 200
     boil("new", weak(), true, at: on_day(7))
     boil("poor", weak(), false, at: on_day(8))
-    expect band_of().body == frozen.body
+    expect shown_band().body == frozen.body
     expect_poor_departs()
 
     // Case 3: a boiling batch is judged by the frozen band.
@@ -68,9 +68,9 @@ test "a frozen band keeps weak batches from becoming normal, until it's unfrozen
     kill()
     start([])
     expect_frozen_by(freeze_band("sam"), "sue")
-    expect band_of().body == frozen.body
+    expect shown_band().body == frozen.body
     expect choose_reference("g2").status() == 200
-    expect fields(band_of(), "reference batches frozen_by") == "g2 {six_good} sue"
+    expect fields(shown_band(), "reference batches frozen_by") == "g2 {six_good} sue"
     expect_poor_departs()
 
     // Case 5: a refused band isn't frozen, and another product's goes on following its batches.
@@ -88,7 +88,8 @@ test "a frozen band keeps weak batches from becoming normal, until it's unfrozen
       boil("b{day}", usual(), true, at: on_day(day), product: "brown")
     }
 
-    expect fields(band_of("brown"), "batches frozen_by") == `["b6","b5","b4","b3","b2","b1"] null`
+    expect fields(shown_band("brown"), "batches frozen_by")
+      == `["b6","b5","b4","b3","b2","b1"] null`
 
     // Case 6: nobody else can unfreeze it, and nor does unfreezing another product.
     for name in ["pan-1", "lab"] {
@@ -96,37 +97,37 @@ test "a frozen band keeps weak batches from becoming normal, until it's unfrozen
     }
 
     expect_frozen_by(unfreeze_band("sue", "nothing"), none)
-    expect fields(band_of(), "batches frozen_by") == "{six_good} sue"
+    expect fields(shown_band(), "batches frozen_by") == "{six_good} sue"
 
     // Case 7: once it's unfrozen, the weak batches are normal.
     for _ in 0..2 { expect_frozen_by(unfreeze_band("sam"), none) }
     eight = `["new","g6","g5","g4","g3","g2","g1","old"]`
-    expect fields(band_of(), "batches frozen_by") == "{eight} null"
+    expect fields(shown_band(), "batches frozen_by") == "{eight} null"
     expect vacuum_at_3000() == "3000 76.50 81.50"
     expect ask("/batches/poor/departure").json_at("departure") == "null"
     expect ask("/batches/live/progress").json_at("out_now") == "[]"
     expect_frozen_by(freeze_band("sam"), "sam")
-    expect fields(band_of(), "batches frozen_by") == "{eight} sam"
+    expect fields(shown_band(), "batches frozen_by") == "{eight} sam"
   })
 }
 
 test "a frozen batch is out while it's failed, withdrawn or judged, and the band stays frozen" {
   with_good_batches(() => {
     expect_frozen_by(freeze_band("sue"), "sue")
-    frozen = band_of()
+    frozen = shown_band()
     boil("new", weak(), true, at: on_day(7))
     five = `["g6","g5","g3","g2","g1"]`
     expect ask("/batches/g4/departure").json_at("band_batches") == five
     expect grade_batch("g4", false).status() == 200
-    expect band_of().json_at("batches") == five
+    expect shown_band().json_at("batches") == five
 
     expect withdraw("g6").status() == 200
-    expect_refused(band_of(), "too_few_passed")
-    expect band_of().text_at("message").ends_with("None can join it while it's frozen.")
+    expect_refused(shown_band(), "too_few_passed")
+    expect shown_band().text_at("message").ends_with("None can join it while it's frozen.")
     expect_frozen_by(freeze_band("sam"), "sue")
 
     expect restore("g6").status() == 200 and grade_batch("g4", true).status() == 200
-    expect band_of().body == frozen.body
+    expect shown_band().body == frozen.body
   })
 }
 
@@ -138,7 +139,7 @@ test "a batch that was out of the band at the freeze stays out, even as its refe
     expect_frozen_by(freeze_band("sue"), "sue")
     expect restore("away").status() == 200 and grade_batch("retested", true).status() == 200
     expect choose_reference("away").status() == 200
-    expect fields(band_of(), "reference batches") == "away {six_good}"
+    expect fields(shown_band(), "reference batches") == "away {six_good}"
     expect vacuum_at_3000() == "3000 79.50 81.50"
   })
 }
@@ -152,11 +153,11 @@ test "a freeze gets the band's own refusal, and then freezes nothing" {
     expect grade_batch("g1", code != "reference_not_passed").status() == 200
     refused = freeze_band("sue")
     expect_refused(refused, code)
-    expect refused.body == band_of().body
+    expect refused.body == shown_band().body
 
     expect grade_batch("g1", true).status() == 200
     boil("g6", usual(), true, at: on_day(6))
-    expect fields(band_of(), "batches.0 frozen_by") == "g6 null"
+    expect fields(shown_band(), "batches.0 frozen_by") == "g6 null"
   })
 }
 
@@ -184,7 +185,7 @@ test "of two supervisors who freeze together, both are told the one who did" {
   with_small_band(() => {
     (sues, sams) =
       simulate(only: [], () => tasks.all(() => freeze_band("sue"), () => freeze_band("sam")))
-    for reply in [sues, sams] { expect_frozen_by(reply, band_of().text_at("frozen_by")) }
+    for reply in [sues, sams] { expect_frozen_by(reply, shown_band().text_at("frozen_by")) }
   })
 }
 
@@ -196,13 +197,13 @@ test "a batch that passes during a freeze is in it just if it was in the band by
         () => freeze_band("sue"),
         () => {
           expect grade_batch("g6", true).status() == 200
-          band_of()
+          shown_band()
         },
       ),
     )
 
     expect_frozen_by(frozen, "sue")
-    expect band_of().json_at("batches") == seen.json_at("batches")
+    expect shown_band().json_at("batches") == seen.json_at("batches")
   })
 }
 
@@ -212,7 +213,7 @@ test "whatever fails, a freeze that was answered lasts" {
     power_loss()
     start([])
     expect grade_batch("g6", true).status() == 200
-    shown = fields(band_of(), "frozen_by batches.0")
+    shown = fields(shown_band(), "frozen_by batches.0")
     expect shown == "sue g5" or (shown == "null g6" and reply.end is not :status(200))
   })
 }

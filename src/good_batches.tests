@@ -6,14 +6,13 @@ import ./departure { Departure }
 import ./matching
 import ./profiles { Profile }
 import ./sensors { Amount, Conditions, Reading, Sensor }
-import ./synthetic { Fault, Plan, Wait, any_pace, zeros }
+import ./synthetic { Fault, Plan, Wait, any_pace, band_of, exact_band, zeros }
 
 // Its six batches have their own speeds and rates of readings, and the reference may have a gap.
 fn any_band(edit rng: random.Rng) -> Band {
   var plans = List.filled_by(6, _ => any_pace(edit rng, 15))
   if rng.below(2) == 0 { plans[0] = plans[0].with_gap(edit rng) }
-  members = List.filled_by(6, i => plans[i].graded("good-{i}", true))
-  Band(members[0], members)
+  band_of(plans[0], plans)
 }
 
 // The departure that it would have while boiling, with its readings up to this second.
@@ -76,17 +75,10 @@ test "a leak is the first departure, wherever its batch was read or waited befor
 }
 
 test "a fault in charging isn't blamed on a sensor that was only read between two points" {
-  exact = Plan { noise: 0.0 }
-  band = Band(exact.graded("ref", true), List.filled_by(5, i => exact.graded("good-{i}", true)))
   sensor = each(Sensor.all)
   offset = F64(sensor.tolerance) * each(-8.0, 8.0)
-  plan = Plan {
-    ..exact,
-    first_second: each(10, 15),
-    faults: [Fault { sensor, offset, from: 120, to: 540 }],
-  }
-
-  expect departure.first_lasting(band, plan.graded("b", false)) is some(found)
+  plan = Plan { noise: 0.0, first_second: each(10, 15) }.with_fault(sensor, offset, 120, 540)
+  expect departure.first_lasting(exact_band(), plan.graded("b", false)) is some(found)
     and (found.sensor, found.second) == (sensor, 120 + plan.first_second)
 }
 
@@ -117,12 +109,12 @@ test "a batch whose every reading is inside the band at its own second doesn't d
 
 test "a noisy pan that's within tolerance has only its leak, at any speed" (seed: Int) {
   var rng = random.new(seed)
-  members = List.filled_by(6, i => {
+  members = List.filled_by(6, _ => {
     plan = Plan { ..any_pace(edit rng, 15), interval: 30, first_second: 0 }
-    Plan { ..plan, noise: 0.1, seed: rng.below(1_000_000) }.graded("good-{i}", true)
+    Plan { ..plan, noise: 0.1, seed: rng.below(1_000_000) }
   })
 
-  band = Band(members[0], members)
+  band = band_of(members[0], members)
   for _ in 0..3 {
     var offsets = [0.0; 3]
     for edit offset in offsets { offset = [-0.8, 0.8, rng.float() * 1.6 - 0.8][rng.below(3)] }

@@ -1,6 +1,6 @@
 import random
 import ./plain_judging { PlainVerdict, plain_verdicts }
-import ./synthetic { Fault, Plan, Wait, any_pace }
+import ./synthetic { Fault, Plan, Wait, any_pace, band_of }
 
 fn expect_plain_verdicts(band: Band, batch: Profile, until: Second) {
   found = verdicts(band, batch, until).map(verdict => PlainVerdict {
@@ -39,13 +39,13 @@ test "a made-up boiling gets the plain version's verdicts, whether or not it has
   seed: Int,
 ) {
   var rng = random.new(seed)
-  reference = Plan { noise: 0.0, interval: 60 }.with_gap(edit rng).graded("ref", true)
-  members = List.filled_by(5, i => any_pace(edit rng, 15).graded("good-{i}", true))
-  band = Band(reference, members)
+  with_lapse = Plan { noise: 0.0, interval: 60 }.with_gap(edit rng)
+  band = band_of(with_lapse, List.filled_by(5, _ => any_pace(edit rng, 15)))
+  reference = band.reference.profile
   for _ in 0..3 {
     plan = any_poor_batch(edit rng)
-    expect_plain_verdicts(band, plan.profile(), reference.profile.seconds)
+    expect_plain_verdicts(band, plan.profile(), reference.seconds)
     so_far = plan.profile_at(120 + rng.below(plan.seconds()))
-    expect_plain_verdicts(band, so_far, matching.reached(so_far, reference.profile))
+    expect_plain_verdicts(band, so_far, matching.reached(so_far, reference))
   }
 }

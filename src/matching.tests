@@ -1,6 +1,6 @@
 import random
 import ./sensors { Sensor }
-import ./synthetic { Fault, Outage, Plan, any_pace, hand_made, usual_seconds, zeros }
+import ./synthetic { Fault, Outage, Plan, any_pace, hand_made, usual_seconds, varied, zeros }
 
 // The second of the usual boiling that this one of the plan's is like.
 fn true_place(plan: Plan, second: Int) -> Int {
@@ -21,11 +21,8 @@ fn error_at(plan: Plan, second: Int, reference: Profile) -> Int {
 
 fn any_interval(edit rng: random.Rng) -> Int { [5, 30, 60][rng.below(3)] }
 
-// Each stage takes from 80% to 130% of its usual time.
-fn varied(edit rng: random.Rng) -> Plan {
-  var plan = Plan { seed: rng.below(1_000_000), interval: any_interval(edit rng) }
-  for edit seconds in plan.stage_seconds { seconds = seconds * (80 + rng.below(51)) / 100 }
-  plan
+fn varied_at_any_rate(edit rng: random.Rng) -> Plan {
+  Plan { ..varied(rng.below(1_000_000)), interval: any_interval(edit rng) }
 }
 
 fn any_reference(edit rng: random.Rng) -> Profile {
@@ -42,7 +39,7 @@ test "a slow or quick batch is placed within three minutes, whatever the rates o
   seed: Int,
 ) {
   var rng = random.new(seed)
-  (reference, plan) = (any_reference(edit rng), varied(edit rng))
+  (reference, plan) = (any_reference(edit rng), varied_at_any_rate(edit rng))
   expect error_at(plan, rng.below(plan.seconds()), reference) <= 180
 }
 
@@ -76,7 +73,7 @@ test "one stray reading doesn't carry a batch off to a later stage" {
 
 // The sensor has been three to eight tolerances off since some earlier moment of growing.
 fn error_with_fault(seed: Int, sensor: Sensor) -> Int {
-  var rng = random.new(seed), plan = varied(edit rng)
+  var rng = random.new(seed), plan = varied_at_any_rate(edit rng)
   grow_start = plan.stage_seconds[..3].sum()
   into = 1 + rng.below(plan.stage_seconds[3])
   plan.faults.push(Fault {

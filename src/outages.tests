@@ -8,17 +8,17 @@ import ./departure
 import ./sensors { Amount, Conditions, Reading, Sensor }
 import ./stages
 import ./synthetic {
-  Fault, Outage, Plan, any_pace, usual_seconds, usual_stages, with_passed_batches, zeros,
+  Fault, Outage, Plan, any_pace, band_of, usual_seconds, usual_stages, with_passed_batches, zeros,
 }
 
 // A usual boiling, with its own noise and its own rate of readings.
-fn usual(edit rng: random.Rng) -> Plan {
+fn any_usual(edit rng: random.Rng) -> Plan {
   Plan { seed: rng.below(1_000_000), interval: [20, 30, 60][rng.below(3)] }
 }
 
 // The outage may take in the batch's start or its end, but it leaves some readings.
 fn with_outage(edit rng: random.Rng) -> Plan {
-  plan = usual(edit rng)
+  plan = any_usual(edit rng)
   seconds = rng.below([400, 2500, 8000][rng.below(3)])
   from = (rng.below(plan.seconds()) - seconds / 2).clamp(0, plan.seconds() + 1 - seconds)
   Plan { ..plan, outages: [Outage { from, to: from + seconds }] }
@@ -27,11 +27,10 @@ fn with_outage(edit rng: random.Rng) -> Plan {
 // Five of its batches are whole.
 fn good_band(edit rng: random.Rng, reference: Plan, with_outages: Int = 0) -> Band {
   members = List.filled_by(5 + with_outages, i => {
-    plan = if i < 5 { usual(edit rng) } else { with_outage(edit rng) }
-    plan.graded("good-{i}", true)
+    if i < 5 { any_usual(edit rng) } else { with_outage(edit rng) }
   })
 
-  Band(reference.graded("ref", true), members)
+  band_of(reference, members)
 }
 
 // A gap of up to five minutes is put up with, and can move a stage's start by that much.
@@ -44,7 +43,7 @@ fn expect_usual_stages(batch: Plan, reference: Plan, within_seconds: Int = 300) 
 
 test "any reference that's used finds nothing wrong with a usual batch" (seed: Int) {
   var rng = random.new(seed), stored = with_passed_batches(1)
-  (reference, batch) = (with_outage(edit rng), usual(edit rng))
+  (reference, batch) = (with_outage(edit rng), any_usual(edit rng))
   stored.profiles.put("0", reference.profile())
   _ = baseline.of_product(stored, "white") catch error.Error { status: 409, .. } {
     expect reference.outages[0].to - reference.outages[0].from > 180
@@ -57,7 +56,7 @@ test "any reference that's used finds nothing wrong with a usual batch" (seed: I
 
 test "whatever its outage, a usual batch starts each stage on time and doesn't depart" (seed: Int) {
   var rng = random.new(seed)
-  (reference, batch) = (usual(edit rng), with_outage(edit rng))
+  (reference, batch) = (any_usual(edit rng), with_outage(edit rng))
   expect_usual_stages(batch, reference)
   band = good_band(edit rng, reference, with_outages: 4)
   expect departure.first_lasting(band, batch.graded("b", false)) is none
@@ -65,7 +64,7 @@ test "whatever its outage, a usual batch starts each stage on time and doesn't d
 
 test "whatever their outages, usual batches make a narrow band" (seed: Int) {
   var rng = random.new(seed)
-  reference = usual(edit rng)
+  reference = any_usual(edit rng)
   for point in good_band(edit rng, reference, with_outages: 4).points {
     for sensor in Sensor.all {
       expect point.range(sensor).high - point.range(sensor).low <= sensor.tolerance * 6
@@ -75,7 +74,7 @@ test "whatever their outages, usual batches make a narrow band" (seed: Int) {
 
 test "whatever the outages, a leak is found if its batch had readings then" (seed: Int) {
   var rng = random.new(seed)
-  (reference, batch) = (usual(edit rng), with_outage(edit rng))
+  (reference, batch) = (any_usual(edit rng), with_outage(edit rng))
   band = good_band(edit rng, reference, with_outages: 4)
   outage = batch.outages[0]
   for from in 2400..=6000 by 1200 {
@@ -148,11 +147,6 @@ test "of just two readings, the one that's closer to being on time is believed" 
   }
 
   expect_usual_stages(batch, reference, 30)
-}
-
-fn band_of(reference: Plan, members: [Plan]) -> Band {
-  batches = List.filled_by(members.size, i => members[i].graded("good-{i}", true))
-  Band(reference.graded("ref", true), batches)
 }
 
 test "a stray reading beside a silence doesn't change the band, even if it's alone" (seed: Int) {

@@ -1,5 +1,6 @@
 // Made-up boilings whose true stages and faults are known.
 import random
+import ./band { Band }
 import ./baseline { ProfiledBatch }
 import ./profiles { Profile }
 import ./sensors { Amount, Conditions, Reading, Sensor, Value }
@@ -51,6 +52,9 @@ pub data Plan {
 
 pub const zeros = Conditions { level: 0, vacuum: 0, concentration: 0 }
 
+// The boiling of the owner's cases. It has no noise, and a reading every 30 seconds from 0 to 8370.
+pub fn usual() -> Plan { Plan { noise: 0.0, is_read_at_end: false } }
+
 pub fn usual_stages() -> Stages {
   List.filled_by(6, i => Stage { name: stage_names[i], starts_at_second: usual_seconds[..i].sum() })
 }
@@ -61,6 +65,13 @@ pub fn Plan.seconds(self) -> Int { @stage_seconds.sum() + @wait.seconds }
 pub fn Plan.any_second(self, edit rng: random.Rng) -> Int {
   stage = rng.below(6)
   @stage_seconds[..stage].sum() + rng.below(@stage_seconds[stage])
+}
+
+// Each stage takes from 80% to 130% of its usual time.
+pub fn varied(seed: Int) -> Plan {
+  var rng = random.new(seed), plan = Plan { seed }
+  for edit seconds in plan.stage_seconds { seconds = seconds * (80 + rng.below(51)) / 100 }
+  plan
 }
 
 // A good boiling without noise, read at any rate and from any second. Each stage takes up to
@@ -148,6 +159,17 @@ fn Plan.true_value(self, sensor: Sensor, second: Int) -> F64 {
   value
 }
 
+pub fn band_of(reference: Plan, members: [Plan]) -> Band {
+  batches = List.filled_by(members.size, i => members[i].graded("good-{i}", true))
+  Band(reference.graded("ref", true), batches)
+}
+
+// Its reference and its five batches are all the same, and have no noise.
+pub fn exact_band() -> Band {
+  exact = Plan { noise: 0.0 }
+  band_of(exact, List.filled(5, exact))
+}
+
 // Any readings at all, in order, with the batch ending some time after the last.
 pub fn odd_profile(first: Reading, more: [Reading], tail: u8) -> Profile {
   var readings = (more + [first]).sorted_by(one => one.second)
@@ -169,6 +191,11 @@ pub fn hand_made(id: Str, values: [(Int, Int, Int)]) -> ProfiledBatch {
 
   profile = Profile { seconds: values.size * 150, points }
   ProfiledBatch { id, grade: Grade { label: "A", passed: true }, profile }
+}
+
+// Its reference and its five batches all have these points.
+pub fn hand_made_band(values: [(Int, Int, Int)]) -> Band {
+  Band(hand_made("ref", values), List.filled_by(5, i => hand_made("good-{i}", values)))
 }
 
 // From 1 to `max_size` points, whose values are close enough together that paths often stretch.

@@ -2,7 +2,7 @@
 import tasks
 import time
 import server/scenarios { Reply, kill, start, wait }
-import ./exact_boilings { ask, on_day, usual, with_good_batches }
+import ./exact_boilings { ask, on_day, with_good_batches }
 import ./refinery {
   boil, choose_reference, finish_batch, grade_batch, post_readings, restore, start_batch,
   with_server, withdraw,
@@ -10,7 +10,7 @@ import ./refinery {
 import ./sensors { Reading }
 import ./stages { Stage }
 import ./state { Reference }
-import ./synthetic { Fault, Outage, Plan, odd_profile, with_passed_batches }
+import ./synthetic { Fault, Outage, Plan, odd_profile, usual, with_passed_batches }
 
 with scenarios
 
