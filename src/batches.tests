@@ -1,5 +1,6 @@
 import tasks
 import server/scenarios { anonymous, kill, move_clock, power_loss }
+import ./answers { ask }
 import ./refinery {
   caller, choose_reference, finish_batch, grade_batch, post_levels, restore, start_batch,
   with_server, withdraw,
@@ -41,7 +42,7 @@ test "a batch finishes once, after its last reading" {
     _ = post_levels("pan-1", "b1", [(60, 2.0)])
     expect finish_batch("pan-1", "b1", 59).text_at("error") == "ends_too_early"
     expect finish_batch("pan-2", "b1", 100).status() == 403
-    expect caller("sue").get("/batches/b1").json_at("seconds") == "null"
+    expect ask("/batches/b1").json_at("seconds") == "null"
 
     expect finish_batch("pan-1", "b1", 100).int_at("longest_gap_seconds") == 60
     expect finish_batch("pan-1", "b1", 100).status() == 200
@@ -80,7 +81,7 @@ test "only the lab grades a batch, once it has finished, and it may grade it aga
     expect caller("lab").put("/batches/b1/grade", `{"label":"A"}`).status() == 400
     expect grade_batch("b1", true).json_at("grade.passed") == "true"
     expect grade_batch("b1", false).status() == 200
-    expect caller("sue").get("/batches/b1").json_at("grade") == `{"label":"A","passed":false}`
+    expect ask("/batches/b1").json_at("grade") == `{"label":"A","passed":false}`
   })
 }
 
@@ -91,14 +92,14 @@ test "whatever fails, a batch is either still boiling or finished with its histo
     reply = simulate(() => finish_batch("pan-1", "b1", 100))
     power_loss()
     scenarios.start([])
-    is_finished = caller("sue").get("/batches/b1").json_at("seconds") != "null"
+    is_finished = ask("/batches/b1").json_at("seconds") != "null"
     if reply.end is :status(200) { expect is_finished }
     expect post_levels("pan-1", "b1", [(60, 3.0)]).status() == if is_finished { 409 } else { 200 }
 
     expect finish_batch("pan-1", "b1", 100).status() == 200
     _ = grade_batch("b1", true)
     _ = choose_reference("b1", [Stage { name: "all", starts_at_second: 0 }])
-    aligned = caller("sue").get("/batches/b1/alignment")
+    aligned = ask("/batches/b1/alignment")
     seconds = List.filled_by(
       aligned.int_at("matches.size"),
       at => aligned.int_at("matches.{at}.batch_second"),
@@ -122,7 +123,7 @@ test "a batch has none of the readings of one whose id begins with its own" {
     for id in ["b1", "b10"] { _ = start_batch("pan-1", id) }
     _ = post_levels("pan-1", "b1", [(0, 1.0), (100, 2.0)])
     _ = post_levels("pan-1", "b10", [(50, 3.0), (200, 4.0)])
-    expect caller("sue").get("/batches/b1/readings").int_at("readings.size") == 2
+    expect ask("/batches/b1/readings").int_at("readings.size") == 2
     expect finish_batch("pan-1", "b1", 100).int_at("longest_gap_seconds") == 100
   })
 }
@@ -139,7 +140,7 @@ test "only a supervisor withdraws or restores a batch, and a refusal changes not
   with_server(() => {
     _ = start_batch("pan-2", "b1")
     if each(false, true) { expect withdraw("b1", "é".repeat(100)).status() == 200 }
-    before = caller("sue").get("/batches/b1")
+    before = ask("/batches/b1")
     for name in ["pan-2", "lab"] {
       expect withdraw("b1", by: name).status() == 403 and restore("b1", by: name).status() == 403
     }
@@ -147,7 +148,7 @@ test "only a supervisor withdraws or restores a batch, and a refusal changes not
     for reason in ["", "x" + "é".repeat(100)] { expect withdraw("b1", reason).status() == 400 }
     expect caller("sue").put("/batches/b1/withdrawal", `{"reason":"x","by":"sam"}`).status() == 400
     expect withdraw("b2").status() == 404 and restore("b2").status() == 404
-    expect caller("sue").get("/batches/b1").body == before.body
+    expect ask("/batches/b1").body == before.body
   })
 }
 
@@ -193,7 +194,7 @@ test "a start over 24 hours ahead is refused, and stores nothing" {
     for at in ["2037-03-01T09:00:00Z", "2027-03-02T10:00:00Z", "2027-03-01T11:00:00-23:00"] {
       refused = start_batch("pan-1", "b1", at)
       expect refused.status() == 409 and refused.text_at("error") == "starts_in_future"
-      expect caller("sue").get("/batches/b1").status() == 404
+      expect ask("/batches/b1").status() == 404
     }
 
     expect start_batch("pan-1", "b1", "2027-03-02T08:00:00Z").status() == 201

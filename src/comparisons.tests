@@ -1,11 +1,10 @@
-import server/scenarios { Reply, kill, start }
+import server/scenarios { kill, start }
+import ./answers { ask }
 import ./refinery { boil, caller, choose_reference, grade_batch, start_batch, with_server }
 import ./stages { Stage }
 import ./synthetic { Outage, Plan }
 
 with scenarios
-
-fn read_as_supervisor(path: Str) -> Reply { caller("sue").get(path) }
 
 test "a supervisor sees which stage ran long, after a crash too" {
   with_server(() => {
@@ -15,13 +14,13 @@ test "a supervisor sees which stage ran long, after a crash too" {
     kill()
     start([])
 
-    reply = read_as_supervisor("/batches/slow/stages")
+    reply = ask("/batches/slow/stages")
     expect reply.text_at("longest_overrun") == "grow" and reply.text_at("reference") == "ref"
     expect reply.int_at("seconds") == 9607 and reply.int_at("lost_seconds") == 1207
     expect (reply.int_at("stages.3.lost_seconds") - 1200).abs() <= 120
     expect List.filled_by(6, i => reply.int_at("stages.{i}.seconds")).sum() == 9607
 
-    aligned = read_as_supervisor("/batches/slow/alignment")
+    aligned = ask("/batches/slow/alignment")
     expect aligned.json_at("matches.0") == `{"batch_second":0,"reference_second":0}`
     expect aligned.json_at("matches.{aligned.int_at("matches.size") - 1}")
       == `{"batch_second":9607,"reference_second":8400}`
@@ -53,9 +52,9 @@ test "a reference is a passed batch of the product, with its stages in order" {
       expect caller("sue").put("/products/white/reference", body).status() == 400
     }
 
-    expect read_as_supervisor("/products/white/reference").status() == 404
+    expect ask("/products/white/reference").status() == 404
     _ = choose_reference("ref")
-    expect read_as_supervisor("/products/white/reference").text_at("stages.3.name") == "grow"
+    expect ask("/products/white/reference").text_at("stages.3.name") == "grow"
   })
 }
 
@@ -63,14 +62,14 @@ test "nothing is compared without a passed reference, or before it has finished"
   with_server(() => {
     boil("ref", Plan { interval: 600 }, true)
     _ = start_batch("pan-1", "open")
-    expect read_as_supervisor("/batches/ref/stages").text_at("error") == "no_reference"
+    expect ask("/batches/ref/stages").text_at("error") == "no_reference"
     _ = choose_reference("ref")
-    expect read_as_supervisor("/batches/open/stages").text_at("error") == "still_boiling"
-    expect read_as_supervisor("/batches/nothing/stages").status() == 404
+    expect ask("/batches/open/stages").text_at("error") == "still_boiling"
+    expect ask("/batches/nothing/stages").status() == 404
     _ = grade_batch("ref", false)
-    expect read_as_supervisor("/batches/ref/stages").text_at("error") == "reference_not_passed"
+    expect ask("/batches/ref/stages").text_at("error") == "reference_not_passed"
     _ = grade_batch("ref", true)
-    expect read_as_supervisor("/batches/ref/stages").json_at("longest_overrun") == "null"
+    expect ask("/batches/ref/stages").json_at("longest_overrun") == "null"
   })
 }
 
@@ -82,8 +81,8 @@ test "each product is compared with its own reference, which can be replaced" {
     }
 
     view = each("stages", "alignment")
-    expect read_as_supervisor("/batches/w/{view}").text_at("reference") == "w"
-    expect read_as_supervisor("/batches/b1/{view}").text_at("reference") == "b2"
+    expect ask("/batches/w/{view}").text_at("reference") == "w"
+    expect ask("/batches/b1/{view}").text_at("reference") == "b2"
   })
 }
 
@@ -94,7 +93,7 @@ test "an outage doesn't move time from one stage to another" {
     boil("ref", Plan {}, true)
     boil("same", Plan { seed: 1, outages: [outage] }, none)
     _ = choose_reference("ref")
-    reply = read_as_supervisor("/batches/same/stages")
+    reply = ask("/batches/same/stages")
     for i in 0..6 { expect reply.int_at("stages.{i}.lost_seconds").abs() <= 120 }
   })
 }

@@ -1,14 +1,13 @@
 import random
 import tasks
 import server/scenarios { Reply }
+import ./answers { ask, departure_of }
 import ./refinery { boil, caller, choose_reference, grade_batch, with_clock_at, with_server }
 import ./synthetic { Fault, Outage, Plan, with_passed_batches }
 
 with scenarios
 
-fn departure_of(id: Str) -> Reply { caller("sue").get("/batches/{id}/departure") }
-
-fn poor_batches(query: Str = "") -> Reply { caller("sue").get("/products/white/departures{query}") }
+fn poor_batches(query: Str = "") -> Reply { ask("/products/white/departures{query}") }
 
 fn boil_good_batches(count: Int, interval: Int = 120) {
   for i in 0..count { boil("good-{i}", Plan { seed: i, interval }, true) }

@@ -1,35 +1,20 @@
 // Boilings without noise, for which the owner has given the exact answers.
-import server/scenarios { Reply, kill, start }
-import ./refinery { boil, caller, choose_reference, grade_batch, restore, with_server, withdraw }
+import server/scenarios { kill, start }
+import ./answers { ask, departure_of, fields }
+import ./refinery {
+  boil, choose_reference, grade_batch, on_day, restore, with_good_batches, withdraw,
+}
 import ./synthetic { Fault, Outage, Plan, usual }
 
 with scenarios
-
-pub fn on_day(day: Int) -> Text { "2027-02-{day.zero_pad(2)}T06:00:00Z" }
-
-pub fn ask(path: Str) -> Reply { caller("sue").get(path) }
-
-// g1 to g6 are usual, and g1 is the reference.
-pub fn with_good_batches(scene: fn()) {
-  with_server(() => {
-    for day in 1..=6 { boil("g{day}", usual(), true, at: on_day(day)) }
-    expect choose_reference("g1").status() == 200
-    scene()
-  })
-}
-
-fn departure_of(id: Str, fields: [Str]) -> List<Text> {
-  reply = ask("/batches/{id}/departure")
-  fields.map(field => reply.json_at("departure.{field}").trim_chars("\""))
-}
 
 test "a level that's too high while growing isn't blamed on concentration" {
   with_good_batches(() => {
     fault = Fault { sensor: :level, offset: 8.0, from: 3000, to: 6000 }
     boil("high", Plan { ..usual(), faults: [fault] }, false, at: on_day(7))
-    expect departure_of("high", ["sensor", "side", "stage", "second", "until_second", "value"])
-      == ["level", "above", "grow", "3000", "5970", "45.75"]
-    expect ask("/batches/high/departure").int_at("unjudged_seconds") == 0
+    expect fields(departure_of("high"), "sensor side stage second until_second value", "departure.")
+      == "level above grow 3000 5970 45.75"
+    expect departure_of("high").int_at("unjudged_seconds") == 0
   })
 }
 
@@ -37,8 +22,8 @@ test "a concentration that's too low while growing isn't blamed on level" {
   with_good_batches(() => {
     fault = Fault { sensor: :concentration, offset: -2.0, from: 3000, to: 6000 }
     boil("thin", Plan { ..usual(), faults: [fault] }, false, at: on_day(7))
-    expect departure_of("thin", ["sensor", "side", "second", "until_second"])
-      == ["concentration", "below", "3000", "5970"]
+    expect fields(departure_of("thin"), "sensor side second until_second", "departure.")
+      == "concentration below 3000 5970"
   })
 }
 
@@ -95,9 +80,9 @@ test "a withdrawn batch is in no band, and isn't a reference" {
     for id in ["g6", "g5"] { expect withdraw(id).status() == 200 }
     members = `["slow","g4","g3","g2","g1"]`
     expect ask("/products/white/band").json_at("batches") == members
-    expect ask("/batches/g6/departure").json_at("band_batches") == members
+    expect departure_of("g6").json_at("band_batches") == members
     for (reply, code) in [
-      (ask("/batches/g2/departure"), "too_few_passed"),
+      (departure_of("g2"), "too_few_passed"),
       (choose_reference("g6"), "withdrawn"),
       (withdraw("g1"), "is_reference"),
     ] {
@@ -120,7 +105,7 @@ test "a batch that nobody watched says how long it went unjudged" {
     boil("watched", usual(), false, at: on_day(11))
     poor = ask("/products/white/departures")
     for at, (id, seconds) in [("watched", 0), ("patchy", 930), ("quiet", 3000)] {
-      own = ask("/batches/{id}/departure")
+      own = departure_of(id)
       expect own.json_at("departure") == "null" and own.int_at("unjudged_seconds") == seconds
       expect poor.text_at("batches.{at}.batch.id") == id
         and poor.json_at("batches.{at}.departure") == "null"

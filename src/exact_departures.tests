@@ -1,29 +1,11 @@
 // The owner's cases of departures that were false or hidden, which have exact answers.
-import server/scenarios { Reply }
-import ./exact_boilings { ask, on_day, with_good_batches }
-import ./refinery { boil, choose_reference, with_server }
+import server/scenarios
+import ./answers { ask, departure_of, fields, judge_poor, of_each, progress_of, watch }
+import ./refinery { boil, choose_reference, on_day, with_good_batches, with_server }
 import ./sensors { Conditions, Reading, Sensor }
 import ./synthetic { Outage, Plan, Wait, usual, zeros }
-import ./watching { begin, fields, of_each }
 
 with scenarios
-
-// The lab fails the batch, and this returns its departure, with which the poor batches agree.
-fn judge(id: Str, plan: Plan, names: Str = "sensor side stage second until_second") -> Text {
-  boil(id, plan, false, at: on_day(20))
-  own = ask("/batches/{id}/departure")
-  listed = of_each(ask("/products/white/departures"), "batches", "batch.id departure")
-  expect listed.has("{id} {own.json_at("departure")}")
-  if own.json_at("departure") == "null" { "null" } else { fields(own, names, "departure.") }
-}
-
-// The batch's progress with its readings up to this second, with which /boiling agrees.
-fn watch(id: Str, plan: Plan, second: Int) -> Reply {
-  begin(id, 21, plan, second)
-  own = ask("/batches/{id}/progress")
-  expect of_each(ask("/boiling"), "batches", "batch.id progress").has("{id} {own.body}")
-  own
-}
 
 // The band's range, where the reference has a reading every 30 seconds.
 fn range_at(second: Int, sensor: Sensor) -> Text {
@@ -48,11 +30,11 @@ test "batches that read zeros as they lost power are on time, and hide no leak" 
     for id in ["cut", "twin"] {
       boil(id, cut_off, true, at: on_day(7))
       expect_on_time(id)
-      expect ask("/batches/{id}/departure").int_at("unjudged_seconds") == 5700
+      expect departure_of(id).int_at("unjudged_seconds") == 5700
     }
 
     expect range_at(6000, :level) == "69.50 73.50"
-    expect judge("leak", usual().with_fault(:vacuum, -3.0, 5400, 6901))
+    expect judge_poor("leak", usual().with_fault(:vacuum, -3.0, 5400, 6901))
       == "vacuum below grow 5400 6900"
   })
 }
@@ -67,7 +49,7 @@ test "a stale reading after a silence hides no fault" {
 
     for id in ["stale", "twin"] { boil(id, stale, true, at: on_day(7)) }
     expect range_at(4200, :level) == "49.25 53.25"
-    expect judge("low", usual().with_fault(:level, -8.0, 3600, 4501))
+    expect judge_poor("low", usual().with_fault(:level, -8.0, 3600, 4501))
       == "level below grow 3600 4500"
   })
 }
@@ -94,7 +76,7 @@ test "a gap of five minutes in two passed batches neither widens the band nor ge
 
     expect choose_reference("g1").status() == 200
     expect range_at(300, :vacuum) == "50.00 52.00"
-    expect judge("leak", usual().with_fault(:vacuum, -8.0, 120, 481))
+    expect judge_poor("leak", usual().with_fault(:vacuum, -8.0, 120, 481))
       == "vacuum below charge 120 480"
   })
 }
@@ -107,7 +89,7 @@ test "a fault while growing is found on its own sensor, whether or not the batch
       (Sensor.concentration, -2.0, "below", "80.88"),
     ] {
       plan = usual().with_fault(sensor, offset, 3000, 6001)
-      expect judge(sensor.name, plan, "sensor side stage second until_second value")
+      expect judge_poor(sensor.name, plan, "sensor side stage second until_second value")
         == "{sensor.name} {side} grow 3000 6000 {value}"
       so_far = watch("open-{sensor.name}", plan, 4200)
       expect so_far.int_at("reference_second") == 4200
@@ -120,7 +102,7 @@ test "a batch that waits doesn't depart, even between the reference's readings o
   with_good_batches(() => {
     for (from, seconds) in [(8400, 360), (315, 600), (8115, 600)] {
       waiting = Plan { ..usual(), wait: Wait { from, seconds } }
-      expect judge("wait-{from}", waiting) == "null"
+      expect judge_poor("wait-{from}", waiting) == "null"
     }
   })
 }
@@ -128,9 +110,9 @@ test "a batch that waits doesn't depart, even between the reference's readings o
 test "a batch that's read between the reference's readings only departs if it leaks" {
   with_good_batches(() => {
     between = Plan { ..usual(), first_second: 15 }
-    expect judge("between", between) == "null"
+    expect judge_poor("between", between) == "null"
     expect fields(watch("open", between, 555), "departure out_now") == "null []"
-    expect judge("leak", between.with_fault(:vacuum, -3.0, 3000, 6001))
+    expect judge_poor("leak", between.with_fault(:vacuum, -3.0, 3000, 6001))
       == "vacuum below grow 3015 5985"
   })
 }
@@ -140,16 +122,16 @@ test "a slow charge doesn't depart before the reference's first reading" {
     boil("g7", Plan { ..usual(), first_second: 300 }, true, at: on_day(7))
     expect choose_reference("g7").status() == 200
     slow = Plan { ..usual(), stage_seconds: [1500, 1200, 600, 4800, 900, 300] }
-    expect judge("slow", slow) == "null"
+    expect judge_poor("slow", slow) == "null"
   })
 }
 
 test "a pan whose sensors are within tolerance only departs if it leaks" {
   with_good_batches(() => {
     high = usual().with_offsets([0.6, 0.6, 0.6])
-    expect judge("high", high) == "null"
+    expect judge_poor("high", high) == "null"
     expect fields(watch("open", high, 2250), "departure out_now") == "null []"
-    expect judge("leak", high.with_fault(:vacuum, -6.0, 3000, 6001))
+    expect judge_poor("leak", high.with_fault(:vacuum, -6.0, 3000, 6001))
       == "vacuum below grow 3000 6000"
     for signs in 0..8 {
       var offsets = [0.8; 3]
@@ -157,7 +139,7 @@ test "a pan whose sensors are within tolerance only departs if it leaks" {
         if ((signs >> at) & 1) == 0 { offsets[at] = -0.8 }
       }
 
-      expect judge("off-{signs}", usual().with_offsets(offsets)) == "null"
+      expect judge_poor("off-{signs}", usual().with_offsets(offsets)) == "null"
     }
   })
 }
@@ -177,7 +159,7 @@ test "a boiling batch that was quick is ahead, though it reports less often than
       expect fields(so_far, "departure out_now") == "null []"
     }
 
-    expect ask("/batches/quick-0/progress").text_at("stage") == "concentrate"
+    expect progress_of("quick-0").text_at("stage") == "concentrate"
   })
 }
 
@@ -190,8 +172,8 @@ test "a pan that idles with no vacuum before charging loses that time, and doesn
       strays: List.filled_by(20, at => Reading { second: 30 * at, conditions: idle }),
     }
 
-    expect judge("idle", plan) == "null"
-    expect ask("/batches/idle/departure").int_at("unjudged_seconds") == 0
+    expect judge_poor("idle", plan) == "null"
+    expect departure_of("idle").int_at("unjudged_seconds") == 0
     expect of_each(ask("/batches/idle/stages"), "stages", "lost_seconds")
       == ["600", "0", "0", "0", "0", "0"]
   })
@@ -200,8 +182,8 @@ test "a pan that idles with no vacuum before charging loses that time, and doesn
 // Judges a poor batch that has no silence by the usual boilings.
 fn expect_departure(plan: Plan, expected: Str) {
   with_good_batches(() => {
-    expect judge("poor", plan, "sensor side stage second until_second value") == expected
-    expect ask("/batches/poor/departure").int_at("unjudged_seconds") == 0
+    expect judge_poor("poor", plan, "sensor side stage second until_second value") == expected
+    expect departure_of("poor").int_at("unjudged_seconds") == 0
   })
 }
 

@@ -1,12 +1,12 @@
 // The owner's cases for freezing a band, and what they leave out.
 import tasks
 import server/scenarios { Reply, kill, power_loss, start }
-import ./exact_boilings { ask, on_day, with_good_batches }
+import ./answers { ask, departure_of, expect_refused, fields, of_each, progress_of }
 import ./refinery {
-  boil, choose_reference, freeze_band, grade_batch, restore, unfreeze_band, with_server, withdraw,
+  begin, boil, choose_reference, freeze_band, grade_batch, on_day, restore, unfreeze_band,
+  with_good_batches, with_server, withdraw,
 }
 import ./synthetic { Fault, Outage, Plan, usual }
-import ./watching { begin, expect_refused, fields, of_each }
 
 with scenarios
 
@@ -27,7 +27,7 @@ fn vacuum_at_3000() -> Text {
 }
 
 fn expect_poor_departs() {
-  judged = ask("/batches/poor/departure")
+  judged = departure_of("poor")
   expect judged.json_at("band_batches") == six_good
   expect fields(judged, "sensor side stage second until_second", "departure.")
     == "vacuum below grow 3000 6000"
@@ -59,7 +59,7 @@ test "a frozen band keeps weak batches from becoming normal, until it's unfrozen
 
     // Case 3: a boiling batch is judged by the frozen band.
     begin("live", 9, weak(), 4200)
-    live = ask("/batches/live/progress")
+    live = progress_of("live")
     expect live.json_at("band_batches") == six_good
     expect of_each(live, "out_now", "sensor side second until_second") == ["vacuum below 3000 4200"]
     expect ask("/boiling").json_at("batches.0.progress") == live.body
@@ -104,8 +104,8 @@ test "a frozen band keeps weak batches from becoming normal, until it's unfrozen
     eight = `["new","g6","g5","g4","g3","g2","g1","old"]`
     expect fields(shown_band(), "batches frozen_by") == "{eight} null"
     expect vacuum_at_3000() == "3000 76.50 81.50"
-    expect ask("/batches/poor/departure").json_at("departure") == "null"
-    expect ask("/batches/live/progress").json_at("out_now") == "[]"
+    expect departure_of("poor").json_at("departure") == "null"
+    expect progress_of("live").json_at("out_now") == "[]"
     expect_frozen_by(freeze_band("sam"), "sam")
     expect fields(shown_band(), "batches frozen_by") == "{eight} sam"
   })
@@ -117,7 +117,7 @@ test "a frozen batch is out while it's failed, withdrawn or judged, and the band
     frozen = shown_band()
     boil("new", weak(), true, at: on_day(7))
     five = `["g6","g5","g3","g2","g1"]`
-    expect ask("/batches/g4/departure").json_at("band_batches") == five
+    expect departure_of("g4").json_at("band_batches") == five
     expect grade_batch("g4", false).status() == 200
     expect shown_band().json_at("batches") == five
 

@@ -3,6 +3,7 @@ import random
 import server/access_test { Customer }
 import server/request_search
 import server/scenarios { Reply, anonymous, power_loss }
+import ./answers { ask, progress_of }
 import ./plain_server { Action, Kept, PlainServer, random_action }
 import ./refinery {
   boil, caller, choose_reference, finish_batch, grade_batch, post_levels, restore, start_batch,
@@ -19,7 +20,7 @@ fn set_up(name: Str) -> Customer {
   _ = withdraw("{name}-open")
   _ = start_batch("pan-2", "{name}-watched")
   _ = post_levels("pan-2", "{name}-watched", [(0, 1.0), (30, 2.0)])
-  _ = caller("sue").get("/batches/{name}-6/departure")
+  _ = ask("/batches/{name}-6/departure")
   Customer { people: [caller("sue"), caller("lab"), caller("pan-1"), caller("pan-2")] }
 }
 
@@ -74,7 +75,7 @@ test "any caller may read a batch, only a supervisor may compare, and a stranger
       ("/products/white/time-lost", false),
       ("/products/white/departures", false),
     ] {
-      expect caller("sue").get(path).status() == 200
+      expect ask(path).status() == 200
       for name in ["lab", "pan-1", "pan-2"] {
         expect caller(name).get(path).status() == if is_for_all { 200 } else { 403 }
       }
@@ -104,7 +105,7 @@ fn sorted_texts(reply: Reply, list: Str, field: Str = "") -> List<Text> {
 
 fn expect_same_histories(plain: PlainServer) {
   for id, batch in plain.batches {
-    stored = caller("sue").get("/batches/{id}/readings")
+    stored = ask("/batches/{id}/readings")
     expect List.filled_by(stored.int_at("readings.size"), at => {
       (stored.int_at("readings.{at}.second"), stored.json_at("readings.{at}.level"))
     }) == batch.levels.map((second, level) => (second, "{level}.00")).sorted()
@@ -113,7 +114,7 @@ fn expect_same_histories(plain: PlainServer) {
 
 // A product's list has its withdrawn batches too.
 fn expect_same_list(plain: PlainServer) {
-  listed = caller("sue").get("/products/white/batches")
+  listed = ask("/products/white/batches")
   expect listed.int_at("batches.size")
     == plain.batches.count((_, batch) => batch.product == "white")
   for at in 0..listed.int_at("batches.size") {
@@ -130,10 +131,10 @@ fn expect_same_floor(plain: PlainServer) {
   expected = plain.floor()
   var cursor = ""
   for at, (id, problem) in expected {
-    page = caller("sue").get("/boiling?limit=1&cursor={cursor}")
+    page = ask("/boiling?limit=1&cursor={cursor}")
     expect sorted_texts(page, "batches", ".batch.id") == [id]
     expect page.json_at("batches.0.problem") == json.encode(problem)
-    own = caller("sue").get("/batches/{id}/progress")
+    own = progress_of(id)
     if problem is some(code) {
       expect own.text_at("error") == code and page.json_at("batches.0.progress") == "null"
     } else {
@@ -149,12 +150,12 @@ fn expect_same_floor(plain: PlainServer) {
     }
   }
 
-  expect caller("sue").get("/boiling").int_at("batches.size") == expected.size
+  expect ask("/boiling").int_at("batches.size") == expected.size
 }
 
 fn expect_same_reports(plain: PlainServer) {
-  lost = caller("sue").get("/products/white/time-lost?from=2027-02-02T00:00:00Z")
-  poor = caller("sue").get("/products/white/departures")
+  lost = ask("/products/white/time-lost?from=2027-02-02T00:00:00Z")
+  poor = ask("/products/white/departures")
   usual_seconds = plain.reference_seconds() else {
     expect lost.status() == 409 and poor.status() == 409
     return
@@ -171,7 +172,7 @@ fn expect_same_reports(plain: PlainServer) {
   }
 
   members = plain.band()
-  band = caller("sue").get("/products/white/band")
+  band = ask("/products/white/band")
   if members.size < 5 {
     expect poor.text_at("error") == "too_few_passed" and band.text_at("error") == "too_few_passed"
   } else {

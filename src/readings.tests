@@ -1,10 +1,11 @@
 import tasks
 import server/scenarios { Reply, power_loss, start }
-import ./refinery { caller, post_levels, start_batch, with_server }
+import ./answers { ask }
+import ./refinery { post_levels, start_batch, with_server }
 
 with scenarios
 
-fn stored(query: Str = "") -> Reply { caller("sue").get("/batches/b1/readings{query}") }
+fn stored(query: Str = "") -> Reply { ask("/batches/b1/readings{query}") }
 
 test "readings are rounded, put in order and counted once" {
   with_server(() => {
@@ -30,7 +31,7 @@ test "a post with one bad reading saves nothing" {
 
     expect post_levels("pan-2", "b1", [(9, 1.0)]).status() == 403
     expect post_levels("pan-1", "b2", [(9, 1.0)]).status() == 404
-    expect caller("sue").get("/batches/b2/readings").status() == 404
+    expect ask("/batches/b2/readings").status() == 404
     expect stored().int_at("readings.size") == 1
   })
 }

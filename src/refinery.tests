@@ -5,7 +5,7 @@ import server/scenarios { Reply, TestClient, as_user, move_clock }
 import ./main
 import ./sensors { Reading }
 import ./stages { Stages }
-import ./synthetic { Plan, usual_stages }
+import ./synthetic { Plan, usual, usual_stages }
 
 fn token(name: Str) -> Text { "{name}-token-0123456789abcdef" }
 
@@ -24,6 +24,8 @@ pub fn with_server(scene: fn()) {
 pub fn caller(name: Str) -> TestClient {
   as_user(name).with_header("authorization", "Bearer {token(name)}")
 }
+
+pub fn on_day(day: Int) -> Text { "2027-02-{day.zero_pad(2)}T06:00:00Z" }
 
 pub fn start_batch(
   pan: Str,
@@ -82,6 +84,16 @@ pub fn post_readings(id: Str, readings: [Reading], pan: Str = "pan-1") {
   expect caller(pan).post("/batches/{id}/readings", body).status() == 200
 }
 
+pub fn post_until(id: Str, plan: Plan, second: Int) {
+  post_readings(id, plan.readings().filter(one => one.second <= second))
+}
+
+// Starts a batch, and leaves it boiling with its readings up to this second.
+pub fn begin(id: Str, day: Int, plan: Plan, second: Int, product: Str = "white") {
+  expect start_batch("pan-1", id, on_day(day), product).status() == 201
+  post_until(id, plan, second)
+}
+
 // Runs a whole batch through the server, and grades it unless `passed` is none.
 pub fn boil(
   id: Str,
@@ -106,6 +118,15 @@ pub fn choose_reference(
 ) -> Reply {
   body = json.object().put("batch", id).put("stages", stages).finish()
   caller(by).put("/products/{product}/reference", body)
+}
+
+// g1 to g6 are usual, and g1 is the reference.
+pub fn with_good_batches(scene: fn()) {
+  with_server(() => {
+    for day in 1..=6 { boil("g{day}", usual(), true, at: on_day(day)) }
+    expect choose_reference("g1").status() == 200
+    scene()
+  })
 }
 
 pub fn freeze_band(by: Str, product: Str = "white") -> Reply {

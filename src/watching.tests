@@ -1,11 +1,11 @@
 // The owner's cases for watching a batch, which have exact answers.
 import tasks
 import time
-import server/scenarios { Reply, kill, start, wait }
-import ./exact_boilings { ask, on_day, with_good_batches }
+import server/scenarios { kill, start, wait }
+import ./answers { ask, expect_refused, fields, of_each, progress_of }
 import ./refinery {
-  boil, choose_reference, finish_batch, grade_batch, post_readings, restore, start_batch,
-  with_server, withdraw,
+  begin, boil, choose_reference, finish_batch, grade_batch, on_day, post_readings, post_until,
+  restore, start_batch, with_good_batches, with_server, withdraw,
 }
 import ./sensors { Reading }
 import ./stages { Stage }
@@ -13,30 +13,6 @@ import ./state { Reference }
 import ./synthetic { Fault, Outage, Plan, odd_profile, usual, with_passed_batches }
 
 with scenarios
-
-fn post_until(id: Str, plan: Plan, second: Int) {
-  post_readings(id, plan.readings().filter(one => one.second <= second))
-}
-
-pub fn begin(id: Str, day: Int, plan: Plan, second: Int, product: Str = "white") {
-  expect start_batch("pan-1", id, on_day(day), product).status() == 201
-  post_until(id, plan, second)
-}
-
-fn progress_of(id: Str) -> Reply { ask("/batches/{id}/progress") }
-
-// The values of these fields, with spaces between them.
-pub fn fields(reply: Reply, names: Str, under: Str = "") -> Text {
-  names.words().map(name => copy reply.json_at("{under}{name}").trim_chars("\"")).join(" ")
-}
-
-pub fn of_each(reply: Reply, list: Str, names: Str) -> List<Text> {
-  List.filled_by(reply.int_at("{list}.size"), at => fields(reply, names, "{list}.{at}."))
-}
-
-pub fn expect_refused(reply: Reply, code: Str) {
-  expect reply.status() == 409 and reply.text_at("error") == code
-}
 
 const place = "second reference_second lost_seconds stage"
 const times = "name starts_at_second seconds reference_seconds lost_seconds"
