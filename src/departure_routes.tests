@@ -2,8 +2,11 @@ import random
 import tasks
 import server/scenarios { Reply }
 import ./answers { ask, departure_of }
-import ./refinery { boil, caller, choose_reference, grade_batch, with_clock_at, with_server }
-import ./synthetic { Fault, Outage, Plan, with_passed_batches }
+import ./refinery {
+  boil, caller, choose_reference, grade_batch, on_day, with_clock_at, with_good_batches,
+  with_server,
+}
+import ./synthetic { Fault, Outage, Plan, usual, with_passed_batches }
 
 with scenarios
 
@@ -151,6 +154,29 @@ test "passed batches whose sensors went silent don't hide a leak" {
     }
 
     expect poor_batches().int_at("batches.0.departure.second") == 3600
+  })
+}
+
+test "a batch that nobody watched says how long it went unjudged" {
+  with_good_batches(() => {
+    quiet = [Outage { from: 3001, to: 6000 }]
+    patchy = [
+      Outage { from: 3001, to: 3300 },
+      Outage { from: 4201, to: 4530 },
+      Outage { from: 7801, to: 8400 },
+    ]
+
+    boil("quiet", Plan { ..usual(), outages: quiet }, false, at: on_day(9))
+    boil("patchy", Plan { ..usual(), outages: patchy }, false, at: on_day(10))
+    boil("watched", usual(), false, at: on_day(11))
+    poor = ask("/products/white/departures")
+    for at, (id, seconds) in [("watched", 0), ("patchy", 930), ("quiet", 3000)] {
+      own = departure_of(id)
+      expect own.json_at("departure") == "null" and own.int_at("unjudged_seconds") == seconds
+      expect poor.text_at("batches.{at}.batch.id") == id
+        and poor.json_at("batches.{at}.departure") == "null"
+        and poor.int_at("batches.{at}.unjudged_seconds") == seconds
+    }
   })
 }
 

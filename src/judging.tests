@@ -1,6 +1,9 @@
 import random
+import server/scenarios
+import ./answers { departure_of, fields }
 import ./plain_judging { PlainVerdict, plain_verdicts }
-import ./synthetic { Fault, Plan, Wait, any_pace, band_of }
+import ./refinery { boil, on_day, with_good_batches }
+import ./synthetic { Fault, Plan, Wait, any_pace, band_of, usual }
 
 fn expect_plain_verdicts(band: Band, batch: Profile, until: Second) {
   found = verdicts(band, batch, until).map(verdict => PlainVerdict {
@@ -48,4 +51,23 @@ test "a made-up boiling gets the plain version's verdicts, whether or not it has
     so_far = plan.profile_at(120 + rng.below(plan.seconds()))
     expect_plain_verdicts(band, so_far, matching.reached(so_far, reference))
   }
+}
+
+test "a level that's too high while growing isn't blamed on concentration" with scenarios {
+  with_good_batches(() => {
+    fault = Fault { sensor: :level, offset: 8.0, from: 3000, to: 6000 }
+    boil("high", Plan { ..usual(), faults: [fault] }, false, at: on_day(7))
+    expect fields(departure_of("high"), "sensor side stage second until_second value", "departure.")
+      == "level above grow 3000 5970 45.75"
+    expect departure_of("high").int_at("unjudged_seconds") == 0
+  })
+}
+
+test "a concentration that's too low while growing isn't blamed on level" with scenarios {
+  with_good_batches(() => {
+    fault = Fault { sensor: :concentration, offset: -2.0, from: 3000, to: 6000 }
+    boil("thin", Plan { ..usual(), faults: [fault] }, false, at: on_day(7))
+    expect fields(departure_of("thin"), "sensor side second until_second", "departure.")
+      == "concentration below 3000 5970"
+  })
 }

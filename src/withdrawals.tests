@@ -1,31 +1,12 @@
-// Boilings without noise, for which the owner has given the exact answers.
+// What a withdrawal does to the reports and the band. batches.tests has the routes that make one.
 import server/scenarios { kill, start }
-import ./answers { ask, departure_of, fields }
+import ./answers { ask, departure_of }
 import ./refinery {
   boil, choose_reference, grade_batch, on_day, restore, with_good_batches, withdraw,
 }
-import ./synthetic { Fault, Outage, Plan, usual }
+import ./synthetic { Outage, Plan, usual }
 
 with scenarios
-
-test "a level that's too high while growing isn't blamed on concentration" {
-  with_good_batches(() => {
-    fault = Fault { sensor: :level, offset: 8.0, from: 3000, to: 6000 }
-    boil("high", Plan { ..usual(), faults: [fault] }, false, at: on_day(7))
-    expect fields(departure_of("high"), "sensor side stage second until_second value", "departure.")
-      == "level above grow 3000 5970 45.75"
-    expect departure_of("high").int_at("unjudged_seconds") == 0
-  })
-}
-
-test "a concentration that's too low while growing isn't blamed on level" {
-  with_good_batches(() => {
-    fault = Fault { sensor: :concentration, offset: -2.0, from: 3000, to: 6000 }
-    boil("thin", Plan { ..usual(), faults: [fault] }, false, at: on_day(7))
-    expect fields(departure_of("thin"), "sensor side second until_second", "departure.")
-      == "concentration below 3000 5970"
-  })
-}
 
 // pan-2 loses 20 minutes on `slow`, and abandons `dropped`.
 fn boil_slow_and_dropped() {
@@ -87,29 +68,6 @@ test "a withdrawn batch is in no band, and isn't a reference" {
       (withdraw("g1"), "is_reference"),
     ] {
       expect reply.status() == 409 and reply.text_at("error") == code
-    }
-  })
-}
-
-test "a batch that nobody watched says how long it went unjudged" {
-  with_good_batches(() => {
-    quiet = [Outage { from: 3001, to: 6000 }]
-    patchy = [
-      Outage { from: 3001, to: 3300 },
-      Outage { from: 4201, to: 4530 },
-      Outage { from: 7801, to: 8400 },
-    ]
-
-    boil("quiet", Plan { ..usual(), outages: quiet }, false, at: on_day(9))
-    boil("patchy", Plan { ..usual(), outages: patchy }, false, at: on_day(10))
-    boil("watched", usual(), false, at: on_day(11))
-    poor = ask("/products/white/departures")
-    for at, (id, seconds) in [("watched", 0), ("patchy", 930), ("quiet", 3000)] {
-      own = departure_of(id)
-      expect own.json_at("departure") == "null" and own.int_at("unjudged_seconds") == seconds
-      expect poor.text_at("batches.{at}.batch.id") == id
-        and poor.json_at("batches.{at}.departure") == "null"
-        and poor.int_at("batches.{at}.unjudged_seconds") == seconds
     }
   })
 }
