@@ -7,7 +7,7 @@ import ./plain_spots { plain_value }
 import ./sensors { Conditions, Reading }
 import ./stages
 import ./synthetic {
-  Fault, Plan, band_of, exact_band, hand_made, hand_made_band, odd_profile, random_values,
+  Fault, Plan, a_little_off, band_of, hand_made, hand_made_band, odd_profile, random_values,
   usual_stages, varied, zeros,
 }
 
@@ -204,13 +204,6 @@ fn plain_departures(
   all
 }
 
-// Each sensor is a little off throughout, so that many of the batches depart.
-fn a_little_off(edit rng: random.Rng) -> ProfiledBatch {
-  (level, vacuum, concentration) = (rng.below(9) - 4, rng.below(5) - 2, rng.below(3) - 1)
-  judged = random_values(edit rng, 8).map(((a, b, c)) => (a + level, b + vacuum, c + concentration))
-  hand_made("judged", judged)
-}
-
 test "the departure that's named is the first, and then the longest, of all that there are" (
   seed: Int,
 ) {
@@ -244,53 +237,6 @@ test "those that are going on are each sensor's longest that reaches the latest 
       .filter_map(sensor => to_latest.filter(one => one.sensor == sensor).min_by(one => one.second))
       .sorted_by(one => (one.second, Int(one.sensor)))
     expect going_on(all_lasting(band, batch, until), batch) == expected
-  }
-}
-
-// Each of these would be inside the band if it were a little earlier or later in the boiling.
-test "a small fault in a pan whose sensors are right doesn't pass for a change of speed" {
-  (sensor, offset, from, to) = each(
-    (Sensor.concentration, -0.6, 3000, 6000),
-    (Sensor.concentration, 0.7, 3000, 6000),
-    (Sensor.vacuum, -1.1, 3000, 6000),
-    (Sensor.vacuum, 1.2, 7260, 8040),
-    (Sensor.vacuum, -2.2, 0, 540),
-    (Sensor.level, 2.5, 0, 540),
-    (Sensor.vacuum, -3.0, 7800, 8400),
-  )
-
-  batch = Plan { noise: 0.0, faults: [Fault { sensor, offset, from, to: to + 1 }] }
-  expect first_lasting(exact_band(), batch.graded("b", false)) is some(found)
-    and (found.sensor, found.second, found.until_second) == (sensor, from, to)
-}
-
-test "a batch that goes through usual conditions in the wrong order departs" {
-  readings = Plan { noise: 0.0 }.readings()
-  jump = each(-1500, 1500)
-  strays =
-    List.filled_by(20, i => Reading { ..readings[140 + jump / 30 + i], second: 4200 + 30 * i })
-  found = first_lasting(exact_band(), Plan { noise: 0.0, strays }.graded("b", false))
-  expect found?.second == 4200
-}
-
-test "sensors that go dead and stay dead are found, though zeros are like the end" {
-  strays = List.filled_by(181, i => Reading { second: 3000 + 30 * i, conditions: zeros })
-  found = first_lasting(exact_band(), Plan { noise: 0.0, strays }.graded("b", false))
-  expect found?.second == 3000
-}
-
-test "a value that no point of the band allows is never let off" (seed: Int) {
-  var rng = random.new(seed)
-  band = hand_made_band(random_values(edit rng, 10))
-  for _ in 0..20 {
-    for verdict in judging.verdicts(band, a_little_off(edit rng).profile, sensors.max_seconds) {
-      for sensor in Sensor.all {
-        value = verdict.point.conditions.value(sensor)
-        is_beyond = band.points.all(point => value < point.range(sensor).low)
-          or band.points.all(point => value > point.range(sensor).high)
-        if is_beyond { expect verdict.blamed.has(sensor) }
-      }
-    }
   }
 }
 

@@ -1,12 +1,15 @@
 // A batch that does nothing wrong mustn't depart, since that would also hide its real faults.
 import random
+import server/scenarios
+import ./answers { ask, departure_of, fields, judge_poor, of_each, watch }
 import ./band { Band }
 import ./baseline { ProfiledBatch }
 import ./departure { Departure }
 import ./matching
 import ./profiles { Profile }
+import ./refinery { boil, choose_reference, on_day, with_good_batches }
 import ./sensors { Amount, Conditions, Reading, Sensor }
-import ./synthetic { Fault, Plan, Wait, any_pace, band_of, exact_band, zeros }
+import ./synthetic { Fault, Plan, Wait, any_pace, band_of, exact_band, usual, zeros }
 
 // Its six batches have their own speeds and rates of readings, and the reference may have a gap.
 fn any_band(edit rng: random.Rng) -> Band {
@@ -131,4 +134,69 @@ test "a noisy pan that's within tolerance has only its leak, at any speed" (seed
       and (found.sensor, found.side) == (:vacuum, :below)
       and (found.second - 3600).abs() <= 120
   }
+}
+
+test "a batch that waits doesn't depart, even between the reference's readings or after its last"
+    with scenarios {
+  with_good_batches(() => {
+    for (from, seconds) in [(8400, 360), (315, 600), (8115, 600)] {
+      waiting = Plan { ..usual(), wait: Wait { from, seconds } }
+      expect judge_poor("wait-{from}", waiting) == "null"
+    }
+  })
+}
+
+test "a batch that's read between the reference's readings only departs if it leaks"
+    with scenarios {
+  with_good_batches(() => {
+    between = Plan { ..usual(), first_second: 15 }
+    expect judge_poor("between", between) == "null"
+    expect fields(watch("open", between, 555), "departure out_now") == "null []"
+    expect judge_poor("leak", between.with_fault(:vacuum, -3.0, 3000, 6001))
+      == "vacuum below grow 3015 5985"
+  })
+}
+
+test "a slow charge doesn't depart before the reference's first reading" with scenarios {
+  with_good_batches(() => {
+    boil("g7", Plan { ..usual(), first_second: 300 }, true, at: on_day(7))
+    expect choose_reference("g7").status() == 200
+    slow = Plan { ..usual(), stage_seconds: [1500, 1200, 600, 4800, 900, 300] }
+    expect judge_poor("slow", slow) == "null"
+  })
+}
+
+test "a pan whose sensors are within tolerance only departs if it leaks" with scenarios {
+  with_good_batches(() => {
+    high = usual().with_offsets([0.6, 0.6, 0.6])
+    expect judge_poor("high", high) == "null"
+    expect fields(watch("open", high, 2250), "departure out_now") == "null []"
+    expect judge_poor("leak", high.with_fault(:vacuum, -6.0, 3000, 6001))
+      == "vacuum below grow 3000 6000"
+    for signs in 0..8 {
+      var offsets = [0.8; 3]
+      for at in 0..3 {
+        if ((signs >> at) & 1) == 0 { offsets[at] = -0.8 }
+      }
+
+      expect judge_poor("off-{signs}", usual().with_offsets(offsets)) == "null"
+    }
+  })
+}
+
+test "a pan that idles with no vacuum before charging loses that time, and doesn't depart"
+    with scenarios {
+  with_good_batches(() => {
+    idle = Conditions { level: 0, vacuum: 0, concentration: 66 }
+    plan = Plan {
+      ..usual(),
+      wait: Wait { seconds: 600 },
+      strays: List.filled_by(20, at => Reading { second: 30 * at, conditions: idle }),
+    }
+
+    expect judge_poor("idle", plan) == "null"
+    expect departure_of("idle").int_at("unjudged_seconds") == 0
+    expect of_each(ask("/batches/idle/stages"), "stages", "lost_seconds")
+      == ["600", "0", "0", "0", "0", "0"]
+  })
 }

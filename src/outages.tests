@@ -1,14 +1,18 @@
 // An outage leaves less to go on, but it mustn't make an answer wrong.
 import error
 import random
+import server/scenarios
 import ./alignment { Alignment }
+import ./answers { ask, departure_of, fields, judge_poor }
 import ./band { Band }
 import ./baseline
 import ./departure
+import ./refinery { boil, choose_reference, on_day, with_good_batches, with_server }
 import ./sensors { Amount, Conditions, Reading, Sensor }
 import ./stages
 import ./synthetic {
-  Fault, Outage, Plan, any_pace, band_of, usual_seconds, usual_stages, with_passed_batches, zeros,
+  Fault, Outage, Plan, any_pace, band_of, usual, usual_seconds, usual_stages, with_passed_batches,
+  zeros,
 }
 
 // A usual boiling, with its own noise and its own rate of readings.
@@ -201,4 +205,79 @@ test "a gap in one of 21 batches doesn't let the glitches of two others into the
   glitch = Plan { ..whole, faults: [Fault { sensor: :vacuum, offset: -6.0, from: 3000, to: 3300 }] }
   gappy = Plan { ..whole, outages: [Outage { from: 3001, to: each(3240, 6000) }] }
   expect_narrow(band_of(whole, List.filled(18, whole) + [glitch, glitch, gappy]), 2)
+}
+
+// The band's range, where the reference has a reading every 30 seconds.
+fn range_at(second: Int, sensor: Sensor) -> Text {
+  band = ask("/products/white/band")
+  expect band.int_at("points.{second / 30}.reference_second") == second
+  fields(band, "low high", "points.{second / 30}.{sensor.name}.")
+}
+
+fn expect_on_time(id: Str) {
+  stages = ask("/batches/{id}/stages")
+  for at in 0..6 { expect stages.int_at("stages.{at}.lost_seconds").abs() <= 30 }
+}
+
+test "batches that read zeros as they lost power are on time, and hide no leak" with scenarios {
+  with_good_batches(() => {
+    cut_off = Plan {
+      ..usual(),
+      strays: [Reading { second: 2700, conditions: zeros }],
+      outages: [Outage { from: 2701, to: 8401 }],
+    }
+
+    for id in ["cut", "twin"] {
+      boil(id, cut_off, true, at: on_day(7))
+      expect_on_time(id)
+      expect departure_of(id).int_at("unjudged_seconds") == 5700
+    }
+
+    expect range_at(6000, :level) == "69.50 73.50"
+    expect judge_poor("leak", usual().with_fault(:vacuum, -3.0, 5400, 6901))
+      == "vacuum below grow 5400 6900"
+  })
+}
+
+test "a stale reading after a silence hides no fault" with scenarios {
+  with_good_batches(() => {
+    stale = Plan {
+      ..usual(),
+      strays: [Reading { ..usual().readings()[2700 / 30], second: 6300 }],
+      outages: [Outage { from: 2701, to: 6300 }],
+    }
+
+    for id in ["stale", "twin"] { boil(id, stale, true, at: on_day(7)) }
+    expect range_at(4200, :level) == "49.25 53.25"
+    expect judge_poor("low", usual().with_fault(:level, -8.0, 3600, 4501))
+      == "level below grow 3600 4500"
+  })
+}
+
+test "a batch whose late first reading is zeros is on time" with scenarios {
+  with_good_batches(() => {
+    late = Plan {
+      ..usual(),
+      strays: [Reading { second: 3000, conditions: zeros }],
+      outages: [Outage { to: 3000 }],
+    }
+
+    boil("late", late, false)
+    expect_on_time("late")
+  })
+}
+
+test "a gap of five minutes in two passed batches neither widens the band nor gets it refused"
+    with scenarios {
+  with_server(() => {
+    gappy = Plan { ..usual(), outages: [Outage { from: 151, to: 450 }] }
+    for day in 1..=6 {
+      boil("g{day}", if day <= 4 { usual() } else { gappy }, true, at: on_day(day))
+    }
+
+    expect choose_reference("g1").status() == 200
+    expect range_at(300, :vacuum) == "50.00 52.00"
+    expect judge_poor("leak", usual().with_fault(:vacuum, -8.0, 120, 481))
+      == "vacuum below charge 120 480"
+  })
 }

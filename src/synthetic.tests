@@ -205,6 +205,13 @@ pub fn random_values(edit rng: random.Rng, max_size: Int) -> List<(Int, Int, Int
   values
 }
 
+// Each sensor is a little off throughout, so that many of the batches depart.
+pub fn a_little_off(edit rng: random.Rng) -> ProfiledBatch {
+  (level, vacuum, concentration) = (rng.below(9) - 4, rng.below(5) - 2, rng.below(3) - 1)
+  judged = random_values(edit rng, 8).map(((a, b, c)) => (a + level, b + vacuum, c + concentration))
+  hand_made("judged", judged)
+}
+
 // Batch "0" is the oldest and the reference.
 pub fn with_passed_batches(count: Int) -> State {
   var stored = State {}

@@ -2,7 +2,7 @@
 import tasks
 import time
 import server/scenarios { kill, start, wait }
-import ./answers { ask, expect_refused, fields, of_each, progress_of }
+import ./answers { ask, expect_refused, fields, of_each, progress_of, watch }
 import ./refinery {
   begin, boil, choose_reference, finish_batch, grade_batch, on_day, post_readings, post_until,
   restore, start_batch, with_good_batches, with_server, withdraw,
@@ -58,6 +58,25 @@ test "time that was lost or gained is put down to its stage" {
     expect of_each(progress_of("late"), "stages", "lost_seconds") == ["0", "600", "0", "0"]
     expect fields(progress_of("early"), place) == "3900 4200 -300 grow"
     expect of_each(progress_of("early"), "stages", "lost_seconds") == ["0", "-300", "0", "0"]
+  })
+}
+
+test "a boiling batch that was quick is ahead, though it reports less often than the reference" {
+  with_server(() => {
+    for day in 1..=6 {
+      boil("g{day}", Plan { ..usual(), interval: 10 }, true, at: on_day(day))
+    }
+
+    expect choose_reference("g1").status() == 200
+    for (stage, seconds, until, reached) in [(0, 240, 540, 900), (1, 300, 1500, 2400)] {
+      var quick = Plan { ..usual(), interval: 60 }
+      quick.stage_seconds[stage] = seconds
+      so_far = watch("quick-{stage}", quick, until)
+      expect (so_far.int_at("reference_second") - reached).abs() <= 60
+      expect fields(so_far, "departure out_now") == "null []"
+    }
+
+    expect progress_of("quick-0").text_at("stage") == "concentrate"
   })
 }
 
