@@ -1,4 +1,3 @@
-// The owner's cases for freezing a band, and what they leave out.
 import tasks
 import server/scenarios { Reply, kill, power_loss, start }
 import ./answers { ask, departure_of, expect_refused, fields, of_each, progress_of }
@@ -38,33 +37,49 @@ fn expect_poor_departs() {
   expect listed.json_at("batches.0.departure") == judged.json_at("departure")
 }
 
-test "a frozen band keeps weak batches from becoming normal, until it's unfrozen" {
+test "freezing a band changes only who it's frozen by" {
   with_good_batches(() => {
-    boil("old", weak(), none, at: "2027-01-31T06:00:00Z")
-
-    // Case 1: freezing changes only `frozen_by`.
     before = shown_band()
     expect fields(before, "batches frozen_by") == "{six_good} null"
     expect vacuum_at_3000() == "3000 79.50 81.50"
     expect_frozen_by(freeze_band("sue"), "sue")
-    frozen = shown_band()
-    expect frozen.body == before.body.replace(`"frozen_by":null`, `"frozen_by":"sue"`)
+    expect shown_band().body == before.body.replace(`"frozen_by":null`, `"frozen_by":"sue"`)
+  })
+}
 
-    // Case 2: no batch joins, whenever it started.
+// sue froze the band on g1 to g6, and the scene is given it as it was then. Of four weak batches,
+// "old" and "new" have passed since, "poor" has failed, and "live" is boiling.
+fn with_weak_batches(scene: fn(Reply)) {
+  with_good_batches(() => {
+    boil("old", weak(), none, at: "2027-01-31T06:00:00Z")
+    expect_frozen_by(freeze_band("sue"), "sue")
+    frozen = shown_band()
     expect grade_batch("old", true).status() == 200
     boil("new", weak(), true, at: on_day(7))
     boil("poor", weak(), false, at: on_day(8))
+    begin("live", 9, weak(), 4200)
+    scene(frozen)
+  })
+}
+
+test "no batch joins a frozen band, whenever it started" {
+  with_weak_batches(frozen => {
     expect shown_band().body == frozen.body
     expect_poor_departs()
+  })
+}
 
-    // Case 3: a boiling batch is judged by the frozen band.
-    begin("live", 9, weak(), 4200)
+test "a boiling batch is judged by the frozen band" {
+  with_weak_batches(_ => {
     live = progress_of("live")
     expect live.json_at("band_batches") == six_good
     expect of_each(live, "out_now", "sensor side second until_second") == ["vacuum below 3000 4200"]
     expect ask("/boiling").json_at("batches.0.progress") == live.body
+  })
+}
 
-    // Case 4: it lasts through a restart, a second freeze and a new reference.
+test "a freeze lasts through a restart, a second freeze and a new reference" {
+  with_weak_batches(frozen => {
     kill()
     start([])
     expect_frozen_by(freeze_band("sam"), "sue")
@@ -72,8 +87,11 @@ test "a frozen band keeps weak batches from becoming normal, until it's unfrozen
     expect choose_reference("g2").status() == 200
     expect fields(shown_band(), "reference batches frozen_by") == "g2 {six_good} sue"
     expect_poor_departs()
+  })
+}
 
-    // Case 5: a refused band isn't frozen, and another product's goes on following its batches.
+test "another product's band isn't frozen while it's refused, and goes on following its batches" {
+  with_weak_batches(frozen => {
     for day in 1..=4 {
       boil("b{day}", usual(), true, at: on_day(day), product: "brown")
     }
@@ -84,22 +102,33 @@ test "a frozen band keeps weak batches from becoming normal, until it's unfrozen
     begin("b-live", 10, usual(), 30, "brown")
     expect of_each(ask("/boiling"), "batches", "batch.id problem")
       == ["b-live too_few_passed", "live null"]
+
     for day in 5..=6 {
       boil("b{day}", usual(), true, at: on_day(day), product: "brown")
     }
 
     expect fields(shown_band("brown"), "batches frozen_by")
       == `["b6","b5","b4","b3","b2","b1"] null`
+    expect shown_band().body == frozen.body
+  })
+}
 
-    // Case 6: nobody else can unfreeze it, and nor does unfreezing another product.
+test "only a supervisor unfreezes a band, and unfreezing another product doesn't" {
+  with_weak_batches(_ => {
     for name in ["pan-1", "lab"] {
       expect freeze_band(name).status() == 403 and unfreeze_band(name).status() == 403
     }
 
     expect_frozen_by(unfreeze_band("sue", "nothing"), none)
     expect fields(shown_band(), "batches frozen_by") == "{six_good} sue"
+  })
+}
 
-    // Case 7: once it's unfrozen, the weak batches are normal.
+test "once a band is unfrozen, the weak batches that passed are normal" {
+  with_weak_batches(_ => {
+    kill()
+    start([])
+    expect choose_reference("g2").status() == 200
     for _ in 0..2 { expect_frozen_by(unfreeze_band("sam"), none) }
     eight = `["new","g6","g5","g4","g3","g2","g1","old"]`
     expect fields(shown_band(), "batches frozen_by") == "{eight} null"

@@ -1,4 +1,3 @@
-// The owner's cases for watching a batch, which have exact answers.
 import tasks
 import time
 import server/scenarios { kill, start, wait }
