@@ -77,7 +77,7 @@ def boil_a_week():
         stages = {**STAGES, "grow": 4800 + (day - 1) * (30 if pan == "pan-1" else 150)}
         leak = range(4200, 5700) if day == 8 else range(0)
         readings = history(day, stages, leak=leak)
-        boil(f"w{day}", pan, days_ago(9 - day), readings, sum(stages.values()), passed=not leak)
+        boil(f"w{day}", pan, f"2024-03-{day:02}T06:00:00Z", readings, sum(stages.values()), passed=not leak)
     choose_reference("w1")
 
 

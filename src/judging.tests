@@ -3,7 +3,7 @@ import server/scenarios
 import ./answers { departure_of, fields, judge_poor, of_each, watch }
 import ./departure
 import ./plain_judging { PlainVerdict, plain_verdicts }
-import ./refinery { boil, on_day, with_good_batches }
+import ./refinery { boil, choose_reference, on_day, with_good_batches }
 import ./synthetic {
   Fault, Plan, Wait, a_little_off, any_pace, band_of, exact_band, hand_made_band, random_values,
   usual, zeros,
@@ -67,7 +67,7 @@ test "a small random history gets the plain version's verdicts" (seed: Int) {
 
 // Each of these would be inside the band if it were a little earlier or later in the boiling.
 test "a small fault in a pan whose sensors are right doesn't pass for a change of speed" {
-  (sensor, offset, from, to) = each(
+  (sensor, offset, from, until) = each(
     (Sensor.concentration, -0.6, 3000, 6000),
     (Sensor.concentration, 0.7, 3000, 6000),
     (Sensor.vacuum, -1.1, 3000, 6000),
@@ -77,9 +77,9 @@ test "a small fault in a pan whose sensors are right doesn't pass for a change o
     (Sensor.vacuum, -3.0, 7800, 8400),
   )
 
-  batch = Plan { noise: 0.0, faults: [Fault { sensor, offset, from, to: to + 1 }] }
+  batch = Plan { noise: 0.0 }.with_fault(sensor, offset, from, until + 1)
   expect departure.first_lasting(exact_band(), batch.graded("b", false)) is some(found)
-    and (found.sensor, found.second, found.until_second) == (sensor, from, to)
+    and (found.sensor, found.second, found.until_second) == (sensor, from, until)
 }
 
 test "a batch that goes through usual conditions in the wrong order departs" {
@@ -194,4 +194,15 @@ test "a pan that reports more often than the reference is judged to its last rea
     with scenarios {
   plan = Plan { ..usual(), interval: 20 }.with_fault(:concentration, -2.0, 7500, 8400)
   expect_departure(plan, "concentration below tighten 7500 8380 88.33")
+}
+
+// README.md gives this as a limit.
+test "a far-off level is blamed on concentration if the reference's vacuum is a little off"
+    with scenarios {
+  with_good_batches(() => {
+    boil("worn", usual().with_offsets([0.0, -0.5, 0.0]), true, at: on_day(7))
+    expect choose_reference("worn").status() == 200
+    expect judge_poor("high", usual().with_fault(:level, 8.0, 3000, 6001), "sensor side")
+      == "concentration below"
+  })
 }

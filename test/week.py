@@ -1,15 +1,21 @@
 #!/usr/bin/env python3
 """Runs the demo's week and the longest possible batch through the built program, with a crash."""
+import json
 import os
 import sys
 
-sys.path.insert(0, os.path.join(os.path.dirname(os.path.abspath(__file__)), "..", "demo"))
+PROJECT = os.path.join(os.path.dirname(os.path.abspath(__file__)), "..")
+sys.path.insert(0, os.path.join(PROJECT, "demo"))
 import server
 from refinery import STAGES, begin, boil, boil_a_week, call, days_ago, history, leave_one_boiling
 
 with server.running():
     boil_a_week()
     leave_one_boiling()
+    with open(os.path.join(PROJECT, "README.md")) as readme:
+        shown = readme.read().split("```json")[1].split("```")[0]
+    assert call("sue", "GET", "/batches/w8/departure") == json.loads(shown)
+
     band = call("sue", "GET", "/products/white/band")
     assert call("sue", "PUT", "/products/white/band/freeze") == {"frozen_by": "sue"}
 
