@@ -254,7 +254,7 @@ Alignments and time lost:
   charged to, are only tested.
 - In matching, a moment at which two sensors agree exactly counts as closer than one at which all three
   are a tolerance off, however far off the third is. Real sensors seldom agree exactly, so this doesn't
-  prove that a departure names the right sensor, and sometimes it names the wrong one.
+  prove that a departure names the right sensor. "Departures" above has a case where it doesn't.
 
 Which batches are in a band:
 - A band has 5 to 100 batches, each counted once. They and the reference are all of the band's product,
@@ -330,8 +330,8 @@ Who may change what:
   Made-up batches that are only slow or quick are placed to within three minutes, or five with a stage at
   up to six times the speed.
 - `/boiling` has each unfinished batch that isn't withdrawn exactly once, in order, with the right problem.
-  That's compared with a plain version of the server, and tried on random readings and references. `quiet_seconds` and
-  `expected_end` are tried on examples.
+  That's compared with a plain version of the server, and tried on random readings and references.
+  `quiet_seconds` and `expected_end` are tried on examples.
 - How readings are averaged into points, and the stage in which a departure is shown, are tried on examples.
 - Which writes are accepted, and which batches a report has, are compared with a plain version of the
   server on random requests.
