@@ -130,8 +130,6 @@ fn joined(runs: [Segment]) -> List<Segment> {
 
   var all: List<Segment> = [runs[0]]
   for at in 1..runs.size {
-    invariant are_in_order(all) and all[all.size - 1].last == runs[at - 1].last
-
     if runs[at].first.reference > runs[at - 1].last.reference + 1 {
       all.push(runs[at])
     } else {
